@@ -1,0 +1,13 @@
+# Notes
+
+## Open questions about the spec
+- **When are two readings different?** SPEC.md doesn't say. Here a reading is the smallest construct that holds the whole fragment, without the parts that lie outside the fragment. Two readings differ if those trees do, or if a construct is cut off in one and complete in the other. Different surroundings alone don't make another reading. So `a + b` usually has others, since it could be the start of `a + b * c`.
+- **Which reading is returned?** One that needs the fewest tokens around it. So a whole document is read as itself.
+- **What if a grammar has no documents?** Not even the empty fragment would be acceptable, so a rejection couldn't keep rule 3. Such a grammar is refused.
+
+## Rules that must always hold
+1. Every contiguous piece of a valid document is accepted.
+2. The example prefix, the fragment and the example suffix together form a valid document.
+3. A rejection names the first token that no surroundings could explain, and the tokens before it are still an acceptable fragment.
+4. The reading is true of the example: its complete subtrees and its open rules are those of a parse of that document.
+5. I'm told that other readings exist exactly when they do.
