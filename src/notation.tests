@@ -1,0 +1,56 @@
+fn lines(text: Str) -> List<Text> { read_rules(text).map(rule => "{rule}") }
+
+test "each alternative is a rule, and a definition runs until the next one" {
+  text = """
+    # Lists
+    list = "[" items "]"  # of anything
+         | "[" "]"
+    items = | items item-2 item-2
+      = 'x'
+    """
+
+  expect lines(text)
+    == [`list = "[" items "]"`, `list = "[" "]"`, `items =`, `items = items item-2`, `item-2 = "x"`]
+}
+
+test "a token can hold the notation's own marks" {
+  expect read_rules(`s = "#" '"' "'" "|" "=" " é " s`)[0].body == [
+    :token("#"),
+    :token("\""),
+    :token("'"),
+    :token("|"),
+    :token("="),
+    :token(" é "),
+    :construct("s"),
+  ]
+
+  expect lines(`s = '"' "'"`) == [`s = '"' "'"`]
+}
+
+test "a mistake is reported where it is" {
+  expect read_rules("") fails scan.ParseError { line: 1, column: 1, .. }
+  expect read_rules(`s "a"`) fails scan.ParseError { line: 1, column: 3, .. }
+  expect read_rules("s = t\nt = \"a\nu = \"b\"") fails scan.ParseError { line: 2, column: 5, .. }
+  expect read_rules(`s = 'a`) fails scan.ParseError { line: 1, column: 5, .. }
+  expect read_rules(`s = "a" | ""`) fails scan.ParseError { line: 1, column: 11, .. }
+  expect read_rules(`s = "a"*`) fails scan.ParseError { line: 1, column: 8, .. }
+  expect read_rules(`s = "a" = "b"`) fails scan.ParseError { line: 1, column: 9, .. }
+}
+
+table Piece | spelling: Str {
+  word      | " s"
+  equals    | "="
+  bar       | "|"
+  token     | `"a"`
+  double    | `"`
+  single    | "'"
+  comment   | "#"
+  line_feed | "\n"
+  accent    | "é"
+}
+
+test "rules that were read can be printed and read again" (pieces: List<Piece>) {
+  text = "s =" + pieces.map(piece => piece.spelling).join("")
+  rules = read_rules(text) catch _ { return }
+  expect read_rules(lines(text).join("\n")) == rules
+}
