@@ -11,3 +11,6 @@
 3. A rejection names the first token that no surroundings could explain, and the tokens before it are still an acceptable fragment.
 4. The reading is true of the example: its complete subtrees and its open rules are those of a parse of that document.
 5. I'm told that other readings exist exactly when they do.
+
+## Other rules
+- A rule that can never be finished, or that the start symbol never reaches, is allowed. It's in no document, so it explains no fragment.

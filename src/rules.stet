@@ -7,6 +7,13 @@ pub type Symbol = token(Text) | construct(Text)
 // Says that the construct `name` may consist of `body`. An empty body matches no tokens.
 pub data Rule { name: Text, body: List<Symbol> }
 
+// Why some rules can't be used as a grammar.
+pub type GrammarError =
+  | undefined(Text)     // No rule defines this construct.
+  | no_documents(Text)  // Every rule for this start symbol recurses forever.
+  // This construct's shortest text has a tree of more than `max_tree_size` nodes.
+  | too_large(Text)
+
 Symbol is Shown {
   fn text(self) -> Text {
     match self {
@@ -21,5 +28,15 @@ Rule is Shown {
     var line = "{@name} ="
     for symbol in @body { line.add(" {symbol}") }
     line
+  }
+}
+
+GrammarError is Shown {
+  fn text(self) -> Text {
+    match self {
+      :undefined(name) => "no rule defines {name}"
+      :no_documents(name) => "the grammar has no documents, since {name} can never be finished"
+      :too_large(name) => "the shortest {name} has a tree that's larger than max_tree_size"
+    }
   }
 }
