@@ -3,14 +3,58 @@
 pub module
 
 import scan
+import ./src/chart
 import ./src/notation
+import ./src/numbered { Numbered }
 import ./src/rules
+import ./src/tables { Tables }
 
 pub type Symbol = rules.Symbol
 pub type Rule = rules.Rule
+pub type GrammarError = rules.GrammarError
 
 // Says what's wrong with a grammar's text, and at which line and column.
 pub type NotationError = scan.ParseError
 
+pub const default_max_tree_size: u32 = 1_000_000
+
+// A grammar that's ready to parse with. Make it once, and use it for many fragments.
+pub type Grammar { pub readonly rules: List<Rule>, pub readonly start: Text, tables: Tables }
+
+pub type Outcome = accepted | rejected(Rejection)
+
+// `at` is the index of the first token that no surroundings could explain.
+pub data Rejection { at: Size }
+
 // Reads rules such as `sum = sum "+" "n" | "n"`, and returns one for each alternative.
 pub fn read_rules(text: Str) -> List<Rule> fails NotationError { notation.read_rules(text) }
+
+// Takes any context-free grammar that has a document, even an ambiguous or a cyclic one.
+//
+// Examples are built from each construct's shortest text, which a few rules can make exponentially
+// long. So a grammar is refused if such a text's tree has more than `max_tree_size` nodes.
+pub fn Grammar.new(
+  take rules: List<Rule>,
+  start: Str,
+  max_tree_size: u32 = default_max_tree_size,
+) -> Grammar fails GrammarError {
+  claim if succeeds { result.rules == old rules and result.start == start }
+
+  tables = Tables.new(Numbered.new(rules, start), max_tree_size)
+  Grammar { rules, start, tables }
+}
+
+// Reads a grammar as `read_rules` does. The first construct that it defines is the start symbol.
+pub fn Grammar.from_text(text: Str, max_tree_size: u32 = default_max_tree_size) -> Grammar
+    fails NotationError | GrammarError {
+  written = read_rules(text)
+  Grammar.new(written, written[0].name, max_tree_size)
+}
+
+// Decides whether the tokens could appear, in a row, somewhere in a valid document.
+pub fn Grammar.parse(self, tokens: [Str]) -> Outcome {
+  match chart.fill(@tables, tokens) {
+    :accepted(_) => :accepted
+    :rejected(at) => :rejected(Rejection { at })
+  }
+}

@@ -1,0 +1,39 @@
+import midparse { Grammar, Rule }
+import random
+import ./model
+import ./samples
+
+fn expect_agreement(grammar: Grammar, tokens: [Str]) {
+  match grammar.parse(tokens) {
+    :accepted => expect model.fewest_around(grammar.rules, grammar.start, tokens) is not none
+    :rejected(rejection) => {
+      expect model.fewest_around(grammar.rules, grammar.start, tokens[..rejection.at]) is not none
+      expect model.fewest_around(grammar.rules, grammar.start, tokens[..rejection.at + 1]) is none
+    }
+  }
+}
+
+test "random grammars and fragments get the model's answers" (seed: u64) {
+  var rng = random.new(seed)
+  rules = samples.random_rules(edit rng)
+  if model.fewest_around(rules, "s", []) is none {
+    expect Grammar.new(rules, "s") fails :no_documents("s")
+    return
+  }
+
+  grammar = Grammar.new(rules, "s")
+  for _ in 0..6 {
+    fragment = samples.random_fragment(edit rng, rules, 6)
+    expect_agreement(grammar, fragment.map(token => token[..]))
+  }
+}
+
+test "every short fragment of arithmetic gets the model's answer" {
+  grammar = Grammar.from_text(samples.arithmetic)
+  alphabet = ["n", "+", "*", "(", ")"]
+  for size in 0..=3 {
+    for number in 0..5.pow(size) {
+      expect_agreement(grammar, List.filled_by(size, at => alphabet[number / 5.pow(at) % 5]))
+    }
+  }
+}

@@ -1,0 +1,58 @@
+// A slow, plain statement of the right answers, which calls nothing of the parser's.
+//
+// It treats text as a path through numbered points, with a token on each edge, and applies every
+// rule between every two points until nothing changes.
+
+import midparse { Rule, Symbol }
+
+// Returns the fewest tokens that a document has around these, or none if no document has them.
+pub fn fewest_around(rules: [Rule], start: Str, tokens: [Str]) -> Int? {
+  var costs = Map<(Symbol, Int, Int), Int>()
+  for at, token in tokens { costs[(:token(token), at, at + 1)] = 0 }
+
+  // Any token can be added at either end, at a cost of 1.
+  for rule in rules {
+    for symbol in rule.body {
+      if symbol is not :token(_) { continue }
+      for edge in [0, tokens.size] { costs[(symbol, edge, edge)] = 1 }
+    }
+  }
+
+  var is_changed = true
+  while replace(edit is_changed, false) {
+    for rule in rules {
+      for from in 0..=tokens.size {
+        for to, cost in costs_from(costs, rule.body, from, tokens.size) {
+          if lower(edit costs, (:construct(rule.name), from, to), cost) { is_changed = true }
+        }
+      }
+    }
+  }
+
+  costs.get((:construct(start), 0, tokens.size))
+}
+
+// Returns the least cost of reaching each point by matching these symbols.
+fn costs_from(
+  costs: Map<(Symbol, Int, Int), Int>,
+  body: [Symbol],
+  from: Int,
+  last: Int,
+) -> Map<Int, Int> {
+  var reached = Map.of_pairs([(from, 0)])
+  for symbol in body {
+    for at, so_far in replace(edit reached, Map()) {
+      for to in at..=last {
+        if costs.get((symbol, at, to)) is some(cost) { _ = lower(edit reached, to, so_far + cost) }
+      }
+    }
+  }
+
+  reached
+}
+
+fn lower<K: Key + Copy + Owned>(edit costs: Map<K, Int>, key: K, cost: Int) -> Bool {
+  if costs.get(key) is some(known) and known <= cost { return false }
+  costs[key] = cost
+  true
+}

@@ -1,0 +1,74 @@
+// Grammars and fragments for the tests.
+
+import midparse { Rule, Symbol }
+import random { Rng }
+
+pub const json = """
+  value   = object | array | "string" | "number"
+  object  = "\{" "}" | "\{" members "}"
+  members = member | members "," member
+  member  = "string" ":" value
+  array   = "[" "]" | "[" items "]"
+  items   = value | value "," items
+  """
+
+pub const arithmetic = """
+  sum     = sum "+" product | product
+  product = product "*" factor | factor
+  factor  = "n" | "(" sum ")"
+  """
+
+const construct_names: List<Text> = ["s", "t", "u", "v"]
+const token_names: List<Text> = ["a", "b", "c"]
+
+// Returns a few short rules, whose start symbol is s. They're often ambiguous, cyclic, empty,
+// unreachable or endless.
+pub fn random_rules(edit rng: Rng) -> List<Rule> {
+  names = construct_names[..1 + rng.below(4)]
+  tokens = token_names[..1 + rng.below(3)]
+  var rules = List<Rule>()
+  for name in names {
+    for _ in 0..=rng.below(3) {
+      var body = List<Symbol>()
+      for _ in 0..rng.below(4) {
+        is_token = rng.chance(0.55)
+        body.push(
+          if is_token { :token(pick(edit rng, tokens)) } else { :construct(pick(edit rng, names)) }
+        )
+      }
+
+      rules.push(Rule { name, body })
+    }
+  }
+
+  rng.shuffle(edit rules)
+  rules
+}
+
+// Returns a random piece of a random document, with one token changed in some of them.
+pub fn random_fragment(edit rng: Rng, rules: [Rule], max_size: Size) -> List<Text> {
+  tokens = random_text(edit rng, rules, "s", 30)
+  from = rng.below(tokens.size / 2 + 1)
+  var fragment = copy tokens[from..].first_items(1 + rng.below(max_size))
+  if not fragment.is_empty() and rng.chance(0.3) {
+    fragment[rng.below(fragment.size)] = pick(edit rng, token_names)
+  }
+
+  fragment
+}
+
+// Returns the start of a random document, which may not have ended after this many steps.
+pub fn random_text(edit rng: Rng, rules: [Rule], start: Str, steps: Size) -> List<Text> {
+  var pending: List<Symbol> = [:construct(start)], tokens = List<Text>()
+  for _ in 0..steps {
+    match (pending.pop() else break) {
+      :token(name) => tokens.push(name)
+      :construct(name) =>
+        pending.append(pick(edit rng, rules.filter(rule => rule.name == name)).body.reversed())
+    }
+  }
+
+  tokens
+}
+
+fn pick<T: Copy + Owned>(edit rng: Rng, items: [T]) -> T { items[rng.below(items.size)] }
