@@ -4,6 +4,8 @@ pub module
 
 import scan
 import ./src/chart
+import ./src/derivation
+import ./src/example { Example }
 import ./src/notation
 import ./src/numbered { Numbered }
 import ./src/rules
@@ -21,10 +23,15 @@ pub const default_max_tree_size: u32 = 1_000_000
 // A grammar that's ready to parse with. Make it once, and use it for many fragments.
 pub type Grammar { pub readonly rules: List<Rule>, pub readonly start: Text, tables: Tables }
 
-pub type Outcome = accepted | rejected(Rejection)
+pub type Outcome = accepted(Reading) | rejected(Rejection)
 
-// `at` is the index of the first token that no surroundings could explain.
-pub data Rejection { at: Size }
+// One way to understand a fragment. The prefix, the fragment and the suffix form a valid document,
+// and no document has fewer tokens around the fragment.
+pub data Reading { prefix: List<Text>, suffix: List<Text> }
+
+// `at` is the index of the first token that no surroundings could explain, and `before` is a
+// reading of the tokens before it.
+pub data Rejection { at: Size, before: Reading }
 
 // Reads rules such as `sum = sum "+" "n" | "n"`, and returns one for each alternative.
 pub fn read_rules(text: Str) -> List<Rule> fails NotationError { notation.read_rules(text) }
@@ -53,8 +60,41 @@ pub fn Grammar.from_text(text: Str, max_tree_size: u32 = default_max_tree_size) 
 
 // Decides whether the tokens could appear, in a row, somewhere in a valid document.
 pub fn Grammar.parse(self, tokens: [Str]) -> Outcome {
-  match chart.fill(@tables, tokens) {
-    :accepted(_) => :accepted
-    :rejected(at) => :rejected(Rejection { at })
+  claim match result {
+    :accepted(found) => @surrounds(found, tokens)
+    :rejected(rejection) =>
+      rejection.at < tokens.size and @surrounds(rejection.before, tokens[..rejection.at])
   }
+
+  match chart.fill(@tables, tokens) {
+    :accepted(filled) => :accepted(@read(filled, tokens))
+    :rejected(at) => {
+      :accepted(filled) = chart.fill(@tables, tokens[..at]) else {
+        panic("the tokens before the first bad one are acceptable")
+      }
+
+      :rejected(Rejection { at, before: @read(filled, tokens[..at]) })
+    }
+  }
+}
+
+// The reading's prefix, these tokens and its suffix form a valid document.
+pub spec fn Grammar.surrounds(self, found: Reading, tokens: [Str]) -> Bool {
+  derivation.is_document(
+    @rules,
+    @start,
+    found.prefix + tokens.map(token => Text(token)) + found.suffix,
+  )
+}
+
+fn Grammar.read(self, filled: chart.Chart, tokens: [Str]) -> Reading {
+  claim @surrounds(result, tokens)
+
+  Example { steps, prefix, suffix } = example.cheapest(@tables, filled)
+  document = prefix + tokens.map(token => Text(token)) + suffix
+  if not derivation.is_derivation(@rules, @start, steps, document) {
+    panic("the parser's derivation is of its example")
+  }
+
+  Reading { prefix, suffix }
 }

@@ -8,6 +8,34 @@ fn rejected_at(grammar: Str, fragment: Str) -> Size? {
   if parse(grammar, fragment) is :rejected(rejection) { rejection.at } else { none }
 }
 
+fn read(grammar: Str, fragment: Str) -> Reading {
+  :accepted(found) = parse(grammar, fragment) else panic("the fragment was rejected")
+  found
+}
+
+fn around(grammar: Str, fragment: Str) -> (Text, Text) {
+  found = read(grammar, fragment)
+  (found.prefix.join(" "), found.suffix.join(" "))
+}
+
+test "the example has the fewest tokens that make a document" {
+  expect around(samples.arithmetic, "n ) * ( n +") == ("(", "n )")
+  expect around(samples.arithmetic, "n + n") == ("", "")
+  expect around(samples.json, "] } , [") == (`[ { string : [`, "] ]")
+  expect around(`s = "a" "a" "x" | "x" "b" | "x" "c" "c"`, "x") == ("", "b")
+}
+
+test "the empty fragment's example is a shortest document" {
+  expect around(`s = "a" s "b" | "c" "d"`, "") == ("c d", "")
+  expect around(`s = "a" s |`, "") == ("", "")
+}
+
+test "a rejection has an example for the tokens before it" {
+  :rejected(rejection) = parse(samples.arithmetic, ") * ( )") else panic("it was accepted")
+  expect rejection.at == 3
+  expect rejection.before.prefix == ["(", "n"] and rejection.before.suffix == ["n", ")"]
+}
+
 test "a fragment is rejected at the first token that nothing could explain" {
   expect rejected_at(samples.json, "] ] } , string : [ [") is none
   expect rejected_at(samples.json, "") is none

@@ -2,17 +2,31 @@
 //
 // An item says that a rule has been matched from its origin to some position in the fragment. An
 // ordinary parser begins with the start symbol's rules. This one begins with every rule at every
-// slot, as though whatever comes before that slot had just been read.
+// slot, as though whatever comes before that slot had just been read. In the same way,
+// every item counts as complete at the end of the fragment.
+//
+// Skipping symbols at either edge costs the tokens that an example needs for them. At each
+// position, items are added in order of cost, so each one's link leads to its cheapest match.
 
 import ./tables { Tables }
 
-data Item { slot: Size, origin: Size }
+pub data Item { slot: Size, origin: Size, cost: Size, link: Link }
+
+// How an item came about. `previous` is the item for the same rule, one symbol earlier.
+pub type Link =
+  | begun
+  | token(previous: Size)
+  | empty(previous: Size)
+  | construct(previous: Size, child: Size)
 
 // An item whose next symbol is this construct.
 data Waiter { construct: Size, item: Size }
 
 pub type Chart {
-  items: List<Item> = [],
+  pub readonly items: List<Item> = [],
+
+  // The items that hold the whole fragment, and have no child that does.
+  pub readonly roots: List<Size> = [],
 
   // The waiters at position p are from waiter_starts[p] to waiter_starts[p + 1], by construct.
   waiters: List<Waiter> = [],
@@ -23,8 +37,10 @@ pub type Chart {
 type Filler {
   chart: Chart = Chart {},
   position: Size = 0,
+  end: Size,  // The fragment's last position.
   next_token: Size? = none,  // This is none for a token that the grammar doesn't have.
   scanned: List<Size> = [],  // The items that next_token continues.
+  costly: Heap<Item> = Heap(),  // Items that wait their turn, in case a cheaper match turns up.
   known: Set<(Size, Size)> = Set(),  // Each item's slot and origin.
   predicted_at: List<Size>,  // For each construct, the last position where its rules were begun.
 }
@@ -33,7 +49,7 @@ pub type Filled = accepted(Chart) | rejected(Size)
 
 // Returns the chart, or the index of the first token that no surroundings could explain.
 pub fn fill(tables: Tables, tokens: [Str]) -> Filled {
-  var filler = Filler { predicted_at: List.filled(tables.texts.size, 0) }
+  var filler = Filler { end: tokens.size, predicted_at: List.filled(tables.texts.size, 0) }
   for at, token in tokens {
     filler.next_token = tables.grammar.token_numbers.get(token)
     if at == 0 { filler.begin_everywhere(tables) } else { filler.step(tables) }
@@ -41,6 +57,7 @@ pub fn fill(tables: Tables, tokens: [Str]) -> Filled {
     filler.chart.index_waiters()
   }
 
+  filler.step(tables)
   :accepted(take filler.chart)
 }
 
@@ -48,7 +65,7 @@ pub fn fill(tables: Tables, tokens: [Str]) -> Filled {
 fn Filler.begin_everywhere(edit self, tables: Tables) {
   for number, slot in tables.slots {
     if slot.next is none { continue }
-    @chart.items.push(Item { slot: number, origin: 0 })
+    @chart.items.push(Item { slot: number, origin: 0, cost: slot.tokens_before, link: :begun })
     @await_next(tables, @chart.items.size - 1)
   }
 }
@@ -58,12 +75,21 @@ fn Filler.step(edit self, tables: Tables) {
   var id = @chart.items.size
   @position += 1
   @known.clear()
-  for previous in replace(edit @scanned, []) { @advance(previous) }
+  for previous in replace(edit @scanned, []) { @advance(tables, previous, :token(previous), 0) }
 
-  while id < @chart.items.size {
-    @follow(tables, id)
-    id += 1
+  loop {
+    while id < @chart.items.size {
+      if @position == @end { @cut_off(tables, id) } else { @follow(tables, id) }
+      id += 1
+    }
+
+    @add(@costly.pop(is_cheaper) else break)
   }
+}
+
+// Completes an item at the end of the fragment, however much of its rule is left.
+fn Filler.cut_off(edit self, tables: Tables, id: Size) {
+  if @chart.items[id].origin == 0 { @chart.roots.push(id) } else { @complete(tables, id) }
 }
 
 fn Filler.follow(edit self, tables: Tables, id: Size) {
@@ -74,11 +100,11 @@ fn Filler.follow(edit self, tables: Tables, id: Size) {
     some(:token(_)) => {}
     some(:construct(construct)) => {
       @predict(tables, construct)
-      if tables.can_be_empty(construct) { @advance(id) }
+      if tables.can_be_empty(construct) { @advance(tables, id, :empty(id), 0) }
     }
 
     // An empty construct isn't completed, since its waiters have stepped over it, just above.
-    none => if item.origin < @position { @complete(slot.head, item.origin) }
+    none => if item.origin < @position { @complete(tables, id) }
   }
 }
 
@@ -94,19 +120,34 @@ fn Filler.await_next(edit self, tables: Tables, id: Size) {
 fn Filler.predict(edit self, tables: Tables, construct: Size) {
   if @predicted_at[construct] == @position { return }
   @predicted_at[construct] = @position
-  for slot in tables.first_slots[construct] { @chart.items.push(Item { slot, origin: @position }) }
+  for slot in tables.first_slots[construct] {
+    @chart.items.push(Item { slot, origin: @position, cost: 0, link: :begun })
+  }
 }
 
-fn Filler.complete(edit self, construct: Size, origin: Size) {
-  (from, to) = @chart.waiters_for(construct, origin)
-  for at in from..to { @advance(@chart.waiters[at].item) }
+fn Filler.complete(edit self, tables: Tables, child: Size) {
+  item = @chart.items[child]
+  (from, to) = @chart.waiters_for(tables.slots[item.slot].head, item.origin)
+  for at in from..to {
+    previous = @chart.waiters[at].item
+    @advance(tables, previous, :construct(previous, child), item.cost)
+  }
 }
 
-// Adds the item that's one symbol further on than `previous`.
-fn Filler.advance(edit self, previous: Size) {
-  item = Item { ..@chart.items[previous], slot: @chart.items[previous].slot + 1 }
+// Offers the item that's one symbol further on than `previous`.
+fn Filler.advance(edit self, tables: Tables, previous: Size, link: Link, child_cost: Size) {
+  before = @chart.items[previous]
+  slot = before.slot + 1
+  cut_cost = if @position == @end { tables.slots[slot].tokens_after } else { 0 }
+  item = Item { slot, origin: before.origin, cost: before.cost + child_cost + cut_cost, link }
+  if item.cost == 0 { @add(item) } else { @costly.push(item, is_cheaper) }
+}
+
+fn Filler.add(edit self, item: Item) {
   if @known.add((item.slot, item.origin)) { @chart.items.push(item) }
 }
+
+fn is_cheaper(a: Item, b: Item) -> Bool { a.cost < b.cost }
 
 // Ends a position, by putting its waiters in order.
 fn Chart.index_waiters(edit self) {

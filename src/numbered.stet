@@ -8,6 +8,7 @@ pub data Production { head: Size, body: List<Part> }
 pub data Numbered {
   productions: List<Production>,  // One for each rule, in the same order.
   construct_names: List<Text>,
+  token_names: List<Text>,
   token_numbers: Map<Text, Size>,
   start: Size,
 }
@@ -32,6 +33,7 @@ pub fn Numbered.new(rules: [Rule], start: Str) -> Numbered fails GrammarError {
   Numbered {
     productions,
     construct_names: construct_numbers.keys(),
+    token_names: token_numbers.keys(),
     token_numbers,
     start: defined_number(construct_numbers, start),
   }

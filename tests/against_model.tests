@@ -1,16 +1,24 @@
-import midparse { Grammar, Rule }
+import midparse { Grammar, Reading }
 import random
 import ./model
 import ./samples
 
 fn expect_agreement(grammar: Grammar, tokens: [Str]) {
   match grammar.parse(tokens) {
-    :accepted => expect model.fewest_around(grammar.rules, grammar.start, tokens) is not none
+    :accepted(reading) => expect_right_reading(grammar, tokens, reading)
     :rejected(rejection) => {
-      expect model.fewest_around(grammar.rules, grammar.start, tokens[..rejection.at]) is not none
+      expect_right_reading(grammar, tokens[..rejection.at], rejection.before)
       expect model.fewest_around(grammar.rules, grammar.start, tokens[..rejection.at + 1]) is none
     }
   }
+}
+
+fn expect_right_reading(grammar: Grammar, tokens: [Str], reading: Reading) {
+  around = reading.prefix.size + reading.suffix.size
+  expect model.fewest_around(grammar.rules, grammar.start, tokens) == around
+
+  document = reading.prefix + tokens.map(token => Text(token)) + reading.suffix
+  expect model.fewest_around(grammar.rules, grammar.start, document) == 0
 }
 
 test "random grammars and fragments get the model's answers" (seed: u64) {
@@ -24,7 +32,7 @@ test "random grammars and fragments get the model's answers" (seed: u64) {
   grammar = Grammar.new(rules, "s")
   for _ in 0..6 {
     fragment = samples.random_fragment(edit rng, rules, 6)
-    expect_agreement(grammar, fragment.map(token => token[..]))
+    expect_agreement(grammar, fragment)
   }
 }
 

@@ -1,0 +1,104 @@
+// Turns a chart into a whole document that has the fragment in it, with that document's derivation.
+
+import ./chart { Chart, Item }
+import ./numbered { Part }
+import ./shortest { Place }
+import ./tables { Tables }
+
+// `steps` lists the rules of the document's tree, with parents first and then from left to right.
+pub data Example { steps: List<Size> = [], prefix: List<Text> = [], suffix: List<Text> = [] }
+
+// The work is kept in a list and not done by recursion, since a fragment can nest to any depth.
+type Task =
+  | match_of(Size)  // Write an item's rule, and what it has matched so far.
+  | opening(Place)  // Write a rule, and the shortest text for its symbols before this place.
+  | shortest(Part)
+  | fragment_token
+
+type Writer {
+  example: Example = Example {},
+  tasks: List<Task> = [],  // The last is done first, so they're pushed from right to left.
+  is_in_prefix: Bool = true,
+}
+
+// Returns an example with the fewest tokens. That's a shortest document if the fragment is empty.
+pub fn cheapest(tables: Tables, chart: Chart) -> Example {
+  var writer = Writer {}
+  match chart.roots.min_by(root => total_cost(tables, chart.items[root])) {
+    some(root) => writer.plan_document(tables, chart, root)
+    none => writer.tasks.push(:shortest(:construct(tables.grammar.start)))
+  }
+
+  while writer.tasks.pop() is some(task) {
+    match task {
+      :match_of(id) => writer.plan_match(tables, chart, id)
+      :opening(place) => writer.open(tables, place)
+      :shortest(part) => writer.write_shortest(tables, part)
+      :fragment_token => writer.is_in_prefix = false
+    }
+  }
+
+  take writer.example
+}
+
+fn total_cost(tables: Tables, root: Item) -> Size {
+  root.cost + tables.context(tables.slots[root.slot].head).tokens
+}
+
+// Plans the root item, inside the constructs of its shortest context.
+fn Writer.plan_document(edit self, tables: Tables, chart: Chart, root: Size) {
+  var construct = tables.slots[chart.items[root].slot].head, parents = List<Place>()
+  while tables.context(construct).parent is some(place) {
+    parents.push(place)
+    construct = tables.grammar.productions[place.rule].head
+  }
+
+  for place in reverse parents { @plan_shortest(tables.body(place.rule)[place.dot + 1..]) }
+  @plan_whole(tables, chart, root)
+  for place in parents { @tasks.push(:opening(place)) }
+}
+
+// Plans an item's match, and the rest of its rule if the fragment's end cut it off.
+fn Writer.plan_whole(edit self, tables: Tables, chart: Chart, id: Size) {
+  place = tables.slots[chart.items[id].slot].place
+  @plan_shortest(tables.body(place.rule)[place.dot..])
+  @tasks.push(:match_of(id))
+}
+
+fn Writer.plan_match(edit self, tables: Tables, chart: Chart, id: Size) {
+  item = chart.items[id]
+  place = tables.slots[item.slot].place
+  match item.link {
+    :begun => @tasks.push(:opening(place))
+    :token(previous) => @tasks.extend([:fragment_token, :match_of(previous)])
+    :empty(previous) => {
+      @tasks.extend([:shortest(tables.body(place.rule)[place.dot - 1]), :match_of(previous)])
+    }
+    :construct(previous, child) => {
+      @plan_whole(tables, chart, child)
+      @tasks.push(:match_of(previous))
+    }
+  }
+}
+
+fn Writer.plan_shortest(edit self, parts: [Part]) {
+  for part in reverse parts { @tasks.push(:shortest(part)) }
+}
+
+fn Writer.open(edit self, tables: Tables, place: Place) {
+  @example.steps.push(place.rule)
+  @plan_shortest(tables.body(place.rule)[..place.dot])
+}
+
+fn Writer.write_shortest(edit self, tables: Tables, part: Part) {
+  match part {
+    :token(token) => {
+      edit side = if @is_in_prefix { @example.prefix } else { @example.suffix }
+      side.push(tables.grammar.token_names[token])
+    }
+    :construct(construct) => {
+      rule = shortest.text_of(construct, tables.texts).rule
+      @open(tables, Place { rule, dot: tables.body(rule).size })
+    }
+  }
+}
