@@ -4,16 +4,21 @@ pub module
 
 import scan
 import ./src/chart
+import ./src/cutting
 import ./src/derivation
 import ./src/example { Example }
 import ./src/notation
 import ./src/numbered { Numbered }
+import ./src/reading
 import ./src/rules
 import ./src/tables { Tables }
 
 pub type Symbol = rules.Symbol
 pub type Rule = rules.Rule
 pub type GrammarError = rules.GrammarError
+pub type Reading = reading.Reading
+pub type Node = reading.Node
+pub type Child = reading.Child
 
 // Says what's wrong with a grammar's text, and at which line and column.
 pub type NotationError = scan.ParseError
@@ -24,10 +29,6 @@ pub const default_max_tree_size: u32 = 1_000_000
 pub type Grammar { pub readonly rules: List<Rule>, pub readonly start: Text, tables: Tables }
 
 pub type Outcome = accepted(Reading) | rejected(Rejection)
-
-// One way to understand a fragment. The prefix, the fragment and the suffix form a valid document,
-// and no document has fewer tokens around the fragment.
-pub data Reading { prefix: List<Text>, suffix: List<Text> }
 
 // `at` is the index of the first token that no surroundings could explain, and `before` is a
 // reading of the tokens before it.
@@ -78,23 +79,21 @@ pub fn Grammar.parse(self, tokens: [Str]) -> Outcome {
   }
 }
 
-// The reading's prefix, these tokens and its suffix form a valid document.
+// The reading is of these tokens, and its prefix and suffix make them a valid document.
 pub spec fn Grammar.surrounds(self, found: Reading, tokens: [Str]) -> Bool {
-  derivation.is_document(
-    @rules,
-    @start,
-    found.prefix + tokens.map(token => Text(token)) + found.suffix,
-  )
+  found.tokens == tokens.map(token => Text(token))
+    and derivation.is_document(@rules, @start, found.prefix + found.tokens + found.suffix)
 }
 
-fn Grammar.read(self, filled: chart.Chart, tokens: [Str]) -> Reading {
-  claim @surrounds(result, tokens)
+fn Grammar.read(self, filled: chart.Chart, fragment: [Str]) -> Reading {
+  claim @surrounds(result, fragment)
 
   Example { steps, prefix, suffix } = example.cheapest(@tables, filled)
-  document = prefix + tokens.map(token => Text(token)) + suffix
-  if not derivation.is_derivation(@rules, @start, steps, document) {
+  tokens = fragment.map(token => Text(token))
+  if not derivation.is_derivation(@rules, @start, steps, prefix + tokens + suffix) {
     panic("the parser's derivation is of its example")
   }
 
-  Reading { prefix, suffix }
+  nodes = cutting.cut(@rules, steps, prefix.size, tokens.size)
+  Reading { nodes, prefix, tokens, suffix }
 }

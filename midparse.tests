@@ -18,6 +18,46 @@ fn around(grammar: Str, fragment: Str) -> (Text, Text) {
   (found.prefix.join(" "), found.suffix.join(" "))
 }
 
+fn outline(grammar: Str, fragment: Str) -> Text { "{read(grammar, fragment)}" }
+
+test "a reading has complete subtrees, between the rules that are open on either side" {
+  found = read(samples.json, "number ] , string : \{ } , string :")
+  expect "{found}"
+    == `members(... members(... members(... member(... value(... array(... `
+      + `items(value("number")) "]")))) "," member("string" ":" value(object("{" "}")))) `
+      + `"," member("string" ":" ...) ...)`
+
+  expect found.open_left().map(id => found.nodes[id].name)
+    == ["members", "members", "members", "member", "value", "array"]
+  expect found.open_right().map(id => found.nodes[id].name) == ["members", "member"]
+
+  complete = found.complete_subtrees().map(id => found.nodes[id])
+  expect complete.map(node => (node.name, node.start, node.end))
+    == [("items", 0, 1), ("member", 3, 7)]
+}
+
+test "an open rule says which of its symbols are missing" {
+  found = read(samples.json, ":")
+  expect found.nodes.size == 1 and found.complete_subtrees().is_empty()
+  expect found.nodes[0].missing_before == [:token("string")]
+  expect found.nodes[0].children == [:token(0)]
+  expect found.nodes[0].missing_after == [:construct("value")]
+}
+
+test "the root is the smallest construct that holds the fragment" {
+  expect outline(samples.json, "[ ]") == `array("[" "]")`
+  expect outline(samples.arithmetic, "n") == `factor("n")`
+  expect read(samples.json, "[ ]").complete_subtrees() == [0]
+  expect outline(samples.json, "") == "" and read(samples.json, "").complete_subtrees().is_empty()
+}
+
+test "an empty construct at the edge belongs to a parent that's complete on that side" {
+  expect outline(`s = e "a" e "b" e  e = f f  f =`, "a b")
+    == `s(e(f() f()) "a" e(f() f()) "b" e(f() f()))`
+  expect outline(`s = "x" e "a" e "y"  e =`, "a") == `s(... "a" ...)`
+  expect outline(`s = e t e  t = "x" "a"  e =`, "a") == `t(... "a")`
+}
+
 test "the example has the fewest tokens that make a document" {
   expect around(samples.arithmetic, "n ) * ( n +") == ("(", "n )")
   expect around(samples.arithmetic, "n + n") == ("", "")

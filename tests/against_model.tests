@@ -1,6 +1,7 @@
 import midparse { Grammar, Reading }
 import random
 import ./model
+import ./readings_model
 import ./samples
 
 fn expect_agreement(grammar: Grammar, tokens: [Str]) {
@@ -19,6 +20,35 @@ fn expect_right_reading(grammar: Grammar, tokens: [Str], reading: Reading) {
 
   document = reading.prefix + tokens.map(token => Text(token)) + reading.suffix
   expect model.fewest_around(grammar.rules, grammar.start, document) == 0
+
+  if tokens.is_empty() {
+    expect reading.nodes.is_empty()
+    return
+  }
+
+  (from, to) = (reading.prefix.size, reading.prefix.size + tokens.size)
+  expect readings_model.is_reading(
+    grammar.rules,
+    grammar.start,
+    document,
+    from,
+    to,
+    written(reading, 0),
+  )
+}
+
+// Writes everything about a node, in the model's notation.
+fn written(reading: Reading, id: Size) -> Text {
+  node = reading.nodes[id]
+  children = node.children.map(child => match child {
+    :token(at) => "{reading.tokens[at]}@{at}"
+    :node(inner) => written(reading, inner)
+  })
+
+  words =
+    node.missing_before.map(each => "{each}") + children + node.missing_after.map(each => "{each}")
+  open = (node.is_open_left, node.is_open_right)
+  readings_model.notation(node.name, node.rule, (node.start, node.end), open, words)
 }
 
 test "random grammars and fragments get the model's answers" (seed: u64) {

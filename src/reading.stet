@@ -1,0 +1,105 @@
+// What a fragment was understood to be.
+
+import ./rules { Symbol }
+
+// One way to understand a fragment.
+pub data Reading {
+  // A tree whose root, at 0, is the smallest construct that holds the whole fragment. A parent
+  // comes before its children. The empty fragment has no nodes.
+  nodes: List<Node>,
+
+  // These three form a valid document, and no document has fewer tokens around the fragment.
+  prefix: List<Text>,
+  tokens: List<Text>,
+  suffix: List<Text>,
+}
+
+// A construct that's wholly or partly in the fragment.
+pub data Node {
+  name: Text,
+  rule: Size,  // An index into the grammar's rules.
+
+  // The fragment's tokens that it covers, not counting `end`.
+  start: Size,
+  end: Size,
+
+  // It's open on a side if it has tokens beyond that edge of the fragment.
+  is_open_left: Bool,
+  is_open_right: Bool,
+
+  // These three line up with the rule's body. An open node may have no missing symbols, since its
+  // first or last child can be what's cut off.
+  missing_before: List<Symbol>,
+  children: List<Child>,
+  missing_after: List<Symbol>,
+}
+
+// An index into a reading's `tokens` or its `nodes`.
+pub type Child = token(Size) | node(Size)
+
+pub fn Node.is_complete(self) -> Bool { not @is_open_left and not @is_open_right }
+
+// Returns the nodes that the fragment's start cuts through, from the outermost in.
+pub fn Reading.open_left(self) -> List<Size> { @nodes_where(node => node.is_open_left) }
+
+// Returns the nodes that the fragment's end cuts through, from the outermost in.
+pub fn Reading.open_right(self) -> List<Size> { @nodes_where(node => node.is_open_right) }
+
+// Returns the complete nodes that aren't inside another complete one, from left to right.
+pub fn Reading.complete_subtrees(self) -> List<Size> {
+  var found = List<Size>(), pending = @root_as_list()
+  while pending.pop() is some(child) {
+    :node(id) = child else continue
+    if @nodes[id].is_complete() {
+      found.push(id)
+    } else {
+      pending.append(@nodes[id].children.reversed())
+    }
+  }
+
+  found
+}
+
+// Writes the tree on one line, with dots on each open side, as in `sum(... "+" product("n"))`.
+Reading is Shown {
+  fn text(self) -> Text {
+    var out = "", pending = @root_as_list().map(root => Piece.child(root))
+    while pending.pop() is some(piece) {
+      match piece {
+        :child(:token(at)) => add_word(edit out, "{Symbol.token(@tokens[at])}")
+        :child(:node(id)) => {
+          add_word(edit out, "{@nodes[id].name}(")
+          if @nodes[id].is_open_left { add_word(edit out, "...") }
+          pending.push(:end_of(id))
+          for child in reverse @nodes[id].children { pending.push(:child(child)) }
+        }
+        :end_of(id) => {
+          if @nodes[id].is_open_right { add_word(edit out, "...") }
+          out.add(")")
+        }
+      }
+    }
+
+    out
+  }
+}
+
+type Piece = child(Child) | end_of(Size)
+
+fn add_word(edit out: Text, word: Str) {
+  if not out.is_empty() and not out.ends_with("(") { out.add(" ") }
+  out.add(word)
+}
+
+fn Reading.root_as_list(self) -> List<Child> {
+  if @nodes.is_empty() { [] } else { [:node(0)] }
+}
+
+fn Reading.nodes_where(self, is_wanted: fn(Node) -> Bool) -> List<Size> {
+  var found = List<Size>()
+  for id, node in @nodes {
+    if is_wanted(node) { found.push(id) }
+  }
+
+  found
+}
