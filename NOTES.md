@@ -17,3 +17,4 @@
 - A token that the grammar doesn't have is rejected like any other that can't be explained.
 - The empty fragment is always accepted. Its prefix is a shortest document, and its suffix is empty.
 - A construct that matches no tokens is in a reading, with its whole subtree, unless it's at an edge of the fragment where its parent is open.
+- A rule that's written twice is two rules, so a fragment that uses it has other readings.

@@ -88,12 +88,14 @@ pub spec fn Grammar.surrounds(self, found: Reading, tokens: [Str]) -> Bool {
 fn Grammar.read(self, filled: chart.Chart, fragment: [Str]) -> Reading {
   claim @surrounds(result, fragment)
 
-  Example { steps, prefix, suffix } = example.cheapest(@tables, filled)
+  Example { steps, prefix, suffix, has_other_matches } = example.cheapest(@tables, filled)
   tokens = fragment.map(token => Text(token))
   if not derivation.is_derivation(@rules, @start, steps, prefix + tokens + suffix) {
     panic("the parser's derivation is of its example")
   }
 
   nodes = cutting.cut(@rules, steps, prefix.size, tokens.size)
-  Reading { nodes, prefix, tokens, suffix }
+  has_others = has_other_matches
+    or nodes.any(node => @tables.empties.has_alternative(@tables.grammar, node, tokens.size))
+  Reading { nodes, has_others, prefix, tokens, suffix }
 }

@@ -58,6 +58,33 @@ test "an empty construct at the edge belongs to a parent that's complete on that
   expect outline(`s = e t e  t = "x" "a"  e =`, "a") == `t(... "a")`
 }
 
+fn has_others(grammar: Str, fragment: Str) -> Bool { read(grammar, fragment).has_others }
+
+test "an ambiguous grammar gives other readings only where it's ambiguous" {
+  grammar = `s = "(" e ")"  e = e "-" e | "n"`
+  expect not has_others(grammar, "( n - n )")
+  expect has_others(grammar, "( n - n - n )")
+}
+
+test "other surroundings count only if they change the reading" {
+  expect not has_others(samples.json, "[ number , number ]")
+  expect not has_others(samples.json, ": number")
+  expect has_others(samples.json, ",")
+  expect has_others(samples.arithmetic, "n + n")  // It could go on with "* n".
+}
+
+test "a cycle or an empty construct can give other readings" {
+  expect has_others(`s = "(" t ")"  t = t | "a"`, "( a )")
+  expect has_others(`s = "a" e "b"  e = f | g  f =  g =`, "a b")
+  expect has_others(`s = "a" | "a"`, "a")
+
+  // The "-" could be just outside the fragment, unless it could never be finished.
+  expect has_others(`s = sign "n"  sign = | "-"`, "n")
+  expect has_others(`s = "n" sign  sign = minus  minus = | "-"`, "n")
+  expect not has_others(`s = sign "n"  sign = | "-" t  t = t`, "n")
+  expect not has_others(`s = "(" sign "n"  sign = | "-"`, "( n")
+}
+
 test "the example has the fewest tokens that make a document" {
   expect around(samples.arithmetic, "n ) * ( n +") == ("(", "n )")
   expect around(samples.arithmetic, "n + n") == ("", "")

@@ -10,7 +10,15 @@
 
 import ./tables { Tables }
 
-pub data Item { slot: Size, origin: Size, cost: Size, link: Link }
+pub data Item {
+  slot: Size,
+  origin: Size,
+  cost: Size,
+  link: Link,
+
+  // Only one link is kept. If no item in a match had a second, then that match is the only one.
+  has_other_links: Bool = false,
+}
 
 // How an item came about. `previous` is the item for the same rule, one symbol earlier.
 pub type Link =
@@ -41,7 +49,7 @@ type Filler {
   next_token: Size? = none,  // This is none for a token that the grammar doesn't have.
   scanned: List<Size> = [],  // The items that next_token continues.
   costly: Heap<Item> = Heap(),  // Items that wait their turn, in case a cheaper match turns up.
-  known: Set<(Size, Size)> = Set(),  // Each item's slot and origin.
+  known: Map<(Size, Size), Size> = Map(),  // The items, by slot and origin.
   predicted_at: List<Size>,  // For each construct, the last position where its rules were begun.
 }
 
@@ -144,7 +152,9 @@ fn Filler.advance(edit self, tables: Tables, previous: Size, link: Link, child_c
 }
 
 fn Filler.add(edit self, item: Item) {
-  if @known.add((item.slot, item.origin)) { @chart.items.push(item) }
+  new_id = @chart.items.size
+  id = @known.get_or_insert((item.slot, item.origin), new_id)
+  if id == new_id { @chart.items.push(item) } else { @chart.items[id].has_other_links = true }
 }
 
 fn is_cheaper(a: Item, b: Item) -> Bool { a.cost < b.cost }

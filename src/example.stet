@@ -5,8 +5,15 @@ import ./numbered { Part }
 import ./shortest { Place }
 import ./tables { Tables }
 
-// `steps` lists the rules of the document's tree, with parents first and then from left to right.
-pub data Example { steps: List<Size> = [], prefix: List<Text> = [], suffix: List<Text> = [] }
+pub data Example {
+  // The rules of the document's tree, with parents first and then from left to right.
+  steps: List<Size> = [],
+  prefix: List<Text> = [],
+  suffix: List<Text> = [],
+
+  // Whether the chart has another way to match the fragment's tokens.
+  has_other_matches: Bool,
+}
 
 // The work is kept in a list and not done by recursion, since a fragment can nest to any depth.
 type Task =
@@ -16,14 +23,14 @@ type Task =
   | fragment_token
 
 type Writer {
-  example: Example = Example {},
+  example: Example,
   tasks: List<Task> = [],  // The last is done first, so they're pushed from right to left.
   is_in_prefix: Bool = true,
 }
 
 // Returns an example with the fewest tokens. That's a shortest document if the fragment is empty.
 pub fn cheapest(tables: Tables, chart: Chart) -> Example {
-  var writer = Writer {}
+  var writer = Writer { example: Example { has_other_matches: chart.roots.size > 1 } }
   match chart.roots.min_by(root => total_cost(tables, chart.items[root])) {
     some(root) => writer.plan_document(tables, chart, root)
     none => writer.tasks.push(:shortest(:construct(tables.grammar.start)))
@@ -68,6 +75,8 @@ fn Writer.plan_whole(edit self, tables: Tables, chart: Chart, id: Size) {
 fn Writer.plan_match(edit self, tables: Tables, chart: Chart, id: Size) {
   item = chart.items[id]
   place = tables.slots[item.slot].place
+  if item.has_other_links { @example.has_other_matches = true }
+
   match item.link {
     :begun => @tasks.push(:opening(place))
     :token(previous) => @tasks.extend([:fragment_token, :match_of(previous)])

@@ -8,6 +8,9 @@ pub data Reading {
   // comes before its children. The empty fragment has no nodes.
   nodes: List<Node>,
 
+  // Whether any document, or another parse of this one, would give the fragment different nodes.
+  has_others: Bool,
+
   // These three form a valid document, and no document has fewer tokens around the fragment.
   prefix: List<Text>,
   tokens: List<Text>,

@@ -1,5 +1,6 @@
 // What the parser needs to know about a grammar, worked out once.
 
+import ./empties { Empties }
 import ./numbered { Numbered, Part }
 import ./rules { GrammarError }
 import ./shortest { Context, Place, Shortest }
@@ -20,6 +21,7 @@ pub data Slot {
 pub data Tables {
   grammar: Numbered,
   slots: List<Slot>,
+  empties: Empties,
 
   // These have an entry for each construct.
   texts: List<Shortest?>,
@@ -46,7 +48,8 @@ pub fn Tables.new(take grammar: Numbered, max_tree_size: u32) -> Tables fails Gr
     }
   }
 
-  Tables { grammar, slots, texts, contexts, first_slots }
+  empties = Empties.new(grammar, texts)
+  Tables { grammar, slots, empties, texts, contexts, first_slots }
 }
 
 pub fn Tables.body(self, rule: Size) -> [Part] { @grammar.productions[rule].body }

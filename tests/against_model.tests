@@ -22,9 +22,11 @@ fn expect_right_reading(grammar: Grammar, tokens: [Str], reading: Reading) {
   expect model.fewest_around(grammar.rules, grammar.start, document) == 0
 
   if tokens.is_empty() {
-    expect reading.nodes.is_empty()
+    expect reading.nodes.is_empty() and not reading.has_others
     return
   }
+
+  expect reading.has_others == readings_model.has_several(grammar.rules, grammar.start, tokens)
 
   (from, to) = (reading.prefix.size, reading.prefix.size + tokens.size)
   expect readings_model.is_reading(

@@ -11,6 +11,29 @@ import midparse { Rule, Symbol }
 type World { rules: [Rule], last: Int, from: Int, to: Int, wanted: Str, trees: Trees = Map() }
 type Trees = Map<(Symbol, Int, Int), List<Text>>
 
+// Returns whether the fragment has more than one reading, over all documents.
+pub fn has_several(rules: [Rule], start: Str, tokens: [Str]) -> Bool {
+  last = tokens.size + 2
+  var world = World { rules, last, from: 1, to: last - 1, wanted: "" }
+  for at, token in tokens { world.add_token(token, at + 1, at + 2) }
+
+  // The first point stands for anywhere before the fragment, and the last for anywhere after it.
+  for rule in rules {
+    for symbol in rule.body {
+      :token(name) = symbol else continue
+      for (a, b) in [(0, 0), (0, 1), (last - 1, last), (last, last)] { world.add_token(name, a, b) }
+    }
+  }
+
+  world.grow()
+  var found = Set<Text>()
+  for a in [0, 1] {
+    for b in [last - 1, last] { found.extend(world.trees_of(:construct(start), a, b)) }
+  }
+
+  found.size > 1
+}
+
 // Returns whether some parse of this one document gives that reading of its tokens in from..to.
 pub fn is_reading(
   rules: [Rule],
