@@ -85,6 +85,13 @@ test "a cycle or an empty construct can give other readings" {
   expect not has_others(`s = "(" sign "n"  sign = | "-"`, "( n")
 }
 
+test "a choice in the middle of a right-recursive list isn't lost" {
+  grammar = `s = "(" list ")"  list = "a" rest | "b" rest | "b" "b" rest  rest = | list`
+  expect not has_others(grammar, "( a a b a a )")
+  expect has_others(grammar, "( a a b b a a )")
+  expect outline(grammar, "a b a") == `list("a" rest(list("b" rest(list("a" rest())))))`
+}
+
 test "the example has the fewest tokens that make a document" {
   expect around(samples.arithmetic, "n ) * ( n +") == ("(", "n )")
   expect around(samples.arithmetic, "n + n") == ("", "")

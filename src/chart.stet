@@ -26,9 +26,15 @@ pub type Link =
   | token(previous: Size)
   | empty(previous: Size)
   | construct(previous: Size, child: Size)
+  | chain(previous: Size, innermost: Size)  // The items between these two were never made.
 
 // An item whose next symbol is this construct.
-data Waiter { construct: Size, item: Size }
+//
+// If it's the construct's only waiter, and needs nothing after it, then completing the construct
+// can only complete it in turn, and so on up a chain. `chain_top` is that chain's last waiter.
+// Going straight there is Leo's shortcut, without which a right-recursive list takes quadratic
+// time.
+data Waiter { construct: Size, item: Size, chain_top: Size? = none }
 
 pub type Chart {
   pub readonly items: List<Item> = [],
@@ -60,9 +66,13 @@ pub fn fill(tables: Tables, tokens: [Str]) -> Filled {
   var filler = Filler { end: tokens.size, predicted_at: List.filled(tables.texts.size, 0) }
   for at, token in tokens {
     filler.next_token = tables.grammar.token_numbers.get(token)
+    first_item = filler.chart.items.size
     if at == 0 { filler.begin_everywhere(tables) } else { filler.step(tables) }
     if filler.scanned.is_empty() { return :rejected(at) }
     filler.chart.index_waiters()
+
+    // Chains stop short of position 0. Its waiters weren't predicted, so they could form a cycle.
+    if at > 0 { filler.chart.find_chains(tables, at, first_item) }
   }
 
   filler.step(tables)
@@ -137,8 +147,11 @@ fn Filler.complete(edit self, tables: Tables, child: Size) {
   item = @chart.items[child]
   (from, to) = @chart.waiters_for(tables.slots[item.slot].head, item.origin)
   for at in from..to {
-    previous = @chart.waiters[at].item
-    @advance(tables, previous, :construct(previous, child), item.cost)
+    waiter = @chart.waiters[at]
+    match waiter.chain_top {
+      some(top) => @advance(tables, top, :chain(top, child), item.cost)
+      none => @advance(tables, waiter.item, :construct(waiter.item, child), item.cost)
+    }
   }
 }
 
@@ -164,6 +177,34 @@ fn Chart.index_waiters(edit self) {
   from = @waiter_starts[@waiter_starts.size - 1]
   @waiters[from..].sort_by(waiter => waiter.construct)
   @waiter_starts.push(@waiters.size)
+}
+
+// Sets `chain_top` for a position's waiters. An item always comes after the waiter that predicted
+// its rule, so the rest of its chain is already known.
+fn Chart.find_chains(edit self, tables: Tables, position: Size, first_item: Size) {
+  for id in first_item..@items.size {
+    item = @items[id]
+    slot = tables.slots[item.slot]
+    some(:construct(construct)) = slot.next else continue
+    if tables.slots[item.slot + 1].next is not none { continue }
+
+    at = @only_waiter(construct, position) else continue
+    above = @only_waiter(slot.head, item.origin)
+    @waiters[at].chain_top =
+      (if above is some(outer) { @waiters[outer].chain_top } else { none }) else id
+  }
+}
+
+// Returns the waiter that's next above this item in a chain.
+pub fn Chart.next_in_chain(self, tables: Tables, id: Size) -> Size {
+  item = @items[id]
+  at = @only_waiter(tables.slots[item.slot].head, item.origin) else panic("the item is in a chain")
+  @waiters[at].item
+}
+
+fn Chart.only_waiter(self, construct: Size, position: Size) -> Size? {
+  (from, to) = @waiters_for(construct, position)
+  if to - from == 1 { from } else { none }
 }
 
 // Returns the range of `waiters` that wait for this construct at this position.

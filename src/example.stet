@@ -87,6 +87,14 @@ fn Writer.plan_match(edit self, tables: Tables, chart: Chart, id: Size) {
       @plan_whole(tables, chart, child)
       @tasks.push(:match_of(previous))
     }
+    :chain(previous, innermost) => {
+      @plan_whole(tables, chart, innermost)
+      var inner = innermost
+      while inner != previous {
+        inner = chart.next_in_chain(tables, inner)
+        @tasks.push(:match_of(inner))
+      }
+    }
   }
 }
 

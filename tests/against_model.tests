@@ -77,3 +77,17 @@ test "every short fragment of arithmetic gets the model's answer" {
     }
   }
 }
+
+// These are small versions of the fragments in test/large.stet.
+test "lists that recurse in each way get the model's answers" {
+  rules = """
+    value = "n" | "[" right "]" | "(" left ")" | "<" indirect ">"
+    right = value | value "," right
+    left = value | left ";" value
+    indirect = value rest
+    rest = | indirect
+    """
+
+  fragment = each(", n , n , n ,", "; n ; n ; n ;", "< n n n n >", "[ [ [", "] ] ]", "n , n , n )")
+  expect_agreement(Grammar.from_text(rules), fragment.words().list())
+}
