@@ -2,8 +2,8 @@
 //
 // An item says that a rule has been matched from its origin to some position in the fragment. An
 // ordinary parser begins with the start symbol's rules. This one begins with every rule at every
-// slot, as though whatever comes before that slot had just been read. In the same way,
-// every item counts as complete at the end of the fragment.
+// slot, as though whatever comes before that slot had just been read. In the same way, every item
+// counts as complete at the end of the fragment.
 //
 // Skipping symbols at either edge costs the tokens that an example needs for them. At each
 // position, items are added in order of cost, so each one's link leads to its cheapest match.
@@ -139,6 +139,8 @@ fn Filler.predict(edit self, tables: Tables, construct: Size) {
   if @predicted_at[construct] == @position { return }
   @predicted_at[construct] = @position
   for slot in tables.first_slots[construct] {
+    // A construct may list thousands of words, and all but one would be stored for nothing.
+    if tables.slots[slot].next is some(:token(token)) and token != @next_token { continue }
     @chart.items.push(Item { slot, origin: @position, cost: 0, link: :begun })
   }
 }

@@ -42,6 +42,9 @@ fn main() {
   chain = List.filled_by(n, k => "s{k} = \"(\" s{k + 1} \")\"").join("\n") + " s{n} = 'x'"
   check("many rules", Grammar.from_text(chain), "( x )", (n - 1, n - 1), false)
 
+  words = "s = s word | word  word = " + List.filled_by(20_000, k => "'w{k}'").join(" | ")
+  check("many words", Grammar.from_text(words), "w7 w19999 ".repeat(2_000), (0, 0), true)
+
   :rejected(rejection) = grammar.parse(("n , ".repeat(n) + "n )").words().list())
     else fail WrongAnswer { title: "late mistake" }
 
