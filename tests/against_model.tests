@@ -55,6 +55,10 @@ fn written(reading: Reading, id: Size) -> Text {
 
 test "random grammars and fragments get the model's answers" (seed: u64) {
   var rng = random.new(seed)
+  for _ in 0..10 { try_random_grammar(edit rng) }
+}
+
+fn try_random_grammar(edit rng: random.Rng) {
   rules = samples.random_rules(edit rng)
   if model.fewest_around(rules, "s", []) is none {
     expect Grammar.new(rules, "s") fails :no_documents("s")
@@ -65,6 +69,19 @@ test "random grammars and fragments get the model's answers" (seed: u64) {
   for _ in 0..6 {
     fragment = samples.random_fragment(edit rng, rules, 6)
     expect_agreement(grammar, fragment)
+  }
+}
+
+// This needs no model, so it can try longer fragments.
+test "every piece of a generated document is accepted" (seed: u64) {
+  var rng = random.new(seed)
+  grammar = Grammar.from_text(if rng.chance(0.5) { samples.json } else { samples.arithmetic })
+  document = samples.random_document(edit rng, grammar.rules, grammar.start)
+  for from in 0..=document.size {
+    for to in from..=document.size {
+      expect grammar.parse(document[from..to]) is :accepted(reading)
+        and reading.prefix.size + reading.suffix.size <= document.size - (to - from)
+    }
   }
 }
 

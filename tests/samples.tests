@@ -47,7 +47,7 @@ pub fn random_rules(edit rng: Rng) -> List<Rule> {
 
 // Returns a random piece of a random document, with one token changed in some of them.
 pub fn random_fragment(edit rng: Rng, rules: [Rule], max_size: Size) -> List<Text> {
-  tokens = random_text(edit rng, rules, "s", 30)
+  (tokens, _) = random_text(edit rng, rules, "s", 30)
   from = rng.below(tokens.size / 2 + 1)
   var fragment = copy tokens[from..].first_items(1 + rng.below(max_size))
   if not fragment.is_empty() and rng.chance(0.3) {
@@ -57,8 +57,17 @@ pub fn random_fragment(edit rng: Rng, rules: [Rule], max_size: Size) -> List<Tex
   fragment
 }
 
-// Returns the start of a random document, which may not have ended after this many steps.
-pub fn random_text(edit rng: Rng, rules: [Rule], start: Str, steps: Size) -> List<Text> {
+// Returns a whole document of at least 12 tokens. The grammar has to have some short ones like
+// that.
+pub fn random_document(edit rng: Rng, rules: [Rule], start: Str) -> List<Text> {
+  loop {
+    (tokens, is_whole) = random_text(edit rng, rules, start, 100)
+    if is_whole and tokens.size >= 12 { return tokens }
+  }
+}
+
+// Returns the start of a random document, and whether it had ended after this many steps.
+fn random_text(edit rng: Rng, rules: [Rule], start: Str, steps: Size) -> (List<Text>, Bool) {
   var pending: List<Symbol> = [:construct(start)], tokens = List<Text>()
   for _ in 0..steps {
     match (pending.pop() else break) {
@@ -68,7 +77,7 @@ pub fn random_text(edit rng: Rng, rules: [Rule], start: Str, steps: Size) -> Lis
     }
   }
 
-  tokens
+  (tokens, pending.is_empty())
 }
 
 fn pick<T: Copy + Owned>(edit rng: Rng, items: [T]) -> T { items[rng.below(items.size)] }
