@@ -1,2 +1,64 @@
 # midparse
-Decides whether a fragment could appear somewhere inside a valid document, and recovers its complete inner structures and the constructs cut off at either edge.
+Parses a piece of a document whose beginning and end are missing, such as a search result, a diff hunk or a selection. Given a context-free grammar and the fragment's tokens, it returns a reading with an example prefix and suffix, or the first token that no surroundings could explain.
+
+Add it to a program with `stet add PATH/TO/THIS/FOLDER local/midparse`.
+
+```stet
+import local/midparse { Grammar }
+
+fn main() {
+  grammar = Grammar.from_text("""
+    sum  = term | sum "+" term
+    term = "n" | "(" sum ")"
+    """)
+
+  match grammar.parse(["n", ")", "+", "(", "n", "+"]) {
+    :accepted(reading) => {
+      Console.print("{reading}")
+      Console.print("{reading.prefix.join(" ")} ... {reading.suffix.join(" ")}")
+    }
+    :rejected(rejection) => Console.print("token {rejection.at} can't be there")
+  }
+}
+```
+```text
+sum(... sum(... term(... sum(term("n")) ")")) "+" term("(" sum(sum(term("n")) "+" ...) ...) ...)
+( ... n )
+```
+demo/main.stet explains fragments of a small language. Build it with `stet build demo/main.stet -o tmp/demo`, and try `tmp/demo 'x ; } y = ('`.
+
+## Grammars
+Any context-free grammar will do, even one that's ambiguous, left-recursive or cyclic, or has empty rules.
+- `Grammar.from_text(text)` reads definitions like those above. The first is the start symbol. Tokens go in double or single quotes, with no escapes. An alternative with nothing in it matches no tokens, and `#` starts a comment. Names have ASCII letters, digits, `_` and `-`.
+- `Grammar.new(rules, start)` takes the rules as data, such as `Rule { name: "term", body: [:token("n")] }`.
+
+Both refuse a grammar that uses an undefined name or has no documents. They also refuse one in which a construct's shortest text has a tree of over a million nodes, since examples are made of those. The argument `max_tree_size` changes that limit.
+
+The package has no lexer. Pass each token's kind, as the grammar spells it, and use the indexes in the answer to find your own tokens.
+
+## Readings
+`parse` returns a reading that needs the fewest tokens around it, so a whole document needs none.
+
+| In a Reading | What it is |
+|-|-|
+| `nodes` | A tree whose root, `nodes[0]`, is the smallest construct that holds the fragment. It's empty if the fragment is. Each Node has its `name`, `rule`, `start`, `end` and `children`, and the symbols that are `missing_before` and `missing_after` them. |
+| `complete_subtrees()` | The largest nodes that are wholly inside the fragment, from left to right, as indexes into `nodes`. |
+| `open_left()`, `open_right()` | The nodes that each edge cuts through, from the outermost in. |
+| `has_others` | Whether the fragment could have another tree, in this document or any other. That's common at the edges, since `n` could be all of a sum or just its start. |
+| `prefix`, `tokens`, `suffix` | An example document, in three parts. |
+
+A Rejection has `at`, the index of the first bad token, and `before`, a reading of the tokens before it.
+
+It uses Earley's algorithm. With a grammar like JSON's, time and memory grow in step with the fragment, and a million tokens take 0.3 to 2 seconds and 0.5 to 1.6 GB, depending on how deeply they nest. At worst, as with `e = e "+" e | "n"`, time is cubic and memory is quadratic: 1,000 tokens take 0.3 seconds, and 4,000 take 21. `parse` sets no limit of its own, so limit the size of a stranger's input.
+
+## What's proved, and what's tested
+**Checked on every call,** by a checker that's proved against the definition of a valid document. It's also proved that `parse` returns nothing that hasn't passed it. If the parser had a bug here, it would panic.
+- The prefix, the fragment and the suffix form a valid document, by the grammar's `rules`.
+- On rejection, the tokens before the reported one are an acceptable fragment.
+
+**Only tested,** against slow models, on random grammars and fragments:
+- Every contiguous piece of a valid document is accepted, so the reported token really can't be explained.
+- The reading's tree is part of a parse of the example, and no example is shorter.
+- `has_others` is true exactly when there's another reading.
+
+Reading a grammar's text, and listing a reading's complete and open nodes, are tested by examples. test/large.stet tries fragments that are 400,000 tokens long or 200,000 levels deep.

@@ -137,3 +137,15 @@ test "a grammar whose shortest document would fill memory is refused" {
   doubling = List.filled_by(80, n => "s{n} = s{n + 1} s{n + 1}").join("\n") + ` s80 = "a"`
   expect Grammar.from_text(doubling) fails GrammarError.too_large("s61")
 }
+
+fn complaint(grammar: Str) -> Text {
+  _ = Grammar.from_text(grammar, max_tree_size: 3) catch e { return "{e}" }
+  "none"
+}
+
+test complaint {
+  `s = t`           => "no rule defines t"
+  `s = "a" s`       => "the grammar has no documents, since s can never be finished"
+  `s = "a" "b" "c"` => "the shortest s has a tree that's larger than max_tree_size"
+  `s = "a" "b"`     => "none"
+}
