@@ -31,7 +31,6 @@ pub fn is_derivation(rules: [Rule], start: Text, steps: List<Size>, tokens: [Tex
   var pending: List<Symbol> = [:construct(start)]  // The leftmost symbol is last.
   var steps_done: Size = 0, tokens_done: Size = 0
   while not pending.is_empty() {
-    invariant steps_done <= steps.size and tokens_done <= tokens.size
     invariant derives(rules, [:construct(start)], steps, tokens)
       == derives(rules, pending.reversed(), steps[steps_done..], tokens[tokens_done..])
     decreases (steps.size - steps_done, pending.size)
