@@ -4,6 +4,7 @@
 - **When are two readings different?** SPEC.md doesn't say. Here a reading is the smallest construct that holds the whole fragment, without the parts that lie outside the fragment. Two readings differ if those trees do, or if a construct is cut off in one and complete in the other. Different surroundings alone don't make another reading. So `a + b` usually has others, since it could be the start of `a + b * c`.
 - **Which reading is returned?** One that needs the fewest tokens around it. So a whole document is read as itself.
 - **What if a grammar has no documents?** Not even the empty fragment would be acceptable, so a rejection couldn't keep rule 3. Such a grammar is refused.
+- **What if an example couldn't fit in memory?** Forty rules that each double the last need a trillion tokens. SPEC.md gives no limit, so no fragment is refused for this. The grammar is, when it's made, by a limit that the caller can raise (`max_tree_size`).
 
 ## Rules that must always hold
 1. Every contiguous piece of a valid document is accepted.
