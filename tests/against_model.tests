@@ -1,5 +1,6 @@
 import midparse { Grammar, Reading }
 import random
+import ./lists_model
 import ./model
 import ./readings_model
 import ./samples
@@ -21,6 +22,7 @@ fn expect_right_reading(grammar: Grammar, tokens: [Str], reading: Reading) {
   document = reading.prefix + tokens.map(token => Text(token)) + reading.suffix
   expect model.fewest_around(grammar.rules, grammar.start, document) == 0
 
+  lists_model.expect_right_lists(reading)
   if tokens.is_empty() {
     expect reading.nodes.is_empty() and not reading.has_others
     return
