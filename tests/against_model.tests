@@ -3,7 +3,7 @@ import random
 import ./lists_model
 import ./model
 import ./readings_model
-import ./samples
+import ./samples { Scale }
 
 fn expect_agreement(grammar: Grammar, tokens: [Str]) {
   match grammar.parse(tokens) {
@@ -57,11 +57,17 @@ fn written(reading: Reading, id: Size) -> Text {
 
 test "random grammars and fragments get the model's answers" (seed: u64) {
   var rng = random.new(seed)
-  for _ in 0..10 { try_random_grammar(edit rng) }
+  for _ in 0..10 { try_random_grammar(edit rng, :small) }
 }
 
-fn try_random_grammar(edit rng: random.Rng) {
-  rules = samples.random_rules(edit rng)
+test "large random grammars and fragments get the model's answers" (seed: u64) {
+  set_time_limit(120s)
+  var rng = random.new(seed)
+  try_random_grammar(edit rng, :large)
+}
+
+fn try_random_grammar(edit rng: random.Rng, scale: Scale) {
+  rules = samples.random_rules(edit rng, scale)
   if model.fewest_around(rules, "s", []) is none {
     expect Grammar.new(rules, "s") fails :no_documents("s")
     return
@@ -69,7 +75,7 @@ fn try_random_grammar(edit rng: random.Rng) {
 
   grammar = Grammar.new(rules, "s")
   for _ in 0..6 {
-    fragment = samples.random_fragment(edit rng, rules, 6)
+    fragment = samples.random_fragment(edit rng, rules, scale)
     expect_agreement(grammar, fragment)
   }
 }

@@ -64,7 +64,7 @@ fn World.grow(edit self) {
       for a in 0..=@last {
         for (b, tree) in @apply(number, a) {
           edit kept = @trees.get_or_insert((:construct(@rules[number].name), a, b), [])
-          if not kept.has(tree) and (kept.size < 2 or @wanted.contains(tree)) {
+          if not kept.has(tree) and is_worth_keeping(tree, kept.size, @wanted) {
             kept.push(tree)
             is_changed = true
           }
@@ -74,40 +74,70 @@ fn World.grow(edit self) {
   }
 }
 
-// A tree for one of a rule's symbols.
-data Placed { symbol: Symbol, a: Int, b: Int, tree: Text }
+// A rule's first few symbols, written as the fragment sees them. `holder` is the tree of one that
+// holds the whole fragment.
+data Row { words: List<Text> = [], holder: Text? = none }
 
-// Returns each tree that a rule makes from point a, with the point where it ends.
+// Returns trees that a rule makes from point a, each with the point where it ends.
 fn World.apply(self, number: Int, a: Int) -> List<(Int, Text)> {
-  var rows: List<(Int, List<Placed>)> = [(a, [])]
+  var made = List<(Int, Text)>()
+  for is_open_right in [false, true] {
+    for b, rows in @rows(number, a, is_open_right) {
+      if (b > @to) != is_open_right { continue }
+      for row in rows { made.push((b, @write(number, a, b, row))) }
+    }
+  }
+
+  made
+}
+
+// Returns rows for a rule's whole body, by the point where they end. They're limited as trees are,
+// or a long rule would have exponentially many.
+fn World.rows(self, number: Int, a: Int, is_open_right: Bool) -> Map<Int, List<Row>> {
+  var reached: Map<Int, List<Row>> = Map.of_pairs([(a, [Row {}])])
   for symbol in @rules[number].body {
-    for (at, row) in replace(edit rows, []) {
-      for b in at..=@last {
+    for at, rows in replace(edit reached, Map()) {
+      for b in at..=if is_open_right { @last } else { @to } {
+        is_holder = symbol is :construct(_) and at <= @from and b >= @to
+        is_cut_off = (a < @from and b <= @from) or (is_open_right and at >= @to)
         for tree in @trees_of(symbol, at, b) {
-          rows.push((b, row + [Placed { symbol, a: at, b, tree }]))
+          word = if is_cut_off { "{symbol}" } else { tree }
+          for row in rows {
+            longer = if is_holder { Row { holder: tree } } else { row.followed_by(word) }
+            edit kept = reached.get_or_insert(b, [])
+
+            // A row with a holder may give the same tree as one without, so each kind has a limit.
+            alike = kept.count(other => (other.holder is none) == (longer.holder is none))
+            if not kept.has(longer) and is_worth_keeping(longer.text(), alike, @wanted) {
+              kept.push(longer)
+            }
+          }
         }
       }
     }
   }
 
-  rows.map(((b, row)) => (b, @write(number, a, b, row)))
+  reached
 }
 
-fn World.write(self, number: Int, a: Int, b: Int, row: [Placed]) -> Text {
+fn Row.followed_by(self, word: Str) -> Row {
+  if @holder is none { Row { words: @words + [Text(word)] } } else { self }
+}
+
+fn Row.text(self) -> Text { @holder else @words.join(" ") }
+
+fn is_worth_keeping(text: Str, kept: Size, wanted: Str) -> Bool {
+  kept < 2 or wanted.contains(text)
+}
+
+fn World.write(self, number: Int, a: Int, b: Int, row: Row) -> Text {
   if (a < @from and b <= @from) or (a >= @to and b > @to) { return "outside" }
 
   // Only the smallest construct that holds the fragment is part of a reading.
-  for child in row {
-    if child.symbol is :construct(_) and child.a <= @from and child.b >= @to { return child.tree }
-  }
-
-  words = row.map(child => {
-    is_cut_off = (a < @from and child.b <= @from) or (b > @to and child.a >= @to)
-    if is_cut_off { "{child.symbol}" } else { child.tree }
-  })
+  if row.holder is some(tree) { return tree }
 
   span = (max(a, @from) - @from, min(b, @to) - @from)
-  notation(@rules[number].name, number, span, (a < @from, b > @to), words)
+  notation(@rules[number].name, number, span, (a < @from, b > @to), row.words)
 }
 
 // The tests write the parser's nodes this way too.

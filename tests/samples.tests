@@ -18,19 +18,26 @@ pub const arithmetic = """
   factor  = "n" | "(" sum ")"
   """
 
-const construct_names: List<Text> = ["s", "t", "u", "v"]
-const token_names: List<Text> = ["a", "b", "c"]
+// The most that a random grammar and its fragments can have of each thing.
+pub table Scale | constructs: Size | tokens: Size | rules_each: Size | symbols: Size
+    | fragment: Size {
+  small | 4  | 3 | 3 | 3 | 6
+  large | 12 | 8 | 5 | 7 | 14
+}
 
-// Returns a few short rules, whose start symbol is s. They're often ambiguous, cyclic, empty,
-// unreachable or endless.
-pub fn random_rules(edit rng: Rng) -> List<Rule> {
-  names = construct_names[..1 + rng.below(4)]
-  tokens = token_names[..1 + rng.below(3)]
+const construct_names: List<Text> = ["s", "t", "u", "v", "w", "x", "y", "z", "p", "q", "r", "o"]
+const token_names: List<Text> = ["a", "b", "c", "d", "e", "f", "g", "h"]
+
+// Returns rules whose start symbol is s. They're often ambiguous, cyclic, empty, unreachable or
+// endless.
+pub fn random_rules(edit rng: Rng, scale: Scale) -> List<Rule> {
+  names = construct_names[..1 + rng.below(scale.constructs)]
+  tokens = token_names[..1 + rng.below(scale.tokens)]
   var rules = List<Rule>()
   for name in names {
-    for _ in 0..=rng.below(3) {
+    for _ in 0..=rng.below(scale.rules_each) {
       var body = List<Symbol>()
-      for _ in 0..rng.below(4) {
+      for _ in 0..rng.below(scale.symbols + 1) {
         is_token = rng.chance(0.55)
         body.push(
           if is_token { :token(pick(edit rng, tokens)) } else { :construct(pick(edit rng, names)) }
@@ -46,12 +53,12 @@ pub fn random_rules(edit rng: Rng) -> List<Rule> {
 }
 
 // Returns a random piece of a random document, with one token changed in some of them.
-pub fn random_fragment(edit rng: Rng, rules: [Rule], max_size: Size) -> List<Text> {
-  (tokens, _) = random_text(edit rng, rules, "s", 30)
+pub fn random_fragment(edit rng: Rng, rules: [Rule], scale: Scale) -> List<Text> {
+  (tokens, _) = random_text(edit rng, rules, "s", 5 * scale.fragment)
   from = rng.below(tokens.size / 2 + 1)
-  var fragment = copy tokens[from..].first_items(1 + rng.below(max_size))
+  var fragment = copy tokens[from..].first_items(1 + rng.below(scale.fragment))
   if not fragment.is_empty() and rng.chance(0.3) {
-    fragment[rng.below(fragment.size)] = pick(edit rng, token_names)
+    fragment[rng.below(fragment.size)] = pick(edit rng, token_names[..scale.tokens])
   }
 
   fragment
