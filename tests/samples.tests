@@ -18,6 +18,34 @@ pub const arithmetic = """
   factor  = "n" | "(" sum ")"
   """
 
+// This is unambiguous. It has long rules, empty ones, and lists that recurse on each side.
+pub const language = """
+  program    = | item program
+  item       = visibility "fn" "name" "(" parameters ")" returns block | "use" path ";"
+  visibility = | "pub"
+  parameters = | parameter more
+  more       = | "," parameter more
+  parameter  = "name" ":" type
+  returns    = | "->" type
+  type       = path | "[" type "]"
+  path       = "name" | path "::" "name"
+  block      = "\{" statements "}"
+  statements = | statement statements
+  statement  = "let" "name" "=" sum ";" | "if" sum block otherwise
+             | "for" "(" sum ";" sum ";" sum ")" block
+  otherwise  = | "else" block
+  sum        = power | sum "+" power
+  power      = value | "-" value | value "^" power
+  value      = "number" | "text" | path | "(" sum ")"
+  """
+
+// This has no lists, whose unseen items would give most long pieces other readings.
+pub const brackets = """
+  pair = "(" pair "," pair ")" | "[" pair ";" pair mark "]" | "<" pair ">" | "x" | "y" "z"
+  mark = "!" nothing
+  nothing =
+  """
+
 // The most that a random grammar and its fragments can have of each thing.
 pub table Scale | constructs: Size | tokens: Size | rules_each: Size | symbols: Size
     | fragment: Size {
