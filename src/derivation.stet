@@ -8,8 +8,15 @@ pub spec fn is_document(rules: [Rule], start: Text, tokens: [Text]) -> Bool {
   any steps: List<Size> { derives(rules, [:construct(start)], steps, tokens) }
 }
 
+// The tokens are a contiguous piece of some valid document.
+pub spec fn is_piece(rules: [Rule], start: Text, tokens: [Text]) -> Bool {
+  any prefix: List<Text> {
+    any suffix: List<Text> { is_document(rules, start, prefix + tokens + suffix) }
+  }
+}
+
 // Each step is the number of a rule, whose body replaces the leftmost construct in `symbols`.
-spec fn derives(rules: [Rule], symbols: [Symbol], steps: [Size], tokens: [Text]) -> Bool {
+pub spec fn derives(rules: [Rule], symbols: [Symbol], steps: [Size], tokens: [Text]) -> Bool {
   decreases (steps.size, symbols.size)
 
   if symbols.size == 0 { return steps.size == 0 and tokens.size == 0 }

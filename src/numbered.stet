@@ -1,6 +1,7 @@
 // A grammar's rules with numbers in place of names.
 
-import ./rules { GrammarError, Rule }
+import ./derivation
+import ./rules { GrammarError, Rule, Symbol }
 
 pub type Part = token(Size) | construct(Size)
 pub data Production { head: Size, body: List<Part> }
@@ -9,18 +10,31 @@ pub data Numbered {
   productions: List<Production>,  // One for each rule, in the same order.
   construct_names: List<Text>,
   token_names: List<Text>,
+  construct_numbers: Map<Text, Size>,
   token_numbers: Map<Text, Size>,
   start: Size,
 }
 
 pub fn Numbered.new(rules: [Rule], start: Str) -> Numbered fails GrammarError {
+  claim if succeeds { result.stands_for(rules, start) }
+
   var construct_numbers = Map<Text, Size>(), token_numbers = Map<Text, Size>()
   for rule in rules { _ = number_for(edit construct_numbers, rule.name) }
 
   var productions = List<Production>()
-  for rule in rules {
+  for done, rule in rules {
+    invariant productions.size == done
+    invariant every i in 0..done {
+      is_rule(construct_numbers, token_numbers, productions[i], rules[i])
+    }
+
     var body = List<Part>()
-    for symbol in rule.body {
+    for at, symbol in rule.body {
+      invariant are_symbols(construct_numbers, token_numbers, body, rule.body[..at])
+      invariant every i in 0..done {
+        is_rule(construct_numbers, token_numbers, productions[i], rules[i])
+      }
+
       body.push(match symbol {
         :token(name) => :token(number_for(edit token_numbers, name))
         :construct(name) => :construct(defined_number(construct_numbers, name))
@@ -34,8 +48,9 @@ pub fn Numbered.new(rules: [Rule], start: Str) -> Numbered fails GrammarError {
     productions,
     construct_names: construct_numbers.keys(),
     token_names: token_numbers.keys(),
-    token_numbers,
     start: defined_number(construct_numbers, start),
+    construct_numbers,
+    token_numbers,
   }
 }
 
@@ -59,10 +74,112 @@ pub fn Numbered.definitions(self) -> List<List<Size>> {
 }
 
 fn number_for(edit numbers: Map<Text, Size>, name: Str) -> Size {
+  claim numbers.get(name) == result
+  claim every known, number in old numbers { numbers.get(known) == number }
+
   next = numbers.size
   numbers.get_or_insert(name, next)
 }
 
 fn defined_number(numbers: Map<Text, Size>, name: Str) -> Size {
   numbers.get(name) else fail GrammarError.undefined(name)
+}
+
+// These are the same rules, and each name has one number wherever it's used.
+pub spec fn Numbered.stands_for(self, rules: [Rule], start: Text) -> Bool {
+  @construct_numbers.get(start) == @start
+    and @productions.size == rules.size
+    and every i, rule in rules {
+      is_rule(@construct_numbers, @token_numbers, @productions[i], rule)
+    }
+}
+
+type Numbers = Map<Text, Size>
+
+spec fn is_rule(constructs: Numbers, tokens: Numbers, production: Production, rule: Rule) -> Bool {
+  constructs.get(rule.name) == production.head
+    and are_symbols(constructs, tokens, production.body, rule.body)
+}
+
+spec fn are_symbols(
+  constructs: Numbers,
+  tokens: Numbers,
+  parts: [Part],
+  symbols: [Symbol],
+) -> Bool {
+  parts.size == symbols.size and every i, symbol in symbols {
+    match symbol {
+      :token(name) => parts[i] is :token(number) and tokens.get(name) == number
+      :construct(name) => parts[i] is :construct(number) and constructs.get(name) == number
+    }
+  }
+}
+
+// A token that the grammar doesn't have is none.
+pub spec fn Numbered.numbers_of(self, tokens: [Text]) -> [Size?] {
+  tokens.map(token => @token_numbers.get(token))
+}
+
+// This is `derivation.derives`, with numbers in place of names.
+pub spec fn Numbered.derives(self, parts: [Part], steps: [Size], tokens: [Size?]) -> Bool {
+  decreases (steps.size, parts.size)
+
+  if parts.size == 0 { return steps.size == 0 and tokens.size == 0 }
+  match parts[0] {
+    :token(token) =>
+      tokens.size > 0 and tokens[0] == token and @derives(parts[1..], steps, tokens[1..])
+    :construct(construct) => steps.size > 0
+      and steps[0] < @productions.size
+      and @productions[steps[0]].head == construct
+      and @derives(@productions[steps[0]].body + parts[1..], steps[1..], tokens)
+  }
+}
+
+// Numbering a grammar loses none of its documents.
+pub proof fn keeps_documents(
+  grammar: Numbered,
+  rules: [Rule],
+  start: Text,
+  steps: [Size],
+  tokens: [Text],
+) {
+  require grammar.stands_for(rules, start)
+  require derivation.derives(rules, [:construct(start)], steps, tokens)
+  claim grammar.derives([:construct(grammar.start)], steps, grammar.numbers_of(tokens))
+
+  keeps_derivations(
+    grammar,
+    rules,
+    start,
+    [:construct(grammar.start)],
+    [:construct(start)],
+    steps,
+    tokens,
+  )
+}
+
+proof fn keeps_derivations(
+  grammar: Numbered,
+  rules: [Rule],
+  start: Text,
+  parts: [Part],
+  symbols: [Symbol],
+  steps: [Size],
+  tokens: [Text],
+) {
+  require grammar.stands_for(rules, start)
+  require are_symbols(grammar.construct_numbers, grammar.token_numbers, parts, symbols)
+  require derivation.derives(rules, symbols, steps, tokens)
+  decreases (steps.size, symbols.size)
+  claim grammar.derives(parts, steps, grammar.numbers_of(tokens))
+
+  if symbols.size == 0 { return }
+  if symbols[0] is :token(_) {
+    keeps_derivations(grammar, rules, start, parts[1..], symbols[1..], steps, tokens[1..])
+    prove grammar.numbers_of(tokens)[1..] == grammar.numbers_of(tokens[1..])
+  } else {
+    more_parts = grammar.productions[steps[0]].body + parts[1..]
+    more_symbols = rules[steps[0]].body + symbols[1..]
+    keeps_derivations(grammar, rules, start, more_parts, more_symbols, steps[1..], tokens)
+  }
 }
