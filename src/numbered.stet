@@ -56,9 +56,28 @@ pub fn Numbered.new(rules: [Rule], start: Str) -> Numbered fails GrammarError {
 
 // Returns, for each construct, the rules whose bodies name it. A rule is listed once for each time.
 pub fn Numbered.users(self) -> List<List<Size>> {
+  claim @lists_users(result, @productions.size)
+
   var users = List.filled(@construct_names.size, List<Size>())
   for rule, production in @productions {
-    for part in production.body {
+    invariant @lists_users(users, rule)
+
+    for at, part in production.body {
+      invariant users.size == @construct_names.size
+      invariant every construct, listed in users {
+        listed.count_of(rule) == production.body[..at].count_of(:construct(construct))
+      }
+
+      invariant every construct, listed in users {
+        every other in 0..rule {
+          listed.count_of(other) == @productions[other].body.count_of(:construct(construct))
+        }
+      }
+
+      invariant every listed in users {
+        every other in listed { other <= rule }
+      }
+
       if part is :construct(construct) { users[construct].push(rule) }
     }
   }
@@ -66,8 +85,26 @@ pub fn Numbered.users(self) -> List<List<Size>> {
   users
 }
 
+// The lists have the first `count` rules, once for each time that they name the construct.
+pub spec fn Numbered.lists_users(self, users: [List<Size>], count: Int) -> Bool {
+  users.size == @construct_names.size
+    and count <= @productions.size
+    and (every listed in users {
+      every rule in listed { rule < count }
+    })
+    and every construct, listed in users {
+      every rule in 0..count {
+        listed.count_of(rule) == @productions[rule].body.count_of(:construct(construct))
+      }
+    }
+}
+
 // Returns, for each construct, the rules that define it.
 pub fn Numbered.definitions(self) -> List<List<Size>> {
+  claim every rule, production in @productions {
+    production.head < result.size and result[production.head].has(rule)
+  }
+
   var definitions = List.filled(@construct_names.size, List<Size>())
   for rule, production in @productions { definitions[production.head].push(rule) }
   definitions

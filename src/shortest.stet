@@ -1,7 +1,9 @@
 // Finds each construct's shortest text, and the shortest text that a document can have around it.
 // Examples are made of these. Both searches are Dijkstra's, as Knuth extended it to grammars.
 
-import ./numbered { Numbered, Part }
+part proofs/shortest
+
+import ./numbered { Numbered, Part, Production }
 import ./rules { GrammarError }
 
 // How a construct's shortest text is made. `tree_size` counts its tokens and constructs.
@@ -16,24 +18,58 @@ pub data Context { parent: Place?, tokens: Size }
 
 // Returns each construct's shortest text, or none for one that can never be finished.
 pub fn shortest_texts(grammar: Numbered, max_tree_size: u32) -> List<Shortest?> fails GrammarError {
+  claim if succeeds {
+    every production in grammar.productions { is_settled(production, result) }
+  }
+
   users = grammar.users()
   var found = List<Shortest?>.filled(users.size, none), candidates = Heap<Shortest>()
 
   // A rule becomes a candidate once none of the constructs in its body is still unknown.
   var unknown = grammar.productions.map(each => each.body.count(part => part is :construct(_)))
   for rule, count in unknown {
+    invariant is_heap(candidates.items(), is_shorter)
+    invariant every each in candidates.items() { is_measured(grammar, each, found) }
+    invariant every other in 0..rule {
+      unknown[other] > 0 or any each in candidates.items() { each.rule == other }
+    }
+
     if count == 0 { candidates.push(measure(grammar, rule, found), is_shorter) }
   }
 
   while candidates.pop(is_shorter) is some(candidate) {
+    invariant found.size == users.size and unknown.size == grammar.productions.size
+    invariant every rule, production in grammar.productions {
+      unknown[rule] == unknown_in(production.body, found)
+    }
+
+    invariant is_search(grammar, found, unknown, candidates.items())
+
     head = grammar.productions[candidate.rule].head
     if found[head] is not none { continue }
 
     // Forty rules that each double the last would otherwise ask for an example that fills memory.
     if candidate.tree_size > max_tree_size { fail :too_large(grammar.construct_names[head]) }
 
+    spec before = found
     found[head] = candidate
-    for rule in users[head] {
+    prove every production in grammar.productions {
+      unknown_in(production.body, before)
+        == unknown_in(production.body, found) + production.body.count_of(:construct(head))
+    } by {
+      finding_one(production.body, before, found, head)
+    }
+
+    for at, rule in users[head] {
+      invariant unknown.size == grammar.productions.size
+      invariant every other, production in grammar.productions {
+        unknown[other] == unknown_in(production.body, found) + users[head][at..].count_of(other)
+      }
+
+      invariant is_search(grammar, found, unknown, candidates.items())
+      invariant candidate.tokens > 0 or every text in found { text is none or text?.tokens == 0 }
+
+      prove grammar.productions[rule].body.has(:construct(head))
       unknown[rule] -= 1
       if unknown[rule] == 0 { candidates.push(measure(grammar, rule, found), is_shorter) }
     }
@@ -45,20 +81,49 @@ pub fn shortest_texts(grammar: Numbered, max_tree_size: u32) -> List<Shortest?> 
 
 // Returns each construct's shortest context, or none for one that's in no document.
 pub fn shortest_contexts(grammar: Numbered, texts: [Shortest?]) -> List<Context?> {
+  // The search misses no construct that's in some document.
+  claim is_reached(grammar.start, result)
+  claim every production in grammar.productions {
+    if is_used(production, texts, result) {
+      every part in production.body {
+        if part is :construct(inner) { is_reached(inner, result) }
+      }
+    }
+  }
+
   definitions = grammar.definitions()
   var found = List<Context?>.filled(texts.size, none), candidates = Heap<(Size, Context)>()
   candidates.push((grammar.start, Context { parent: none, tokens: 0 }), is_closer)
 
   while candidates.pop(is_closer) is some((head, context)) {
+    invariant is_sought(grammar.start, found, candidates.items())
+    invariant every production in grammar.productions {
+      if is_used(production, texts, found) {
+        are_sought(production.body, found, candidates.items())
+      }
+    }
+
     if found[head] is not none { continue }
     found[head] = context
 
-    for rule in definitions[head] {
+    for done, rule in definitions[head] {
+      invariant is_sought(grammar.start, found, candidates.items())
+      invariant every other, production in grammar.productions {
+        if is_used(production, texts, found)
+            and (production.head != head or definitions[head][..done].has(other)) {
+          are_sought(production.body, found, candidates.items())
+        }
+      }
+
       body = grammar.productions[rule].body
       if not can_finish(body, texts) { continue }
 
       total = context.tokens + body.sum(part => fewest_tokens(part, texts))
+      spec before = candidates.items()
       for dot, part in body {
+        invariant every each in before { candidates.items().has(each) }
+        invariant are_sought(body[..dot], found, candidates.items())
+
         :construct(inner) = part else continue
         tokens = total - fewest_tokens(part, texts)
         candidates.push((inner, Context { parent: Place { rule, dot }, tokens }), is_closer)
@@ -70,6 +135,8 @@ pub fn shortest_contexts(grammar: Numbered, texts: [Shortest?]) -> List<Context?
 }
 
 pub fn can_finish(body: [Part], texts: [Shortest?]) -> Bool {
+  claim result == are_known(body, texts)
+
   not body.any(part => part is :construct(construct) and texts[construct] is none)
 }
 
@@ -85,8 +152,13 @@ pub fn text_of(construct: Size, texts: [Shortest?]) -> Shortest {
 }
 
 fn measure(grammar: Numbered, rule: Size, texts: [Shortest?]) -> Shortest {
+  claim result.rule == rule and is_measured(grammar, result, texts)
+
   var total = Shortest { rule, tokens: 0, tree_size: 1 }
-  for part in grammar.productions[rule].body {
+  for at, part in grammar.productions[rule].body {
+    invariant total.rule == rule and are_known(grammar.productions[rule].body[..at], texts)
+    invariant (total.tokens == 0) == are_empty(grammar.productions[rule].body[..at], texts)
+
     total.tokens += fewest_tokens(part, texts)
     total.tree_size += if part is :construct(inner) { text_of(inner, texts).tree_size } else { 1 }
   }
@@ -99,3 +171,39 @@ fn is_shorter(a: Shortest, b: Shortest) -> Bool {
 }
 
 fn is_closer(a: (Size, Context), b: (Size, Context)) -> Bool { a.1.tokens < b.1.tokens }
+
+// If a rule's symbols all have texts then so has its construct, and likewise for empty texts. So
+// the search has missed nothing that can be finished, and nothing that can be empty.
+pub spec fn is_settled(production: Production, texts: [Shortest?]) -> Bool {
+  (not are_known(production.body, texts) or is_known(:construct(production.head), texts))
+    and (not are_empty(production.body, texts) or is_empty(:construct(production.head), texts))
+}
+
+pub spec fn is_known(part: Part, texts: [Shortest?]) -> Bool {
+  part is not :construct(_)
+    or part is :construct(construct) and construct < texts.size and texts[construct] is not none
+}
+
+pub spec fn is_empty(part: Part, texts: [Shortest?]) -> Bool {
+  part is :construct(construct)
+    and construct < texts.size
+    and texts[construct] is some(text)
+    and text.tokens == 0
+}
+
+pub spec fn are_known(parts: [Part], texts: [Shortest?]) -> Bool {
+  every part in parts { is_known(part, texts) }
+}
+
+pub spec fn are_empty(parts: [Part], texts: [Shortest?]) -> Bool {
+  every part in parts { is_empty(part, texts) }
+}
+
+pub spec fn is_reached(construct: Size, contexts: [Context?]) -> Bool {
+  construct < contexts.size and contexts[construct] is not none
+}
+
+// The rule can be finished, and its construct is in some document.
+pub spec fn is_used(production: Production, texts: [Shortest?], contexts: [Context?]) -> Bool {
+  is_reached(production.head, contexts) and are_known(production.body, texts)
+}

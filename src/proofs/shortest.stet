@@ -1,0 +1,52 @@
+// Terms for the loop invariants of the two searches.
+
+part of shortest
+
+spec fn is_measured(grammar: Numbered, candidate: Shortest, texts: [Shortest?]) -> Bool {
+  candidate.rule < grammar.productions.size
+    and are_known(grammar.productions[candidate.rule].body, texts)
+    and (candidate.tokens == 0) == are_empty(grammar.productions[candidate.rule].body, texts)
+}
+
+spec fn unknown_in(parts: [Part], texts: [Shortest?]) -> Int {
+  parts.count(part => not is_known(part, texts))
+}
+
+// Each rule with nothing unknown is settled or is a candidate. The empty texts are found first.
+spec fn is_search(
+  grammar: Numbered,
+  found: [Shortest?],
+  unknown: [Int],
+  candidates: [Shortest],
+) -> Bool {
+  is_heap(candidates, is_shorter)
+    and unknown.size == grammar.productions.size
+    and (every each in candidates { is_measured(grammar, each, found) })
+    and (every rule, production in grammar.productions {
+      unknown[rule] > 0
+        or (are_known(production.body, found) and is_settled(production, found))
+        or any each in candidates { each.rule == rule }
+    })
+    and every each in candidates {
+      each.tokens > 0 or every text in found { text is none or text?.tokens == 0 }
+    }
+}
+
+proof fn finding_one(parts: [Part], before: [Shortest?], after: [Shortest?], construct: Size) {
+  require construct < before.size and after.size == before.size
+  require before[construct] is none and after[construct] is not none
+  require every other in 0..before.size { other == construct or after[other] == before[other] }
+  claim unknown_in(parts, before)
+    == unknown_in(parts, after) + parts.count_of(:construct(construct))
+}
+
+// The construct has a context, or a candidate for one.
+spec fn is_sought(construct: Size, found: [Context?], candidates: [(Size, Context)]) -> Bool {
+  is_reached(construct, found) or any each in candidates { each.0 == construct }
+}
+
+spec fn are_sought(parts: [Part], found: [Context?], candidates: [(Size, Context)]) -> Bool {
+  every part in parts {
+    if part is :construct(inner) { is_sought(inner, found, candidates) }
+  }
+}
