@@ -30,17 +30,33 @@ pub data Tables {
 }
 
 pub fn Tables.new(take grammar: Numbered, max_tree_size: u32) -> Tables fails GrammarError {
+  claim if succeeds {
+    identical(result.grammar, old grammar) and result.misses_nothing()
+  }
+
   texts = shortest.shortest_texts(grammar, max_tree_size)
   contexts = shortest.shortest_contexts(grammar, texts)
   var slots = List<Slot>(), first_slots = List.filled(texts.size, List<Size>())
   for rule, production in grammar.productions {
+    invariant every number in 0..slots.size { is_laid_out(grammar, texts, contexts, slots, number) }
+    invariant can_begin(grammar, texts, contexts, slots, first_slots, rule)
+
     head = production.head
     if contexts[head] is none or not shortest.can_finish(production.body, texts) { continue }
 
+    spec before = slots
     first_slots[head].push(slots.size)
     total = production.body.sum(part => shortest.fewest_tokens(part, texts))
     var tokens_before = 0
-    for dot in 0..=production.body.size {
+    for dot in 0..production.body.size + 1 {
+      invariant slots.size == before.size + dot and before.is_prefix_of(slots)
+      invariant every number in before.size..slots.size {
+        slots[number].place.rule == rule
+          and slots[number].place.dot == number - before.size
+          and slots[number].head == head
+          and slots[number].next == production.body.get(number - before.size)
+      }
+
       place = Place { rule, dot }
       next = production.body.get(dot)
       slots.push(Slot { place, head, next, tokens_before, tokens_after: total - tokens_before })
@@ -59,5 +75,62 @@ pub fn Tables.context(self, construct: Size) -> Context {
 }
 
 pub fn Tables.can_be_empty(self, construct: Size) -> Bool {
+  claim result == shortest.is_empty(:construct(construct), @texts)
+
   shortest.text_of(construct, @texts).tokens == 0
+}
+
+// Every rule that some document uses has its slots, and every construct that can be empty is known.
+pub spec fn Tables.misses_nothing(self) -> Bool {
+  shortest.is_reached(@grammar.start, @contexts)
+    and (every production in @grammar.productions { shortest.is_settled(production, @texts) })
+    and (every production in @grammar.productions {
+      if shortest.is_used(production, @texts, @contexts) {
+        every part in production.body {
+          if part is :construct(inner) { shortest.is_reached(inner, @contexts) }
+        }
+      }
+    })
+    and (every number in 0..@slots.size {
+      is_laid_out(@grammar, @texts, @contexts, @slots, number)
+    })
+    and can_begin(@grammar, @texts, @contexts, @slots, @first_slots, @grammar.productions.size)
+}
+
+// The slot agrees with its place, and the slot after it is one symbol further on.
+pub spec fn is_laid_out(
+  grammar: Numbered,
+  texts: [Shortest?],
+  contexts: [Context?],
+  slots: [Slot],
+  number: Int,
+) -> Bool {
+  slot = slots.get(number) else return false
+  production = grammar.productions.get(slot.place.rule) else return false
+  shortest.is_used(production, texts, contexts)
+    and slot.head == production.head
+    and slot.place.dot <= production.body.size
+    and slot.next == production.body.get(slot.place.dot)
+    and (slot.next is none
+      or slots.get(number + 1) is some(after)
+        and after.place.rule == slot.place.rule
+        and after.place.dot == slot.place.dot + 1)
+}
+
+// Each of the first `count` rules that some document uses has its first slot listed.
+pub spec fn can_begin(
+  grammar: Numbered,
+  texts: [Shortest?],
+  contexts: [Context?],
+  slots: [Slot],
+  first_slots: [List<Size>],
+  count: Int,
+) -> Bool {
+  every rule, production in grammar.productions {
+    if rule < count and shortest.is_used(production, texts, contexts) {
+      production.head < first_slots.size and any first in first_slots[production.head] {
+        first < slots.size and slots[first].place.rule == rule and slots[first].place.dot == 0
+      }
+    }
+  }
 }
