@@ -1,0 +1,165 @@
+// Why Earley's algorithm misses nothing, apart from how a chart is stored. This is all proof code.
+//
+// A chart is closed if whatever follows from each of its items is in it too. If a closed chart has
+// no item that expects the next token, then no document has the tokens so far followed by that one.
+
+part proofs/closure
+
+import ./numbered { Part }
+import ./shortest
+import ./tables { Tables }
+
+// A rule that has been matched from `origin` as far as `slot`.
+pub spec data Progress { slot: Int, origin: Int }
+
+// An item that waits for a construct. `top` is where Leo's shortcut goes from there.
+pub spec data Wait { construct: Int, item: Progress, top: Progress? }
+
+// What a chart has at one position.
+pub spec data Column { items: List<Progress>, waits: List<Wait> }
+
+pub spec fn Progress.advanced(self) -> Progress { Progress { slot: @slot + 1, origin: @origin } }
+
+pub spec fn next_of(tables: Tables, slot: Int) -> Part? {
+  if 0 <= slot < tables.slots.size { tables.slots[slot].next } else { none }
+}
+
+pub spec fn head_of(tables: Tables, slot: Int) -> Int {
+  if 0 <= slot < tables.slots.size { tables.slots[slot].head } else { -1 }
+}
+
+pub spec fn expects(tables: Tables, slot: Int, token: Size?) -> Bool {
+  next_of(tables, slot) is some(:token(expected)) and expected == token
+}
+
+// The slot needs some other token, so an item for it would lead nowhere.
+pub spec fn is_dead_end(tables: Tables, slot: Int, token: Size?) -> Bool {
+  next_of(tables, slot) is some(:token(expected)) and expected != token
+}
+
+pub spec fn has_begun_everywhere(tables: Tables, items: [Progress]) -> Bool {
+  every slot in 0..tables.slots.size {
+    next_of(tables, slot) is none or items.has(Progress { slot, origin: 0 })
+  }
+}
+
+pub spec fn has_predicted(
+  tables: Tables,
+  items: [Progress],
+  construct: Int,
+  position: Int,
+  token: Size?,
+) -> Bool {
+  0 <= construct < tables.first_slots.size and every slot in tables.first_slots[construct] {
+    is_dead_end(tables, slot, token) or items.has(Progress { slot, origin: position })
+  }
+}
+
+pub spec fn has_completed(items: [Progress], waits: [Wait], construct: Int) -> Bool {
+  every wait in waits {
+    if wait.construct == construct { items.has((wait.top else wait.item).advanced()) }
+  }
+}
+
+pub spec fn has_scanned(
+  tables: Tables,
+  items: [Progress],
+  before: [Progress],
+  token: Size?,
+) -> Bool {
+  every item in before {
+    if expects(tables, item.slot, token) { items.has(item.advanced()) }
+  }
+}
+
+// `items` has all that follows from `item` at the position after `past`, before `token` is read.
+pub spec fn has_followed(
+  tables: Tables,
+  past: [Column],
+  items: [Progress],
+  item: Progress,
+  token: Size?,
+) -> Bool {
+  match next_of(tables, item.slot) {
+    some(:token(_)) => true
+    some(:construct(construct)) => has_predicted(tables, items, construct, past.size, token)
+      and (not shortest.is_empty(:construct(construct), tables.texts) or items.has(item.advanced()))
+    none => not (0 <= item.origin < past.size)
+      or has_completed(items, past[item.origin].waits, head_of(tables, item.slot))
+  }
+}
+
+// `items` is all that the position after `past` should have.
+pub spec fn is_full(tables: Tables, past: [Column], items: [Progress], tokens: [Size?]) -> Bool {
+  if past.size >= tokens.size { return false }
+  if past.size == 0 { return has_begun_everywhere(tables, items) }
+
+  has_scanned(tables, items, past[past.size - 1].items, tokens[past.size - 1])
+    and every item in items { has_followed(tables, past, items, item, tokens[past.size]) }
+}
+
+// Each item that needs a construct is waiting for it.
+pub spec fn has_waits(tables: Tables, column: Column) -> Bool {
+  every item in column.items {
+    if next_of(tables, item.slot) is some(:construct(construct)) {
+      any wait in column.waits { wait.construct == construct and wait.item == item }
+    }
+  }
+}
+
+// A shortcut only skips a rule that would be complete, and then it goes where completing it would.
+pub spec fn is_safe(tables: Tables, wait: Wait, waits_at_origin: [Wait]) -> Bool {
+  wait.top is none
+    or wait.top == wait.item
+    or (next_of(tables, wait.item.slot + 1) is none and every outer in waits_at_origin {
+      if outer.construct == head_of(tables, wait.item.slot) { outer.top == wait.top }
+    })
+}
+
+pub spec fn has_safe_shortcuts(tables: Tables, columns: [Column], waits: [Wait]) -> Bool {
+  every wait in waits {
+    if 0 <= wait.item.origin < columns.size {
+      is_safe(tables, wait, columns[wait.item.origin].waits)
+    }
+  }
+}
+
+pub spec fn is_closed(tables: Tables, columns: [Column], tokens: [Size?]) -> Bool {
+  every at, column in columns {
+    is_full(tables, columns[..at], column.items, tokens)
+      and has_waits(tables, column)
+      and has_safe_shortcuts(tables, columns[..at + 1], column.waits)
+  }
+}
+
+// No document has the tokens up to and including the one at which a closed chart got stuck.
+pub proof fn stuck_is_in_no_document(
+  tables: Tables,
+  past: [Column],
+  last: [Progress],
+  tokens: [Size?],
+  prefix: [Size?],
+  suffix: [Size?],
+  steps: [Size],
+) {
+  require tables.misses_nothing(),
+    is_closed(tables, past, tokens),
+    is_full(tables, past, last, tokens)
+  require every item in last { not expects(tables, item.slot, tokens[past.size]) }
+  claim not tables.grammar.derives(
+    [:construct(tables.grammar.start)],
+    steps,
+    prefix + tokens[..past.size + 1] + suffix,
+  )
+
+  document = prefix + tokens[..past.size + 1] + suffix
+  if not tables.grammar.derives([:construct(tables.grammar.start)], steps, document) { return }
+  body = tables.grammar.productions[steps[0]].body
+  prove tables.grammar.derives(body, steps[1..], document)
+  derived_are_known(tables, body, steps[1..], document)
+  slot = first_slot(tables, steps[0])
+  has_first_slot(tables, steps[0])
+  stuck = Stuck { tables, past, last, tokens }
+  prove ahead(tables, slot) + ahead_of_all(tables, []) == body
+  cannot_derive(stuck, 0, Progress { slot, origin: 0 }, [], prefix, suffix, steps[1..])
+}

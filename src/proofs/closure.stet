@@ -1,0 +1,261 @@
+// The induction behind `stuck_is_in_no_document`.
+
+part of closure
+
+// A chart that has got stuck at its last position, whose items are `last`.
+spec data Stuck { tables: Tables, past: List<Column>, last: List<Progress>, tokens: List<Size?> }
+
+spec fn Stuck.is_valid(self) -> Bool {
+  @tables.misses_nothing()
+    and is_closed(@tables, @past, @tokens)
+    and is_full(@tables, @past, @last, @tokens)
+    and every item in @last { not expects(@tables, item.slot, @tokens[@past.size]) }
+}
+
+spec fn Stuck.items(self, position: Int) -> [Progress] {
+  if 0 <= position < @past.size { @past[position].items } else { @last }
+}
+
+// The chart has this item, or left it out on purpose.
+spec fn Stuck.covers(self, position: Int, item: Progress) -> Bool {
+  0 <= item.slot < @tables.slots.size
+    and 0 <= item.origin <= position <= @past.size < @tokens.size
+    and (item.origin < position
+      or position == 0
+      or shortest.are_empty(behind(@tables, item.slot), @tables.texts))
+    and (position == 0
+      or @items(position).has(item)
+      or is_dead_end(@tables, item.slot, @tokens[position])
+      or (next_of(@tables, item.slot) is none
+        and item.origin < position
+        and has_completed(@items(position), @past[item.origin].waits, head_of(@tables, item.slot))))
+}
+
+// `outer` has the rules that `item` is inside, from the innermost out. Each needs the one before.
+spec fn Stuck.covers_outer(self, item: Progress, outer: [Progress]) -> Bool {
+  outer.size == 0
+    or (next_of(@tables, outer[0].slot) is some(:construct(construct))
+      and construct == head_of(@tables, item.slot)
+      and @covers(item.origin, outer[0])
+      and @covers_outer(outer[0], outer[1..]))
+}
+
+// A rule's symbols on each side of a slot.
+spec fn behind(tables: Tables, slot: Int) -> [Part] {
+  place = tables.slots.get(slot)?.place else return []
+  body = tables.grammar.productions.get(place.rule)?.body else return []
+  body[..min(place.dot, body.size)]
+}
+
+spec fn ahead(tables: Tables, slot: Int) -> [Part] {
+  place = tables.slots.get(slot)?.place else return []
+  body = tables.grammar.productions.get(place.rule)?.body else return []
+  body[min(place.dot, body.size)..]
+}
+
+spec fn ahead_of_all(tables: Tables, outer: [Progress]) -> [Part] {
+  if outer.size == 0 {
+    []
+  } else {
+    ahead(tables, outer[0].slot + 1) + ahead_of_all(tables, outer[1..])
+  }
+}
+
+// Follows a derivation a step at a time. The chart covers each state that it passes through, so it
+// can't get past the token that no item expects.
+proof fn cannot_derive(
+  stuck: Stuck,
+  position: Int,
+  item: Progress,
+  outer: [Progress],
+  prefix: [Size?],
+  suffix: [Size?],
+  steps: [Size],
+) {
+  require stuck.is_valid(), stuck.covers(position, item), stuck.covers_outer(item, outer)
+  require prefix.size == 0 or position == 0
+  decreases (steps.size, prefix.size + stuck.past.size - position, outer.size)
+  claim not stuck.tables.grammar.derives(
+    ahead(stuck.tables, item.slot) + ahead_of_all(stuck.tables, outer),
+    steps,
+    prefix + stuck.tokens[position..stuck.past.size + 1] + suffix,
+  )
+
+  tables = stuck.tables
+  parts = ahead(tables, item.slot) + ahead_of_all(tables, outer)
+  tokens = prefix + stuck.tokens[position..stuck.past.size + 1] + suffix
+  if not tables.grammar.derives(parts, steps, tokens) { return }
+
+  steps_over(tables, item.slot)
+  rest = ahead(tables, item.slot + 1) + ahead_of_all(tables, outer)
+  if next_of(tables, item.slot) is none {
+    prove outer.size > 0
+    completing(stuck, position, item, outer[0])
+    same_rule(stuck, outer[0], outer[1..])
+    prove parts == ahead(tables, outer[0].slot + 1) + ahead_of_all(tables, outer[1..])
+    cannot_derive(stuck, position, outer[0].advanced(), outer[1..], prefix, suffix, steps)
+    return
+  }
+
+  prove parts.size > 0 and parts[0] == next_of(tables, item.slot) and parts[1..] == rest
+  if parts[0] is :token(_) {
+    same_rule(stuck, item, outer)
+    prove tables.grammar.derives(rest, steps, tokens[1..])
+    if prefix.size > 0 {
+      prove tokens[1..] == prefix[1..] + stuck.tokens[position..stuck.past.size + 1] + suffix
+      cannot_derive(stuck, 0, item.advanced(), outer, prefix[1..], suffix, steps)
+    } else {
+      scanning(stuck, position, item)
+      prove tokens[1..] == prefix + stuck.tokens[position + 1..stuck.past.size + 1] + suffix
+      cannot_derive(stuck, position + 1, item.advanced(), outer, prefix, suffix, steps)
+    }
+
+    return
+  }
+
+  body = tables.grammar.productions[steps[0]].body
+  prove tables.grammar.derives(body + rest, steps[1..], tokens)
+  derived_are_known(tables, body + rest, steps[1..], tokens)
+  predicting(stuck, position, item, steps[0])
+  inner = Progress { slot: first_slot(tables, steps[0]), origin: position }
+  prove ([item] + outer)[1..] == outer
+  prove ahead(tables, inner.slot) + ahead_of_all(tables, [item] + outer) == body + rest
+  cannot_derive(stuck, position, inner, [item] + outer, prefix, suffix, steps[1..])
+}
+
+proof fn scanning(stuck: Stuck, position: Int, item: Progress) {
+  require stuck.is_valid(), stuck.covers(position, item)
+  require expects(stuck.tables, item.slot, stuck.tokens[position])
+  claim stuck.covers(position + 1, item.advanced())
+
+  steps_over(stuck.tables, item.slot)
+  is_full_at(stuck, position)
+  prove stuck.items(position).has(item)
+  prove position < stuck.past.size
+  is_full_at(stuck, position + 1)
+}
+
+proof fn predicting(stuck: Stuck, position: Int, item: Progress, rule: Size) {
+  spec tables = stuck.tables
+  spec slot = first_slot(tables, rule)
+
+  require stuck.is_valid(), stuck.covers(position, item), rule < tables.grammar.productions.size
+  require next_of(tables, item.slot) == Part.construct(tables.grammar.productions[rule].head)
+  require shortest.are_known(tables.grammar.productions[rule].body, tables.texts)
+
+  claim stuck.covers(position, Progress { slot, origin: position })
+  claim ahead(tables, slot) == tables.grammar.productions[rule].body
+  claim head_of(tables, slot) == tables.grammar.productions[rule].head
+
+  steps_over(tables, item.slot)
+  has_first_slot(tables, rule)
+  is_full_at(stuck, position)
+}
+
+proof fn completing(stuck: Stuck, position: Int, item: Progress, waiter: Progress) {
+  spec tables = stuck.tables
+
+  require stuck.is_valid(), stuck.covers(position, item), stuck.covers(item.origin, waiter)
+  require next_of(tables, item.slot) is none
+  require next_of(tables, waiter.slot) is some(:construct(construct))
+    and construct == head_of(tables, item.slot)
+
+  claim stuck.covers(position, waiter.advanced())
+
+  steps_over(tables, item.slot)
+  steps_over(tables, waiter.slot)
+  if position == 0 { return }
+  is_full_at(stuck, position)
+  is_full_at(stuck, item.origin)
+  prove stuck.items(item.origin).has(waiter)
+  if item.origin == position {
+    prove shortest.is_empty(:construct(tables.slots[item.slot].head), tables.texts)
+    prove stuck.items(position).has(waiter.advanced())
+    return
+  }
+
+  waits = stuck.past[item.origin].waits
+  prove has_completed(stuck.items(position), waits, head_of(tables, item.slot))
+  prove has_waits(tables, stuck.past[item.origin])
+  prove has_safe_shortcuts(tables, stuck.past[..item.origin + 1], waits)
+  if waits.first_where(wait => wait.construct == head_of(tables, item.slot) and wait.item == waiter)
+      is some(wait) {
+    prove is_safe(tables, wait, stuck.past[waiter.origin].waits)
+  }
+}
+
+proof fn is_full_at(stuck: Stuck, position: Int) {
+  require stuck.is_valid(), 0 <= position <= stuck.past.size
+  claim is_full(stuck.tables, stuck.past[..position], stuck.items(position), stuck.tokens)
+}
+
+proof fn same_rule(stuck: Stuck, item: Progress, outer: [Progress]) {
+  require stuck.tables.misses_nothing(),
+    next_of(stuck.tables, item.slot) is not none,
+    stuck.covers_outer(item, outer)
+  claim stuck.covers_outer(item.advanced(), outer)
+
+  steps_over(stuck.tables, item.slot)
+}
+
+// What the tables say of a slot and the one after it.
+proof fn steps_over(tables: Tables, slot: Int) {
+  require tables.misses_nothing(), 0 <= slot < tables.slots.size
+  claim if next_of(tables, slot) is some(part) {
+    slot + 1 < tables.slots.size
+      and head_of(tables, slot + 1) == head_of(tables, slot)
+      and ahead(tables, slot) == [part] + ahead(tables, slot + 1)
+      and behind(tables, slot + 1) == behind(tables, slot) + [part]
+  }
+
+  claim if next_of(tables, slot) is some(:construct(construct)) {
+    shortest.is_reached(construct, tables.contexts)
+  }
+
+  claim if next_of(tables, slot) is none {
+    ahead(tables, slot).size == 0
+      and (not shortest.are_empty(behind(tables, slot), tables.texts)
+        or shortest.is_empty(:construct(tables.slots[slot].head), tables.texts))
+  }
+}
+
+spec fn first_slot(tables: Tables, rule: Size) -> Int {
+  production = tables.grammar.productions.get(rule) else return -1
+  listed = tables.first_slots.get(production.head) else return -1
+  found = listed.first_where(
+    first => first < tables.slots.size
+      and tables.slots[first].place.rule == rule
+      and tables.slots[first].place.dot == 0
+  ) else return -1
+  found
+}
+
+proof fn has_first_slot(tables: Tables, rule: Size) {
+  spec production = tables.grammar.productions[rule]
+  spec slot = first_slot(tables, rule)
+
+  require tables.misses_nothing(), rule < tables.grammar.productions.size
+  require shortest.is_used(production, tables.texts, tables.contexts)
+
+  claim 0 <= slot < tables.slots.size and head_of(tables, slot) == production.head
+  claim production.head < tables.first_slots.size
+    and any first in tables.first_slots[production.head] { first == slot }
+  claim behind(tables, slot).size == 0 and ahead(tables, slot) == production.body
+}
+
+// Whatever a derivation finishes is known to have a text.
+proof fn derived_are_known(tables: Tables, parts: [Part], steps: [Size], tokens: [Size?]) {
+  require tables.misses_nothing(), tables.grammar.derives(parts, steps, tokens)
+  decreases (steps.size, parts.size)
+  claim shortest.are_known(parts, tables.texts)
+
+  if parts.size == 0 { return }
+  if parts[0] is :token(_) {
+    derived_are_known(tables, parts[1..], steps, tokens[1..])
+  } else {
+    production = tables.grammar.productions[steps[0]]
+    derived_are_known(tables, production.body + parts[1..], steps[1..], tokens)
+    prove shortest.are_known(production.body, tables.texts)
+      and shortest.are_known(parts[1..], tables.texts)
+  }
+}
