@@ -27,6 +27,7 @@ pub const default_max_tree_size: u32 = 1_000_000
 
 // A grammar that's ready to parse with. Make it once, and use it for many fragments.
 pub type Grammar { pub readonly rules: List<Rule>, pub readonly start: Text, tables: Tables }
+  claim @tables.grammar.stands_for(@rules, @start) and @tables.misses_nothing()
 
 pub type Outcome = accepted(Reading) | rejected(Rejection)
 
@@ -61,6 +62,17 @@ pub fn Grammar.from_text(text: Str, max_tree_size: u32 = default_max_tree_size) 
 
 // Decides whether the tokens could appear, in a row, somewhere in a valid document.
 pub fn Grammar.parse(self, tokens: [Str]) -> Outcome {
+  // A fragment is accepted exactly when some valid document has it.
+  claim (result is :accepted(_)) == @has_piece(tokens)
+
+  // The reported token is the first that no surroundings could explain.
+  claim if result is :rejected(rejection) {
+    rejection.at < tokens.size
+      and @has_piece(tokens[..rejection.at])
+      and not @has_piece(tokens[..rejection.at + 1])
+  }
+
+  // The example is a valid document.
   claim match result {
     :accepted(found) => @surrounds(found, tokens)
     :rejected(rejection) =>
@@ -70,6 +82,7 @@ pub fn Grammar.parse(self, tokens: [Str]) -> Outcome {
   match chart.fill(@tables, tokens) {
     :accepted(filled) => :accepted(@read(filled, tokens))
     :rejected(at) => {
+      proof numbered.is_no_piece(@tables.grammar, @rules, @start, tokens, at + 1)
       :accepted(filled) = chart.fill(@tables, tokens[..at]) else {
         panic("the tokens before the first bad one are acceptable")
       }
@@ -77,6 +90,20 @@ pub fn Grammar.parse(self, tokens: [Str]) -> Outcome {
       :rejected(Rejection { at, before: @read(filled, tokens[..at]) })
     }
   }
+}
+
+// No contiguous piece of a valid document is rejected.
+pub proof fn pieces_are_accepted(grammar: Grammar, document: List<Str>, from: Size, to: Size) {
+  require from <= to <= document.size,
+    derivation.is_document(grammar.rules, grammar.start, document)
+  claim if grammar.parse(document[from..to]) returns outcome { outcome is :accepted(_) }
+
+  prove document[..from] + document[from..to] + document[to..] == document
+}
+
+// Some valid document has these tokens in a row.
+pub spec fn Grammar.has_piece(self, tokens: [Str]) -> Bool {
+  derivation.is_piece(@rules, @start, tokens)
 }
 
 // The reading is of these tokens, and its prefix and suffix make them a valid document.

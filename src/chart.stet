@@ -7,7 +7,14 @@
 //
 // Skipping symbols at either edge costs the tokens that an example needs for them. At each
 // position, items are added in order of cost, so each one's link leads to its cheapest match.
+//
+// The claims here show that the chart is closed, as closure.stet defines that, so a rejection is
+// never wrong. They say nothing of costs or links.
 
+part proofs/chart
+
+import ./closure { Column, Progress, Wait }
+import ./numbered { Part }
 import ./tables { Tables }
 
 pub data Item {
@@ -46,33 +53,83 @@ pub type Chart {
   waiters: List<Waiter> = [],
   waiter_starts: List<Size> = [0],
 }
+  // The positions' ranges are in order, and the waiters' indexes are in range.
+  claim @waiter_starts.size > 0
+  claim every p, start in @waiter_starts {
+    start <= @waiters.size and every earlier in 0..p { @waiter_starts[earlier] <= start }
+  }
+  claim every waiter in @waiters {
+    waiter.item < @items.size and (waiter.chain_top else 0) < @items.size
+  }
+
+  // Each finished position's waiters are sorted, and only those have chains.
+  claim every p in 1..@waiter_starts.size {
+    every j in @waiter_starts[p - 1]..@waiter_starts[p] {
+      every i in @waiter_starts[p - 1]..j { @waiters[i].construct <= @waiters[j].construct }
+    }
+  }
+  claim every at in @waiter_starts[@waiter_starts.size - 1]..@waiters.size {
+    @waiters[at].chain_top is none
+  }
 
 // What's needed only while the chart is filled. All but `chart` is about the current position.
 type Filler {
   chart: Chart = Chart {},
   position: Size = 0,
+  first_item: Size = 0,
   end: Size,  // The fragment's last position.
   next_token: Size? = none,  // This is none for a token that the grammar doesn't have.
   scanned: List<Size> = [],  // The items that next_token continues.
   costly: Heap<Item> = Heap(),  // Items that wait their turn, in case a cheaper match turns up.
   known: Map<(Size, Size), Size> = Map(),  // The items, by slot and origin.
   predicted_at: List<Size>,  // For each construct, the last position where its rules were begun.
+  past: ProofOnly<List<Column>> = proof_only([]),  // What each finished position had.
 }
+  claim @first_item <= @chart.items.size
+  claim every key, id in @known {
+    @first_item <= id < @chart.items.size
+      and key == (@chart.items[id].slot, @chart.items[id].origin)
+  }
+  claim every last in @predicted_at { last <= @position }
+  claim @chart.has_waits_of(@past)
 
 pub type Filled = accepted(Chart) | rejected(Size)
 
 // Returns the chart, or the index of the first token that no surroundings could explain.
 pub fn fill(tables: Tables, tokens: [Str]) -> Filled {
+  spec numbers = tables.grammar.numbers_of(tokens)
+
+  claim if result is :rejected(at) {
+    at < tokens.size
+      and (not tables.misses_nothing() or tables.grammar.is_in_no_document(numbers[..at + 1]))
+  }
+
   var filler = Filler { end: tokens.size, predicted_at: List.filled(tables.texts.size, 0) }
   for at, token in tokens {
-    filler.next_token = tables.grammar.token_numbers.get(token)
-    first_item = filler.chart.items.size
-    if at == 0 { filler.begin_everywhere(tables) } else { filler.step(tables) }
-    if filler.scanned.is_empty() { return :rejected(at) }
-    filler.chart.index_waiters()
+    invariant filler.end == tokens.size and filler.past.size == at and filler.costly.size == 0
+    invariant closure.is_closed(tables, filler.past, numbers)
+    invariant if at == 0 {
+      filler.position == 0 and filler.chart.items.size == 0
+    } else {
+      filler.position == at - 1
+        and filler.can_scan(tables, filler.past[at - 1].items, numbers[at - 1])
+    }
 
-    // Chains stop short of position 0. Its waiters weren't predicted, so they could form a cycle.
-    if at > 0 { filler.chart.find_chains(tables, at, first_item) }
+    filler.next_token = tables.grammar.token_numbers.get(token)
+    if at == 0 { filler.begin_everywhere(tables) } else { filler.step(tables) }
+    prove closure.is_full(tables, filler.past, filler.offered(), numbers)
+    prove filler.can_scan(tables, filler.offered(), numbers[at])
+    if filler.scanned.is_empty() {
+      proof if tables.misses_nothing() {
+        closure.stuck_is_in_no_document(tables, filler.past, filler.offered(), numbers)
+      }
+
+      return :rejected(at)
+    }
+
+    spec past = filler.past
+    filler.end_position(tables)
+    proof closure.one_more_column(tables, past, filler.past[at], numbers)
   }
 
   filler.step(tables)
@@ -81,7 +138,17 @@ pub fn fill(tables: Tables, tokens: [Str]) -> Filled {
 
 // Every slot gets an item, so there's nothing to predict and no empty construct to step over.
 fn Filler.begin_everywhere(edit self, tables: Tables) {
+  proved require @chart.items.size == 0
+  claim @has_filed(tables, @chart.items.size)
+  claim closure.has_begun_everywhere(tables, @offered())
+
   for number, slot in tables.slots {
+    invariant @has_filed(tables, @chart.items.size)
+    invariant every earlier in 0..number {
+      closure.next_of(tables, earlier) is none
+        or @offered().has(Progress { slot: earlier, origin: 0 })
+    }
+
     if slot.next is none { continue }
     @chart.items.push(Item { slot: number, origin: 0, cost: slot.tokens_before, link: :begun })
     @await_next(tables, @chart.items.size - 1)
@@ -90,27 +157,57 @@ fn Filler.begin_everywhere(edit self, tables: Tables) {
 
 // Moves past a token, and adds all the items that follow from it.
 fn Filler.step(edit self, tables: Tables) {
+  claim @position == old @position + 1 and @costly.size == 0
+  claim @has_advanced((old self).chart, old @scanned)
+  claim if @position < @end and @position == @past.size {
+    @has_filed(tables, @chart.items.size) and every item in @offered() {
+      closure.has_followed(tables, @past, @offered(), item, @next_token)
+    }
+  }
+
   var id = @chart.items.size
   @position += 1
+  @first_item = id
   @known.clear()
-  for previous in replace(edit @scanned, []) { @advance(tables, previous, :token(previous), 0) }
+  spec start = self
+  for done, previous in replace(edit @scanned, []) {
+    invariant @extends(start) and @has_advanced(start.chart, (old @scanned)[..done])
 
+    @advance(tables, previous, :token(previous), 0)
+  }
+
+  spec scanned = self
   loop {
+    invariant @extends(scanned) and @first_item <= id <= @chart.items.size
+    invariant if @position < @end and @position == @past.size { @has_followed(tables, id) }
+
     while id < @chart.items.size {
+      invariant @extends(scanned) and @first_item <= id <= @chart.items.size
+      invariant if @position < @end and @position == @past.size { @has_followed(tables, id) }
+
       if @position == @end { @cut_off(tables, id) } else { @follow(tables, id) }
       id += 1
     }
 
+    spec before = self
     @add(@costly.pop(is_cheaper) else break)
+    prove @extends(before)
   }
 }
 
 // Completes an item at the end of the fragment, however much of its rule is left.
 fn Filler.cut_off(edit self, tables: Tables, id: Size) {
+  claim @extends(old self)
+
   if @chart.items[id].origin == 0 { @chart.roots.push(id) } else { @complete(tables, id) }
 }
 
 fn Filler.follow(edit self, tables: Tables, id: Size) {
+  claim @extends(old self)
+  claim if @position == @past.size and (old self).has_followed(tables, id) {
+    @has_followed(tables, id + 1)
+  }
+
   item = @chart.items[id]
   slot = tables.slots[item.slot]
   @await_next(tables, id)
@@ -128,6 +225,8 @@ fn Filler.follow(edit self, tables: Tables, id: Size) {
 
 // Files an item where the symbol that it needs will find it.
 fn Filler.await_next(edit self, tables: Tables, id: Size) {
+  claim if (old self).has_filed(tables, id) { @has_filed(tables, id + 1) }
+
   match tables.slots[@chart.items[id].slot].next {
     some(:token(token)) => if token == @next_token { @scanned.push(id) }
     some(:construct(construct)) => @chart.waiters.push(Waiter { construct, item: id })
@@ -136,9 +235,20 @@ fn Filler.await_next(edit self, tables: Tables, id: Size) {
 }
 
 fn Filler.predict(edit self, tables: Tables, construct: Size) {
+  claim @extends(old self)
+    and construct < @predicted_at.size
+    and @predicted_at[construct] == @position
+  claim if (old self).has_predicted(tables) { @has_predicted(tables) }
+
   if @predicted_at[construct] == @position { return }
   @predicted_at[construct] = @position
-  for slot in tables.first_slots[construct] {
+  for done, slot in tables.first_slots[construct] {
+    invariant @extends(old self)
+    invariant every first in tables.first_slots[construct][..done] {
+      closure.is_dead_end(tables, first, @next_token)
+        or @offered().has(Progress { slot: first, origin: @position })
+    }
+
     // A construct may list thousands of words, and all but one would be stored for nothing.
     if tables.slots[slot].next is some(:token(token)) and token != @next_token { continue }
     @chart.items.push(Item { slot, origin: @position, cost: 0, link: :begun })
@@ -146,9 +256,24 @@ fn Filler.predict(edit self, tables: Tables, construct: Size) {
 }
 
 fn Filler.complete(edit self, tables: Tables, child: Size) {
+  spec finished = (old self).chart.items[child]
+
+  claim @extends(old self)
+  claim finished.origin < @past.size
+    and closure.has_completed(
+      @offered(),
+      @past[finished.origin].waits,
+      closure.head_of(tables, finished.slot),
+    )
+
   item = @chart.items[child]
   (from, to) = @chart.waiters_for(tables.slots[item.slot].head, item.origin)
   for at in from..to {
+    invariant @extends(old self)
+    invariant every done in from..at {
+      @offered().has((old self).chart.wait(done).target().advanced())
+    }
+
     waiter = @chart.waiters[at]
     match waiter.chain_top {
       some(top) => @advance(tables, top, :chain(top, child), item.cost)
@@ -159,6 +284,8 @@ fn Filler.complete(edit self, tables: Tables, child: Size) {
 
 // Offers the item that's one symbol further on than `previous`.
 fn Filler.advance(edit self, tables: Tables, previous: Size, link: Link, child_cost: Size) {
+  claim @extends(old self) and @offered().has((old self).chart.progress(previous).advanced())
+
   before = @chart.items[previous]
   slot = before.slot + 1
   cut_cost = if @position == @end { tables.slots[slot].tokens_after } else { 0 }
@@ -167,6 +294,8 @@ fn Filler.advance(edit self, tables: Tables, previous: Size, link: Link, child_c
 }
 
 fn Filler.add(edit self, item: Item) {
+  claim @extends(old self) and @offered().has(item.progress())
+
   new_id = @chart.items.size
   id = @known.get_or_insert((item.slot, item.origin), new_id)
   if id == new_id { @chart.items.push(item) } else { @chart.items[id].has_other_links = true }
@@ -174,8 +303,37 @@ fn Filler.add(edit self, item: Item) {
 
 fn is_cheaper(a: Item, b: Item) -> Bool { a.cost < b.cost }
 
-// Ends a position, by putting its waiters in order.
+// Readies the current position's waiters for the constructs that later positions complete.
+fn Filler.end_position(edit self, tables: Tables) {
+  proved require @position == @past.size
+    and @costly.size == 0
+    and @has_filed(tables, @chart.items.size)
+  claim @past.size == @position + 1 and @past == old @past + [@past[@position]]
+  claim @past[@position].items == (old self).offered()
+    and closure.has_waits(tables, @past[@position])
+  claim closure.has_safe_shortcuts(tables, @past, @past[@position].waits)
+
+  @chart.index_waiters()
+
+  // Chains stop short of position 0. Its waiters weren't predicted, so they could form a cycle.
+  if @position > 0 { @chart.find_chains(tables, @position, @first_item) }
+  @past =
+    proof_only(@past + [Column { items: (old self).offered(), waits: @chart.waits_at(@position) }])
+  proof safe_as_stored(@chart, tables, @past)
+}
+
+// Puts the newest position's waiters in order.
 fn Chart.index_waiters(edit self) {
+  spec first = (old self).open_waiters()
+
+  claim @waiter_starts == old @waiter_starts + [@waiters.size]
+    and @waiters.size == old @waiters.size
+  claim every at in 0..first { @waiters[at] == (old @waiters)[at] }
+  claim every at in first..@waiters.size {
+    @waiters[at].chain_top is none
+      and any moved in first..@waiters.size { @waiters[moved] == (old @waiters)[at] }
+  }
+
   from = @waiter_starts[@waiter_starts.size - 1]
   @waiters[from..].sort_by(waiter => waiter.construct)
   @waiter_starts.push(@waiters.size)
@@ -184,13 +342,32 @@ fn Chart.index_waiters(edit self) {
 // Sets `chain_top` for a position's waiters. An item always comes after the waiter that predicted
 // its rule, so the rest of its chain is already known.
 fn Chart.find_chains(edit self, tables: Tables, position: Size, first_item: Size) {
+  proved require position + 2 == @waiter_starts.size
+  proved require every at in @waiter_starts[position]..@waiters.size {
+    @waiters[at].chain_top is none
+  }
+
+  proved require every id in first_item..@items.size {
+    @has_waiter(tables, id, @waiter_starts[position], @waiter_starts[position + 1])
+  }
+
+  claim @differs_in_chains(old self, @waiter_starts[position])
+  claim every at in @waiter_starts[position]..@waiters.size { @is_safe(tables, at) }
+
   for id in first_item..@items.size {
+    invariant @differs_in_chains(old self, @waiter_starts[position])
+    invariant every at in @waiter_starts[position]..@waiters.size {
+      @is_safe(tables, at) and (@waiters[at].item < id or @waiters[at].chain_top is none)
+    }
+
     item = @items[id]
     slot = tables.slots[item.slot]
     some(:construct(construct)) = slot.next else continue
     if tables.slots[item.slot + 1].next is not none { continue }
 
     at = @only_waiter(construct, position) else continue
+    prove (old self).has_waiter(tables, id, @waiter_starts[position], @waiter_starts[position + 1])
+    prove @waiters[at].item == id
     above = @only_waiter(slot.head, item.origin)
     @waiters[at].chain_top =
       (if above is some(outer) { @waiters[outer].chain_top } else { none }) else id
@@ -211,6 +388,12 @@ fn Chart.only_waiter(self, construct: Size, position: Size) -> Size? {
 
 // Returns the range of `waiters` that wait for this construct at this position.
 fn Chart.waiters_for(self, construct: Size, position: Size) -> (Size, Size) {
+  claim position + 1 < @waiter_starts.size
+  claim @waiter_starts[position] <= result.0 <= result.1 <= @waiter_starts[position + 1]
+  claim every at in @waiter_starts[position]..@waiter_starts[position + 1] {
+    (@waiters[at].construct == construct) == (result.0 <= at < result.1)
+  }
+
   from = @waiter_starts[position]
   here = @waiters[from..@waiter_starts[position + 1]]
   first = here.partition_point(waiter => waiter.construct < construct)

@@ -5,7 +5,7 @@
 
 part proofs/closure
 
-import ./numbered { Part }
+import ./numbered { Part, Surroundings }
 import ./shortest
 import ./tables { Tables }
 
@@ -19,6 +19,8 @@ pub spec data Wait { construct: Int, item: Progress, top: Progress? }
 pub spec data Column { items: List<Progress>, waits: List<Wait> }
 
 pub spec fn Progress.advanced(self) -> Progress { Progress { slot: @slot + 1, origin: @origin } }
+
+pub spec fn Wait.target(self) -> Progress { @top else @item }
 
 pub spec fn next_of(tables: Tables, slot: Int) -> Part? {
   if 0 <= slot < tables.slots.size { tables.slots[slot].next } else { none }
@@ -57,7 +59,7 @@ pub spec fn has_predicted(
 
 pub spec fn has_completed(items: [Progress], waits: [Wait], construct: Int) -> Bool {
   every wait in waits {
-    if wait.construct == construct { items.has((wait.top else wait.item).advanced()) }
+    if wait.construct == construct { items.has(wait.target().advanced()) }
   }
 }
 
@@ -132,34 +134,37 @@ pub spec fn is_closed(tables: Tables, columns: [Column], tokens: [Size?]) -> Boo
   }
 }
 
+pub proof fn one_more_column(tables: Tables, past: [Column], column: Column, tokens: [Size?]) {
+  require is_closed(tables, past, tokens), is_full(tables, past, column.items, tokens)
+  require has_waits(tables, column), has_safe_shortcuts(tables, past + [column], column.waits)
+  claim is_closed(tables, past + [column], tokens)
+
+  prove every at in 0..=past.size { (past + [column])[..at] == past[..at] }
+}
+
 // No document has the tokens up to and including the one at which a closed chart got stuck.
 pub proof fn stuck_is_in_no_document(
   tables: Tables,
   past: [Column],
   last: [Progress],
   tokens: [Size?],
-  prefix: [Size?],
-  suffix: [Size?],
-  steps: [Size],
 ) {
+  spec so_far = tokens[..past.size + 1]
+
   require tables.misses_nothing(),
     is_closed(tables, past, tokens),
     is_full(tables, past, last, tokens)
   require every item in last { not expects(tables, item.slot, tokens[past.size]) }
-  claim not tables.grammar.derives(
-    [:construct(tables.grammar.start)],
-    steps,
-    prefix + tokens[..past.size + 1] + suffix,
-  )
 
-  document = prefix + tokens[..past.size + 1] + suffix
-  if not tables.grammar.derives([:construct(tables.grammar.start)], steps, document) { return }
-  body = tables.grammar.productions[steps[0]].body
-  prove tables.grammar.derives(body, steps[1..], document)
-  derived_are_known(tables, body, steps[1..], document)
-  slot = first_slot(tables, steps[0])
-  has_first_slot(tables, steps[0])
-  stuck = Stuck { tables, past, last, tokens }
-  prove ahead(tables, slot) + ahead_of_all(tables, []) == body
-  cannot_derive(stuck, 0, Progress { slot, origin: 0 }, [], prefix, suffix, steps[1..])
+  claim tables.grammar.is_in_no_document(so_far)
+
+  prove every around: Surroundings {
+    not tables.grammar.derives(
+      [:construct(tables.grammar.start)],
+      around.steps,
+      around.prefix + so_far + around.suffix,
+    )
+  } by {
+    cannot_start(Stuck { tables, past, last, tokens }, around.prefix, around.suffix, around.steps)
+  }
 }

@@ -1,5 +1,7 @@
 // A grammar's rules with numbers in place of names.
 
+part proofs/numbered
+
 import ./derivation
 import ./rules { GrammarError, Rule, Symbol }
 
@@ -172,51 +174,46 @@ pub spec fn Numbered.derives(self, parts: [Part], steps: [Size], tokens: [Size?]
   }
 }
 
-// Numbering a grammar loses none of its documents.
-pub proof fn keeps_documents(
-  grammar: Numbered,
-  rules: [Rule],
-  start: Text,
-  steps: [Size],
-  tokens: [Text],
-) {
-  require grammar.stands_for(rules, start)
-  require derivation.derives(rules, [:construct(start)], steps, tokens)
-  claim grammar.derives([:construct(grammar.start)], steps, grammar.numbers_of(tokens))
-
-  keeps_derivations(
-    grammar,
-    rules,
-    start,
-    [:construct(grammar.start)],
-    [:construct(start)],
-    steps,
-    tokens,
-  )
+pub spec fn Numbered.is_in_no_document(self, tokens: [Size?]) -> Bool {
+  every around: Surroundings {
+    not @derives([:construct(@start)], around.steps, around.prefix + tokens + around.suffix)
+  }
 }
 
-proof fn keeps_derivations(
+pub spec data Surroundings { prefix: List<Size?>, suffix: List<Size?>, steps: List<Size> }
+
+// Numbering a grammar loses none of its documents. So if no numbered document has the first `count`
+// tokens, no document has them, or has all the tokens.
+pub proof fn is_no_piece(
   grammar: Numbered,
   rules: [Rule],
   start: Text,
-  parts: [Part],
-  symbols: [Symbol],
-  steps: [Size],
   tokens: [Text],
+  count: Int,
 ) {
-  require grammar.stands_for(rules, start)
-  require are_symbols(grammar.construct_numbers, grammar.token_numbers, parts, symbols)
-  require derivation.derives(rules, symbols, steps, tokens)
-  decreases (steps.size, symbols.size)
-  claim grammar.derives(parts, steps, grammar.numbers_of(tokens))
+  require grammar.stands_for(rules, start), 0 <= count <= tokens.size
+  require grammar.is_in_no_document(grammar.numbers_of(tokens)[..count])
+  claim not derivation.is_piece(rules, start, tokens[..count])
+    and not derivation.is_piece(rules, start, tokens)
 
-  if symbols.size == 0 { return }
-  if symbols[0] is :token(_) {
-    keeps_derivations(grammar, rules, start, parts[1..], symbols[1..], steps, tokens[1..])
-    prove grammar.numbers_of(tokens)[1..] == grammar.numbers_of(tokens[1..])
-  } else {
-    more_parts = grammar.productions[steps[0]].body + parts[1..]
-    more_symbols = rules[steps[0]].body + symbols[1..]
-    keeps_derivations(grammar, rules, start, more_parts, more_symbols, steps[1..], tokens)
+  prove every prefix: List<Text> {
+    every suffix: List<Text> {
+      every steps: List<Size> {
+        not derivation.derives(rules, [:construct(start)], steps, prefix + tokens[..count] + suffix)
+          and not derivation.derives(rules, [:construct(start)], steps, prefix + tokens + suffix)
+      }
+    }
+  } by {
+    has_no_derivation(grammar, rules, start, steps, prefix, tokens[..count], suffix)
+    has_no_derivation(
+      grammar,
+      rules,
+      start,
+      steps,
+      prefix,
+      tokens[..count],
+      tokens[count..] + suffix,
+    )
+    prove prefix + tokens[..count] + (tokens[count..] + suffix) == prefix + tokens + suffix
   }
 }

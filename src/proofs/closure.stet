@@ -61,6 +61,24 @@ spec fn ahead_of_all(tables: Tables, outer: [Progress]) -> [Part] {
   }
 }
 
+proof fn cannot_start(stuck: Stuck, prefix: [Size?], suffix: [Size?], steps: [Size]) {
+  spec tables = stuck.tables
+  spec document = prefix + stuck.tokens[..stuck.past.size + 1] + suffix
+
+  require stuck.is_valid()
+
+  claim not tables.grammar.derives([:construct(tables.grammar.start)], steps, document)
+
+  if not tables.grammar.derives([:construct(tables.grammar.start)], steps, document) { return }
+  body = tables.grammar.productions[steps[0]].body
+  prove tables.grammar.derives(body, steps[1..], document)
+  derived_are_known(tables, body, steps[1..], document)
+  slot = first_slot(tables, steps[0])
+  has_first_slot(tables, steps[0])
+  prove ahead(tables, slot) + ahead_of_all(tables, []) == body
+  cannot_derive(stuck, 0, Progress { slot, origin: 0 }, [], prefix, suffix, steps[1..])
+}
+
 // Follows a derivation a step at a time. The chart covers each state that it passes through, so it
 // can't get past the token that no item expects.
 proof fn cannot_derive(
