@@ -9,9 +9,11 @@ import ./src/derivation
 import ./src/example { Example }
 import ./src/notation
 import ./src/numbered { Numbered }
+import ./src/parses
 import ./src/reading
 import ./src/rules
 import ./src/tables { Tables }
+import ./src/unfolding
 
 pub type Symbol = rules.Symbol
 pub type Rule = rules.Rule
@@ -79,6 +81,12 @@ pub fn Grammar.parse(self, tokens: [Str]) -> Outcome {
       rejection.at < tokens.size and @surrounds(rejection.before, tokens[..rejection.at])
   }
 
+  // The reading's tree is part of a parse of that document.
+  claim match result {
+    :accepted(found) => @is_true_of_example(found)
+    :rejected(rejection) => @is_true_of_example(rejection.before)
+  }
+
   match chart.fill(@tables, tokens) {
     :accepted(filled) => :accepted(@read(filled, tokens))
     :rejected(at) => {
@@ -112,8 +120,14 @@ pub spec fn Grammar.surrounds(self, found: Reading, tokens: [Str]) -> Bool {
     and derivation.is_document(@rules, @start, found.prefix + found.tokens + found.suffix)
 }
 
+// The reading's nodes form one tree, which is what its tokens see of some parse of its example.
+pub spec fn Grammar.is_true_of_example(self, found: Reading) -> Bool {
+  if found.tokens.is_empty() { return found.nodes.is_empty() }
+  reading.is_one_tree(found.nodes) and parses.is_from_a_parse(found, @rules, @start)
+}
+
 fn Grammar.read(self, filled: chart.Chart, fragment: [Str]) -> Reading {
-  claim @surrounds(result, fragment)
+  claim @surrounds(result, fragment) and @is_true_of_example(result)
 
   Example { steps, prefix, suffix, has_other_matches } = example.cheapest(@tables, filled)
   tokens = fragment.map(token => Text(token))
@@ -121,7 +135,14 @@ fn Grammar.read(self, filled: chart.Chart, fragment: [Str]) -> Reading {
     panic("the parser's derivation is of its example")
   }
 
-  nodes = cutting.cut(@rules, steps, prefix.size, tokens.size)
+  spec document = prefix + tokens + suffix
+  proof unfolding.is_a_parse(
+    unfolding.Steps { rules: @rules, steps },
+    @start,
+    document,
+    prefix.size,
+  )
+  nodes = cutting.cut(@rules, steps, prefix.size, tokens.size, proof_only(document))
   has_others = has_other_matches
     or nodes.any(node => @tables.empties.has_alternative(@tables.grammar, node, tokens.size))
   Reading { nodes, has_others, prefix, tokens, suffix }

@@ -45,65 +45,64 @@ pub spec fn Branch.narrows_to(self, inner: Branch, size: Int) -> Bool {
       or any child in @children { child.narrows_to(inner, size) })
 }
 
-// A parse of a whole document, and the branch of it that each node stands for.
+// A tree of a whole document, and the branch of it that each node stands for.
 pub spec data Cut { whole: Branch, branches: List<Branch> }
 
-// The nodes are the fragment's part of some parse of the document.
-pub spec fn are_from_a_parse(
-  nodes: [Node],
-  rules: [Rule],
-  start: Text,
-  document: [Text],
-  offset: Int,
-  size: Int,
-) -> Bool {
-  any cut: Cut { cut.explains(nodes, rules, start, document, offset, size) }
+// The reading's nodes are the fragment's part of some parse of its example.
+pub spec fn is_from_a_parse(found: Reading, rules: [Rule], start: Text) -> Bool {
+  any cut: Cut {
+    cut.whole.symbol == :construct(start)
+      and cut.whole.start == -found.prefix.size
+      and cut.whole.end == found.tokens.size + found.suffix.size
+      and cut.has_parses(rules, found.prefix + found.tokens + found.suffix, found.prefix.size)
+      and cut.fits(found.nodes, found.tokens.size)
+  }
 }
 
-pub spec fn Cut.explains(
-  self,
-  nodes: [Node],
-  rules: [Rule],
-  start: Text,
-  document: [Text],
-  offset: Int,
-  size: Int,
-) -> Bool {
-  @whole.symbol == :construct(start)
-    and @whole.start == -offset
-    and @whole.end == document.size - offset
-    and @whole.is_parse(rules, document, offset)
-    and @branches.size == nodes.size > 0
+pub spec fn Cut.has_parses(self, rules: [Rule], document: [Text], offset: Int) -> Bool {
+  @whole.is_parse(rules, document, offset)
+    and every branch in @branches { branch.is_parse(rules, document, offset) }
+}
+
+pub spec fn Cut.fits(self, nodes: [Node], size: Int) -> Bool {
+  @branches.size == nodes.size > 0
     and @whole.narrows_to(@branches[0], size)
-    and every id, node in nodes {
-      @branches[id].is_parse(rules, document, offset) and shows(node, id, @branches, size)
-    }
+    and every id, node in nodes { shows(node, @branches[id], id, @branches, size) }
 }
 
-// The node is what the fragment sees of `branches[id]`.
-pub spec fn shows(node: Node, id: Int, branches: [Branch], size: Int) -> Bool {
-  branch = branches.get(id) else return false
-  first = node.missing_before.size
-  end = first + node.children.size
-
+// The node, whose number is `id`, is what the fragment sees of the branch.
+pub spec fn shows(node: Node, branch: Branch, id: Int, branches: [Branch], size: Int) -> Bool {
   branch.symbol == :construct(node.name)
     and branch.rule == node.rule
     and node.start == max(branch.start, 0)
     and node.end == min(branch.end, size)
     and node.is_open_left == (branch.start < 0)
     and node.is_open_right == (branch.end > size)
-    and branch.children.size == end + node.missing_after.size
-    and every at, inner in branch.children {
-      (at < first) == (node.is_open_left and inner.end <= 0)
-        and (at >= end) == (node.is_open_right and inner.start >= size)
-        and if at < first {
-          node.missing_before[at] == inner.symbol
-        } else if at >= end {
-          node.missing_after[at - end] == inner.symbol
-        } else {
-          points_to(node.children[at - first], inner, id, branches)
-        }
-    }
+    and shows_children(node, branch.children, id, branches, size)
+}
+
+// A child is missing just if it lies beyond an edge at which the node is open.
+pub spec fn shows_children(
+  node: Node,
+  children: [Branch],
+  id: Int,
+  branches: [Branch],
+  size: Int,
+) -> Bool {
+  first = node.missing_before.size
+  end = first + node.children.size
+
+  children.size == end + node.missing_after.size and every at, inner in children {
+    (at < first) == (node.is_open_left and inner.end <= 0)
+      and (at >= end) == (node.is_open_right and inner.start >= size)
+      and if at < first {
+        node.missing_before[at] == inner.symbol
+      } else if at >= end {
+        node.missing_after[at - end] == inner.symbol
+      } else {
+        points_to(node.children[at - first], inner, id, branches)
+      }
+  }
 }
 
 pub spec fn points_to(child: Child, branch: Branch, parent: Int, branches: [Branch]) -> Bool {

@@ -106,3 +106,15 @@ fn Reading.nodes_where(self, is_wanted: fn(Node) -> Bool) -> List<Size> {
 
   found
 }
+
+pub spec fn Node.inner_nodes(self) -> [Int] {
+  @children.flat_map(child => if child is :node(id) { [Int(id)] } else { [] })
+}
+
+// Each node's number, once for each time that it's a child.
+pub spec fn listed_nodes(nodes: [Node]) -> [Int] { nodes.flat_map(node => node.inner_nodes()) }
+
+// Every node but the root is a child exactly once.
+pub spec fn is_one_tree(nodes: [Node]) -> Bool {
+  is_permutation(listed_nodes(nodes), range_list(1, max(nodes.size, 1)))
+}
