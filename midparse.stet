@@ -12,6 +12,7 @@ import ./src/numbered { Numbered }
 import ./src/parses
 import ./src/reading
 import ./src/rules
+import ./src/shape
 import ./src/tables { Tables }
 import ./src/unfolding
 
@@ -75,17 +76,16 @@ pub fn Grammar.parse(self, tokens: [Str]) -> Outcome {
   }
 
   // The example is a valid document.
-  claim match result {
-    :accepted(found) => @surrounds(found, tokens)
-    :rejected(rejection) =>
-      rejection.at < tokens.size and @surrounds(rejection.before, tokens[..rejection.at])
-  }
+  claim @surrounds(
+    result.reading(),
+    if result is :rejected(rejection) { tokens[..rejection.at] } else { tokens },
+  )
 
   // The reading's tree is part of a parse of that document.
-  claim match result {
-    :accepted(found) => @is_true_of_example(found)
-    :rejected(rejection) => @is_true_of_example(rejection.before)
-  }
+  claim @is_true_of_example(result.reading())
+
+  // Its indexes are in range, and each node lines up with its rule and with the tokens.
+  claim shape.is_well_formed(result.reading(), @rules)
 
   match chart.fill(@tables, tokens) {
     :accepted(filled) => :accepted(@read(filled, tokens))
@@ -109,6 +109,14 @@ pub proof fn pieces_are_accepted(grammar: Grammar, document: List<Str>, from: Si
   prove document[..from] + document[from..to] + document[to..] == document
 }
 
+// The reading of the whole fragment, or else of the tokens before the rejected one.
+pub spec fn Outcome.reading(self) -> Reading {
+  match self {
+    :accepted(found) => found
+    :rejected(rejection) => rejection.before
+  }
+}
+
 // Some valid document has these tokens in a row.
 pub spec fn Grammar.has_piece(self, tokens: [Str]) -> Bool {
   derivation.is_piece(@rules, @start, tokens)
@@ -128,6 +136,7 @@ pub spec fn Grammar.is_true_of_example(self, found: Reading) -> Bool {
 
 fn Grammar.read(self, filled: chart.Chart, fragment: [Str]) -> Reading {
   claim @surrounds(result, fragment) and @is_true_of_example(result)
+  claim shape.is_well_formed(result, @rules)
 
   Example { steps, prefix, suffix, has_other_matches } = example.cheapest(@tables, filled)
   tokens = fragment.map(token => Text(token))
@@ -145,5 +154,7 @@ fn Grammar.read(self, filled: chart.Chart, fragment: [Str]) -> Reading {
   nodes = cutting.cut(@rules, steps, prefix.size, tokens.size, proof_only(document))
   has_others = has_other_matches
     or nodes.any(node => @tables.empties.has_alternative(@tables.grammar, node, tokens.size))
-  Reading { nodes, has_others, prefix, tokens, suffix }
+  found = Reading { nodes, has_others, prefix, tokens, suffix }
+  proof if found.tokens.size > 0 { shape.follows_from_a_parse(found, @rules, @start) }
+  found
 }

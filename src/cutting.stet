@@ -64,7 +64,7 @@ pub fn cut(
     invariant nodes.size <= spans.size
       and spans.size > 0
       and spans[0] == root
-      and every each in spans { tree.has(each) }
+      and every each in spans { tree.has(each) and each.touches(size) }
     invariant reading.listed_nodes(nodes) == range_list(1, spans.size)
     invariant every id, node in nodes {
       parses.shows(node, tree.branch(spans[id]), id, tree.branches(spans), size)
@@ -122,9 +122,9 @@ fn measure(rules: [Rule], steps: [Size]) -> List<Extent> {
 
 // Makes a construct's node, and adds the constructs among its children to `spans`.
 fn Tree.node(self, span: Span, size: Size, edit spans: List<Span>) -> Node {
-  proved require size > 0 and @has(span)
+  proved require size > 0 and @has(span) and span.touches(size)
   claim (old spans).is_prefix_of(spans)
-    and every id in old spans.size..spans.size { @has(spans[id]) }
+    and every id in old spans.size..spans.size { @has(spans[id]) and spans[id].touches(size) }
   claim result.inner_nodes() == range_list(old spans.size, spans.size)
   claim parses.shows(result, @branch(span), old spans.size - 1, @branches(spans), size)
 
@@ -145,7 +145,8 @@ fn Tree.node(self, span: Span, size: Size, edit spans: List<Span>) -> Node {
 
   // So an empty construct at the very edge is a child only if its parent isn't open there.
   for at, child in @children(span) {
-    invariant first.is_prefix_of(spans) and every id in first.size..spans.size { @has(spans[id]) }
+    invariant first.is_prefix_of(spans)
+      and every id in first.size..spans.size { @has(spans[id]) and spans[id].touches(size) }
     invariant node.inner_nodes() == range_list(first.size, spans.size)
     invariant parses.shows_children(
       node,

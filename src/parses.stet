@@ -72,7 +72,9 @@ pub spec fn Cut.fits(self, nodes: [Node], size: Int) -> Bool {
 
 // The node, whose number is `id`, is what the fragment sees of the branch.
 pub spec fn shows(node: Node, branch: Branch, id: Int, branches: [Branch], size: Int) -> Bool {
-  branch.symbol == :construct(node.name)
+  branch.start <= size
+    and branch.end >= 0
+    and branch.symbol == :construct(node.name)
     and branch.rule == node.rule
     and node.start == max(branch.start, 0)
     and node.end == min(branch.end, size)

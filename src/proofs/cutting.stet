@@ -30,3 +30,5 @@ spec fn Tree.stands_for(self, span: Span, branch: Branch) -> Bool {
     and span.end == branch.end
     and if span.step is none { branch.symbol is :token(_) } else { branch == @branch(span) }
 }
+
+spec fn Span.touches(self, size: Int) -> Bool { @start <= size and @end >= 0 }
