@@ -85,7 +85,7 @@ pub fn Grammar.parse(self, tokens: [Str]) -> Outcome {
   claim @is_true_of_example(result.reading())
 
   // Its indexes are in range, and each node lines up with its rule and with the tokens.
-  claim shape.is_well_formed(result.reading(), @rules)
+  claim shape.is_well_formed(result.reading(), @rules) and result.reading().has_parents_first()
 
   match chart.fill(@tables, tokens) {
     :accepted(filled) => :accepted(@read(filled, tokens))

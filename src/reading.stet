@@ -1,5 +1,7 @@
 // What a fragment was understood to be.
 
+part proofs/reading
+
 import ./rules { Symbol }
 
 // One way to understand a fragment.
@@ -43,20 +45,42 @@ pub type Child = token(Size) | node(Size)
 pub fn Node.is_complete(self) -> Bool { not @is_open_left and not @is_open_right }
 
 // Returns the nodes that the fragment's start cuts through, from the outermost in.
-pub fn Reading.open_left(self) -> List<Size> { @nodes_where(node => node.is_open_left) }
+pub fn Reading.open_left(self) -> List<Size> {
+  claim result == range_list(0, @nodes.size).filter(id => @nodes[id].is_open_left)
+
+  @nodes_where(node => node.is_open_left)
+}
 
 // Returns the nodes that the fragment's end cuts through, from the outermost in.
-pub fn Reading.open_right(self) -> List<Size> { @nodes_where(node => node.is_open_right) }
+pub fn Reading.open_right(self) -> List<Size> {
+  claim result == range_list(0, @nodes.size).filter(id => @nodes[id].is_open_right)
+
+  @nodes_where(node => node.is_open_right)
+}
 
 // Returns the complete nodes that aren't inside another complete one, from left to right.
 pub fn Reading.complete_subtrees(self) -> List<Size> {
+  claim every id in result {
+    id < @nodes.size and not @nodes[id].is_open_left and not @nodes[id].is_open_right
+  }
+
+  claim if @has_parents_first() { result == @complete_among([:node(0)], -1) }
+
   var found = List<Size>(), pending = @root_as_list()
   while pending.pop() is some(child) {
+    invariant if @has_parents_first() {
+      found + @complete_among(pending.reversed(), -1) == @complete_among([:node(0)], -1)
+    }
+
+    spec rest = pending.reversed()
+    proof one_child(self, child, rest)
     :node(id) = child else continue
     if @nodes[id].is_complete() {
       found.push(id)
     } else {
       pending.append(@nodes[id].children.reversed())
+      prove pending.reversed() == @nodes[id].children + rest
+      proof if @has_parents_first() { joined(self, @nodes[id].children, rest, id) }
     }
   }
 
@@ -107,6 +131,7 @@ fn Reading.nodes_where(self, is_wanted: fn(Node) -> Bool) -> List<Size> {
   found
 }
 
+// The numbers of the nodes among its children.
 pub spec fn Node.inner_nodes(self) -> [Int] {
   @children.flat_map(child => if child is :node(id) { [Int(id)] } else { [] })
 }
@@ -117,4 +142,29 @@ pub spec fn listed_nodes(nodes: [Node]) -> [Int] { nodes.flat_map(node => node.i
 // Every node but the root is a child exactly once.
 pub spec fn is_one_tree(nodes: [Node]) -> Bool {
   is_permutation(listed_nodes(nodes), range_list(1, max(nodes.size, 1)))
+}
+
+pub spec fn Reading.has_parents_first(self) -> Bool {
+  every id, node in @nodes {
+    every child in node.children {
+      if child is :node(inner) { id < inner }
+    }
+  }
+}
+
+// The largest complete nodes in these children of `parent`, from left to right.
+pub spec fn Reading.complete_among(self, children: [Child], parent: Int) -> [Size] {
+  decreases (max(@nodes.size - parent, 0), children.size)
+
+  first = children.first() else return []
+  later = @complete_among(children[1..], parent)
+  :node(id) = first else return later
+  if not (parent < id < @nodes.size) { return later }
+
+  node = @nodes[id]
+  if node.is_open_left or node.is_open_right {
+    @complete_among(node.children, id) + later
+  } else {
+    [id] + later
+  }
 }
