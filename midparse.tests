@@ -82,6 +82,7 @@ test "a cycle or an empty construct can give other readings" {
   expect has_others(`s = sign "n"  sign = | "-"`, "n")
   expect has_others(`s = "n" sign  sign = minus  minus = | "-"`, "n")
   expect not has_others(`s = sign "n"  sign = | "-" t  t = t`, "n")
+  expect not has_others(`s = sign "n"  sign = | minus t  minus = "-"  t = t`, "n")
   expect not has_others(`s = "(" sign "n"  sign = | "-"`, "( n")
 }
 

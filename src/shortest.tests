@@ -35,3 +35,8 @@ test "a shortest tree may be as large as the limit and no larger, even if it has
   expect shortest_texts(grammar, 7)[0] == Shortest { rule: 0, tokens: 0, tree_size: 7 }
   expect shortest_texts(grammar, 6) fails :too_large("s")
 }
+
+test "among texts that are equally short, the limit applies to the one with the smallest tree" {
+  grammar = grammar_of(`s = e e "a" | "a"  e =`)
+  expect shortest_texts(grammar, 2)[0] == Shortest { rule: 1, tokens: 1, tree_size: 2 }
+}

@@ -66,6 +66,12 @@ test "large random grammars and fragments get the model's answers" (seed: u64) {
   try_random_grammar(edit rng, :large)
 }
 
+test "grammars with few tokens in their rules get the model's answers" (seed: u64) {
+  set_time_limit(120s)
+  var rng = random.new(seed)
+  for _ in 0..10 { try_random_grammar(edit rng, :hollow) }
+}
+
 fn try_random_grammar(edit rng: random.Rng, scale: Scale) {
   rules = samples.random_rules(edit rng, scale)
   if model.fewest_around(rules, "s", []) is none {

@@ -46,11 +46,13 @@ pub const brackets = """
   nothing =
   """
 
-// The most that a random grammar and its fragments can have of each thing.
+// The most that a random grammar and its fragments can have of each thing. `share` is the chance
+// that a symbol is a token, so a hollow grammar has many constructs that are empty or endless.
 pub table Scale | constructs: Size | tokens: Size | rules_each: Size | symbols: Size
-    | fragment: Size {
-  small | 4  | 3 | 3 | 3 | 6
-  large | 12 | 8 | 5 | 7 | 14
+    | fragment: Size | share: F64 {
+  small  | 4  | 3 | 3 | 3 | 6  | 0.55
+  large  | 12 | 8 | 5 | 7 | 14 | 0.55
+  hollow | 8  | 3 | 2 | 3 | 6  | 0.25
 }
 
 const construct_names: List<Text> = ["s", "t", "u", "v", "w", "x", "y", "z", "p", "q", "r", "o"]
@@ -66,7 +68,7 @@ pub fn random_rules(edit rng: Rng, scale: Scale) -> List<Rule> {
     for _ in 0..=rng.below(scale.rules_each) {
       var body = List<Symbol>()
       for _ in 0..rng.below(scale.symbols + 1) {
-        is_token = rng.chance(0.55)
+        is_token = rng.chance(scale.share)
         body.push(
           if is_token { :token(pick(edit rng, tokens)) } else { :construct(pick(edit rng, names)) }
         )
