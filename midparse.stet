@@ -52,13 +52,23 @@ pub fn Grammar.new(
 ) -> Grammar fails GrammarError {
   claim if succeeds { result.rules == old rules and result.start == start }
 
-  tables = Tables.new(Numbered.new(rules, start), max_tree_size)
+  // Unless it's too large, a grammar is refused only for a reason that's true of it.
+  claim if fails :no_documents(_) { not derivation.is_piece(old rules, start, []) }
+  claim if fails :undefined(name) { numbered.is_undefined(old rules, start, name) }
+
+  grammar = Numbered.new(rules, start)
+  proof if grammar.is_in_no_document([]) { numbered.is_no_piece(grammar, rules, start, [], 0) }
+  tables = Tables.new(grammar, max_tree_size)
   Grammar { rules, start, tables }
 }
 
 // Reads a grammar as `read_rules` does. The first construct that it defines is the start symbol.
 pub fn Grammar.from_text(text: Str, max_tree_size: u32 = default_max_tree_size) -> Grammar
     fails NotationError | GrammarError {
+  claim if succeeds {
+    result.rules == read_rules(text) and result.start == result.rules[0].name
+  }
+
   written = read_rules(text)
   Grammar.new(written, written[0].name, max_tree_size)
 }

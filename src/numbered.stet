@@ -19,9 +19,16 @@ pub data Numbered {
 
 pub fn Numbered.new(rules: [Rule], start: Str) -> Numbered fails GrammarError {
   claim if succeeds { result.stands_for(rules, start) }
+  claim if fails problem {
+    problem is :undefined(name) and is_undefined(rules, start, name)
+  }
 
   var construct_numbers = Map<Text, Size>(), token_numbers = Map<Text, Size>()
-  for rule in rules { _ = number_for(edit construct_numbers, rule.name) }
+  for done, rule in rules {
+    invariant every earlier in 0..done { construct_numbers.has(rules[earlier].name) }
+
+    _ = number_for(edit construct_numbers, rule.name)
+  }
 
   var productions = List<Production>()
   for done, rule in rules {
@@ -122,6 +129,12 @@ fn number_for(edit numbers: Map<Text, Size>, name: Str) -> Size {
 
 fn defined_number(numbers: Map<Text, Size>, name: Str) -> Size {
   numbers.get(name) else fail GrammarError.undefined(name)
+}
+
+// The grammar uses this construct, and has no rule for it.
+pub spec fn is_undefined(rules: [Rule], start: Text, name: Text) -> Bool {
+  (name == start or any rule in rules { rule.body.has(:construct(name)) })
+    and every rule in rules { rule.name != name }
 }
 
 // These are the same rules, and each name has one number wherever it's used.

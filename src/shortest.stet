@@ -3,7 +3,7 @@
 
 part proofs/shortest
 
-import ./numbered { Numbered, Part, Production }
+import ./numbered { Numbered, Part, Production, Surroundings }
 import ./rules { GrammarError }
 
 // How a construct's shortest text is made. `tree_size` counts its tokens and constructs.
@@ -21,6 +21,8 @@ pub fn shortest_texts(grammar: Numbered, max_tree_size: u32) -> List<Shortest?> 
   claim if succeeds {
     every production in grammar.productions { is_settled(production, result) }
   }
+
+  claim if fails :no_documents(_) { grammar.is_in_no_document([]) }
 
   users = grammar.users()
   var found = List<Shortest?>.filled(users.size, none), candidates = Heap<Shortest>()
@@ -75,7 +77,11 @@ pub fn shortest_texts(grammar: Numbered, max_tree_size: u32) -> List<Shortest?> 
     }
   }
 
-  if found[grammar.start] is none { fail :no_documents(grammar.construct_names[grammar.start]) }
+  if found[grammar.start] is none {
+    proof has_no_documents(grammar, found)
+    fail :no_documents(grammar.construct_names[grammar.start])
+  }
+
   found
 }
 

@@ -34,6 +34,9 @@ pub fn Tables.new(take grammar: Numbered, max_tree_size: u32) -> Tables fails Gr
     identical(result.grammar, old grammar) and result.misses_nothing()
   }
 
+  claim if fails :no_documents(_) { (old grammar).is_in_no_document([]) }
+  claim never fails :undefined(_)
+
   texts = shortest.shortest_texts(grammar, max_tree_size)
   contexts = shortest.shortest_contexts(grammar, texts)
   var slots = List<Slot>(), first_slots = List.filled(texts.size, List<Size>())

@@ -72,7 +72,7 @@ proof fn cannot_start(stuck: Stuck, prefix: [Size?], suffix: [Size?], steps: [Si
   if not tables.grammar.derives([:construct(tables.grammar.start)], steps, document) { return }
   body = tables.grammar.productions[steps[0]].body
   prove tables.grammar.derives(body, steps[1..], document)
-  derived_are_known(tables, body, steps[1..], document)
+  shortest.derived_are_known(tables.grammar, tables.texts, body, steps[1..], document)
   slot = first_slot(tables, steps[0])
   has_first_slot(tables, steps[0])
   prove ahead(tables, slot) + ahead_of_all(tables, []) == body
@@ -133,7 +133,7 @@ proof fn cannot_derive(
 
   body = tables.grammar.productions[steps[0]].body
   prove tables.grammar.derives(body + rest, steps[1..], tokens)
-  derived_are_known(tables, body + rest, steps[1..], tokens)
+  shortest.derived_are_known(tables.grammar, tables.texts, body + rest, steps[1..], tokens)
   predicting(stuck, position, item, steps[0])
   inner = Progress { slot: first_slot(tables, steps[0]), origin: position }
   prove ([item] + outer)[1..] == outer
@@ -259,21 +259,4 @@ proof fn has_first_slot(tables: Tables, rule: Size) {
   claim production.head < tables.first_slots.size
     and any first in tables.first_slots[production.head] { first == slot }
   claim behind(tables, slot).size == 0 and ahead(tables, slot) == production.body
-}
-
-// Whatever a derivation finishes is known to have a text.
-proof fn derived_are_known(tables: Tables, parts: [Part], steps: [Size], tokens: [Size?]) {
-  require tables.misses_nothing(), tables.grammar.derives(parts, steps, tokens)
-  decreases (steps.size, parts.size)
-  claim shortest.are_known(parts, tables.texts)
-
-  if parts.size == 0 { return }
-  if parts[0] is :token(_) {
-    derived_are_known(tables, parts[1..], steps, tokens[1..])
-  } else {
-    production = tables.grammar.productions[steps[0]]
-    derived_are_known(tables, production.body + parts[1..], steps[1..], tokens)
-    prove shortest.are_known(production.body, tables.texts)
-      and shortest.are_known(parts[1..], tables.texts)
-  }
 }

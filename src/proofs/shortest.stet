@@ -1,4 +1,4 @@
-// Terms for the loop invariants of the two searches.
+// Terms and lemmas for the proofs of the two searches.
 
 part of shortest
 
@@ -48,5 +48,46 @@ spec fn is_sought(construct: Size, found: [Context?], candidates: [(Size, Contex
 spec fn are_sought(parts: [Part], found: [Context?], candidates: [(Size, Context)]) -> Bool {
   every part in parts {
     if part is :construct(inner) { is_sought(inner, found, candidates) }
+  }
+}
+
+// Whatever a derivation finishes is known to have a text.
+pub proof fn derived_are_known(
+  grammar: Numbered,
+  texts: [Shortest?],
+  parts: [Part],
+  steps: [Size],
+  tokens: [Size?],
+) {
+  require every production in grammar.productions { is_settled(production, texts) }
+  require grammar.derives(parts, steps, tokens)
+  decreases (steps.size, parts.size)
+  claim are_known(parts, texts)
+
+  if parts.size == 0 { return }
+  if parts[0] is :token(_) {
+    derived_are_known(grammar, texts, parts[1..], steps, tokens[1..])
+  } else {
+    production = grammar.productions[steps[0]]
+    derived_are_known(grammar, texts, production.body + parts[1..], steps[1..], tokens)
+    prove are_known(production.body, texts) and are_known(parts[1..], texts)
+  }
+}
+
+proof fn has_no_documents(grammar: Numbered, texts: [Shortest?]) {
+  require every production in grammar.productions { is_settled(production, texts) }
+  require not is_known(:construct(grammar.start), texts)
+  claim grammar.is_in_no_document([])
+
+  prove every around: Surroundings {
+    not grammar.derives([:construct(grammar.start)], around.steps, around.prefix + around.suffix)
+  } by {
+    derived_are_known(
+      grammar,
+      texts,
+      [:construct(grammar.start)],
+      around.steps,
+      around.prefix + around.suffix,
+    )
   }
 }
