@@ -143,7 +143,6 @@ fn Filler.begin_everywhere(edit self, tables: Tables) {
   claim closure.has_begun_everywhere(tables, @offered())
 
   for number, slot in tables.slots {
-    invariant @has_filed(tables, @chart.items.size)
     invariant every earlier in 0..number {
       closure.next_of(tables, earlier) is none
         or @offered().has(Progress { slot: earlier, origin: 0 })
@@ -178,7 +177,6 @@ fn Filler.step(edit self, tables: Tables) {
 
   spec scanned = self
   loop {
-    invariant @extends(scanned) and @first_item <= id <= @chart.items.size
     invariant if @position < @end and @position == @past.size { @has_followed(tables, id) }
 
     while id < @chart.items.size {
@@ -355,7 +353,6 @@ fn Chart.find_chains(edit self, tables: Tables, position: Size, first_item: Size
   claim every at in @waiter_starts[position]..@waiters.size { @is_safe(tables, at) }
 
   for id in first_item..@items.size {
-    invariant @differs_in_chains(old self, @waiter_starts[position])
     invariant every at in @waiter_starts[position]..@waiters.size {
       @is_safe(tables, at) and (@waiters[at].item < id or @waiters[at].chain_top is none)
     }
@@ -366,7 +363,8 @@ fn Chart.find_chains(edit self, tables: Tables, position: Size, first_item: Size
     if tables.slots[item.slot + 1].next is not none { continue }
 
     at = @only_waiter(construct, position) else continue
-    prove (old self).has_waiter(tables, id, @waiter_starts[position], @waiter_starts[position + 1])
+
+    // This item has a waiter, so it's the only one. Each `chain_top` is therefore set just once.
     prove @waiters[at].item == id
     above = @only_waiter(slot.head, item.origin)
     @waiters[at].chain_top =

@@ -138,8 +138,6 @@ pub proof fn one_more_column(tables: Tables, past: [Column], column: Column, tok
   require is_closed(tables, past, tokens), is_full(tables, past, column.items, tokens)
   require has_waits(tables, column), has_safe_shortcuts(tables, past + [column], column.waits)
   claim is_closed(tables, past + [column], tokens)
-
-  prove every at in 0..=past.size { (past + [column])[..at] == past[..at] }
 }
 
 // No document has the tokens up to and including the one at which a closed chart got stuck.

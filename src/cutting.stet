@@ -23,7 +23,7 @@ type Tree {
   claim are_measured(@extents, Steps { rules: @rules, steps: @steps }, 0)
 
 // Returns a reading's nodes. `steps` is a leftmost derivation of the document, in which the
-// fragment is the `size` tokens after the first `offset`.
+// fragment is the `size` tokens after the first `offset`. Only the proof reads `document`.
 pub fn cut(
   rules: [Rule],
   steps: [Size],
@@ -51,12 +51,10 @@ pub fn cut(
       if tree.branch(root).narrows_to(smallest, size) { whole.narrows_to(smallest, size) }
     }
 
-    prove any child in tree.branch(root).children { child == tree.branch(inner) }
     root = inner
   }
 
   prove every child in tree.branch(root).children { not child.holds_fragment(size) }
-  prove tree.branch(root).narrows_to(tree.branch(root), size)
 
   // A span's place in this list is its node's number.
   var spans: List<Span> = [root], nodes = List<Node>()
@@ -65,7 +63,6 @@ pub fn cut(
       and spans.size > 0
       and spans[0] == root
       and every each in spans { tree.has(each) and each.touches(size) }
-    invariant reading.listed_nodes(nodes) == range_list(1, spans.size)
     invariant every id, node in nodes {
       parses.shows(node, tree.branch(spans[id]), id, tree.branches(spans), size)
     }
@@ -99,13 +96,9 @@ fn measure(rules: [Rule], steps: [Size]) -> List<Extent> {
   spec tree = Steps { rules, steps }
   var extents = List.filled(steps.size, Extent { tokens: 0, steps: 1 })
   for step, rule in reverse steps {
-    invariant are_measured(extents, tree, step)
-    invariant every earlier in 0..step { extents[earlier] == Extent { tokens: 0, steps: 1 } }
-
     for at, symbol in rules[rule].body {
       invariant are_measured(extents, tree, step + 1)
         and extents[step].is_length(tree.length(step, at))
-      invariant every earlier in 0..step { extents[earlier] == Extent { tokens: 0, steps: 1 } }
 
       if symbol is :token(_) {
         extents[step].tokens += 1
@@ -145,8 +138,6 @@ fn Tree.node(self, span: Span, size: Size, edit spans: List<Span>) -> Node {
 
   // So an empty construct at the very edge is a child only if its parent isn't open there.
   for at, child in @children(span) {
-    invariant first.is_prefix_of(spans)
-      and every id in first.size..spans.size { @has(spans[id]) and spans[id].touches(size) }
     invariant node.inner_nodes() == range_list(first.size, spans.size)
     invariant parses.shows_children(
       node,
@@ -156,7 +147,6 @@ fn Tree.node(self, span: Span, size: Size, edit spans: List<Span>) -> Node {
       size,
     )
 
-    prove at == 0 or branch.children[at - 1].start <= branch.children[at - 1].end == child.start
     if node.is_open_left and child.end <= 0 {
       node.missing_before.push(@rules[rule].body[at])
     } else if node.is_open_right and child.start >= size {

@@ -69,10 +69,7 @@ pub fn Numbered.users(self) -> List<List<Size>> {
 
   var users = List.filled(@construct_names.size, List<Size>())
   for rule, production in @productions {
-    invariant @lists_users(users, rule)
-
     for at, part in production.body {
-      invariant users.size == @construct_names.size
       invariant every construct, listed in users {
         listed.count_of(rule) == production.body[..at].count_of(:construct(construct))
       }
@@ -227,6 +224,5 @@ pub proof fn is_no_piece(
       tokens[..count],
       tokens[count..] + suffix,
     )
-    prove prefix + tokens[..count] + (tokens[count..] + suffix) == prefix + tokens + suffix
   }
 }

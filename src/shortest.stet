@@ -102,7 +102,6 @@ pub fn shortest_contexts(grammar: Numbered, texts: [Shortest?]) -> List<Context?
   candidates.push((grammar.start, Context { parent: none, tokens: 0 }), is_closer)
 
   while candidates.pop(is_closer) is some((head, context)) {
-    invariant is_sought(grammar.start, found, candidates.items())
     invariant every production in grammar.productions {
       if is_used(production, texts, found) {
         are_sought(production.body, found, candidates.items())
@@ -161,10 +160,7 @@ fn measure(grammar: Numbered, rule: Size, texts: [Shortest?]) -> Shortest {
   claim result.rule == rule and is_measured(grammar, result, texts)
 
   var total = Shortest { rule, tokens: 0, tree_size: 1 }
-  for at, part in grammar.productions[rule].body {
-    invariant total.rule == rule and are_known(grammar.productions[rule].body[..at], texts)
-    invariant (total.tokens == 0) == are_empty(grammar.productions[rule].body[..at], texts)
-
+  for part in grammar.productions[rule].body {
     total.tokens += fewest_tokens(part, texts)
     total.tree_size += if part is :construct(inner) { text_of(inner, texts).tree_size } else { 1 }
   }

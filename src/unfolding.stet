@@ -96,7 +96,6 @@ pub proof fn is_a_parse(tree: Steps, start: Text, document: [Text], offset: Int)
   claim whole.symbol == :construct(start) and whole.end == document.size - offset
   claim whole.is_parse(tree.rules, document, offset)
 
-  prove tree.steps[0..] == tree.steps and document[0..] == document
   construct_parses(tree, [:construct(start)], 0, document, 0, offset)
 }
 
@@ -125,9 +124,7 @@ proof fn construct_parses(
   claim tree.goes_on(pending[1..], step + length.steps, document, from + length.tokens)
 
   body = tree.rule(step).body
-  prove tree.steps[step..][1..] == tree.steps[step + 1..]
   children_parse(tree, pending[1..], step, document, from, offset, body.size)
-  prove body[body.size..] + pending[1..] == pending[1..]
   lists_children(tree, step, from - offset)
 }
 
@@ -156,10 +153,7 @@ proof fn children_parse(
   children_parse(tree, rest, step, document, from, offset, count - 1)
   so_far = tree.length(step, count - 1)
   pending = body[count - 1..] + rest
-  prove pending[0] == body[count - 1] and pending[1..] == body[count..] + rest
   if body[count - 1] is :construct(_) {
     construct_parses(tree, pending, step + so_far.steps, document, from + so_far.tokens, offset)
-  } else {
-    prove document[from + so_far.tokens..][1..] == document[from + so_far.tokens + 1..]
   }
 }

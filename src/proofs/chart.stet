@@ -65,17 +65,6 @@ proof fn safe_as_stored(chart: Chart, tables: Tables, columns: [Column]) {
   require every at in first..chart.waiters.size { chart.is_safe(tables, at) }
 
   claim closure.has_safe_shortcuts(tables, columns, waits)
-
-  prove every i, wait in waits {
-    if 0 <= wait.item.origin < columns.size {
-      closure.is_safe(tables, wait, columns[wait.item.origin].waits)
-    }
-  } by {
-    prove wait == chart.wait(first + i) and chart.is_safe(tables, first + i)
-    prove every j, outer in columns[wait.item.origin].waits {
-      outer == chart.wait(chart.waiter_starts[wait.item.origin] + j)
-    }
-  }
 }
 
 // The waiters are the same, but for the `chain_top` of those from `first` on.

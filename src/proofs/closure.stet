@@ -71,11 +71,8 @@ proof fn cannot_start(stuck: Stuck, prefix: [Size?], suffix: [Size?], steps: [Si
 
   if not tables.grammar.derives([:construct(tables.grammar.start)], steps, document) { return }
   body = tables.grammar.productions[steps[0]].body
-  prove tables.grammar.derives(body, steps[1..], document)
   shortest.derived_are_known(tables.grammar, tables.texts, body, steps[1..], document)
   slot = first_slot(tables, steps[0])
-  has_first_slot(tables, steps[0])
-  prove ahead(tables, slot) + ahead_of_all(tables, []) == body
   cannot_derive(stuck, 0, Progress { slot, origin: 0 }, [], prefix, suffix, steps[1..])
 }
 
@@ -106,38 +103,30 @@ proof fn cannot_derive(
 
   steps_over(tables, item.slot)
   rest = ahead(tables, item.slot + 1) + ahead_of_all(tables, outer)
+
+  // The rule is complete, so the derivation goes on in the one around it.
   if next_of(tables, item.slot) is none {
-    prove outer.size > 0
     completing(stuck, position, item, outer[0])
-    same_rule(stuck, outer[0], outer[1..])
-    prove parts == ahead(tables, outer[0].slot + 1) + ahead_of_all(tables, outer[1..])
     cannot_derive(stuck, position, outer[0].advanced(), outer[1..], prefix, suffix, steps)
     return
   }
 
-  prove parts.size > 0 and parts[0] == next_of(tables, item.slot) and parts[1..] == rest
+  // A token comes from the prefix, where every slot is covered, or else from the fragment.
   if parts[0] is :token(_) {
-    same_rule(stuck, item, outer)
-    prove tables.grammar.derives(rest, steps, tokens[1..])
     if prefix.size > 0 {
-      prove tokens[1..] == prefix[1..] + stuck.tokens[position..stuck.past.size + 1] + suffix
       cannot_derive(stuck, 0, item.advanced(), outer, prefix[1..], suffix, steps)
     } else {
       scanning(stuck, position, item)
-      prove tokens[1..] == prefix + stuck.tokens[position + 1..stuck.past.size + 1] + suffix
       cannot_derive(stuck, position + 1, item.advanced(), outer, prefix, suffix, steps)
     }
 
     return
   }
 
+  // The next step begins a rule for a construct. That rule can be finished, so it was predicted.
   body = tables.grammar.productions[steps[0]].body
-  prove tables.grammar.derives(body + rest, steps[1..], tokens)
   shortest.derived_are_known(tables.grammar, tables.texts, body + rest, steps[1..], tokens)
-  predicting(stuck, position, item, steps[0])
   inner = Progress { slot: first_slot(tables, steps[0]), origin: position }
-  prove ([item] + outer)[1..] == outer
-  prove ahead(tables, inner.slot) + ahead_of_all(tables, [item] + outer) == body + rest
   cannot_derive(stuck, position, inner, [item] + outer, prefix, suffix, steps[1..])
 }
 
@@ -145,29 +134,6 @@ proof fn scanning(stuck: Stuck, position: Int, item: Progress) {
   require stuck.is_valid(), stuck.covers(position, item)
   require expects(stuck.tables, item.slot, stuck.tokens[position])
   claim stuck.covers(position + 1, item.advanced())
-
-  steps_over(stuck.tables, item.slot)
-  is_full_at(stuck, position)
-  prove stuck.items(position).has(item)
-  prove position < stuck.past.size
-  is_full_at(stuck, position + 1)
-}
-
-proof fn predicting(stuck: Stuck, position: Int, item: Progress, rule: Size) {
-  spec tables = stuck.tables
-  spec slot = first_slot(tables, rule)
-
-  require stuck.is_valid(), stuck.covers(position, item), rule < tables.grammar.productions.size
-  require next_of(tables, item.slot) == Part.construct(tables.grammar.productions[rule].head)
-  require shortest.are_known(tables.grammar.productions[rule].body, tables.texts)
-
-  claim stuck.covers(position, Progress { slot, origin: position })
-  claim ahead(tables, slot) == tables.grammar.productions[rule].body
-  claim head_of(tables, slot) == tables.grammar.productions[rule].head
-
-  steps_over(tables, item.slot)
-  has_first_slot(tables, rule)
-  is_full_at(stuck, position)
 }
 
 proof fn completing(stuck: Stuck, position: Int, item: Progress, waiter: Progress) {
@@ -180,40 +146,19 @@ proof fn completing(stuck: Stuck, position: Int, item: Progress, waiter: Progres
 
   claim stuck.covers(position, waiter.advanced())
 
-  steps_over(tables, item.slot)
-  steps_over(tables, waiter.slot)
   if position == 0 { return }
-  is_full_at(stuck, position)
-  is_full_at(stuck, item.origin)
   prove stuck.items(item.origin).has(waiter)
+
+  // The construct is empty, and its waiter has stepped over it.
   if item.origin == position {
-    prove shortest.is_empty(:construct(tables.slots[item.slot].head), tables.texts)
     prove stuck.items(position).has(waiter.advanced())
     return
   }
 
+  // Otherwise the waiter was advanced, or a safe shortcut went past it.
   waits = stuck.past[item.origin].waits
   prove has_completed(stuck.items(position), waits, head_of(tables, item.slot))
-  prove has_waits(tables, stuck.past[item.origin])
   prove has_safe_shortcuts(tables, stuck.past[..item.origin + 1], waits)
-  if waits.first_where(wait => wait.construct == head_of(tables, item.slot) and wait.item == waiter)
-      is some(wait) {
-    prove is_safe(tables, wait, stuck.past[waiter.origin].waits)
-  }
-}
-
-proof fn is_full_at(stuck: Stuck, position: Int) {
-  require stuck.is_valid(), 0 <= position <= stuck.past.size
-  claim is_full(stuck.tables, stuck.past[..position], stuck.items(position), stuck.tokens)
-}
-
-proof fn same_rule(stuck: Stuck, item: Progress, outer: [Progress]) {
-  require stuck.tables.misses_nothing(),
-    next_of(stuck.tables, item.slot) is not none,
-    stuck.covers_outer(item, outer)
-  claim stuck.covers_outer(item.advanced(), outer)
-
-  steps_over(stuck.tables, item.slot)
 }
 
 // What the tables say of a slot and the one after it.
@@ -246,17 +191,4 @@ spec fn first_slot(tables: Tables, rule: Size) -> Int {
       and tables.slots[first].place.dot == 0
   ) else return -1
   found
-}
-
-proof fn has_first_slot(tables: Tables, rule: Size) {
-  spec production = tables.grammar.productions[rule]
-  spec slot = first_slot(tables, rule)
-
-  require tables.misses_nothing(), rule < tables.grammar.productions.size
-  require shortest.is_used(production, tables.texts, tables.contexts)
-
-  claim 0 <= slot < tables.slots.size and head_of(tables, slot) == production.head
-  claim production.head < tables.first_slots.size
-    and any first in tables.first_slots[production.head] { first == slot }
-  claim behind(tables, slot).size == 0 and ahead(tables, slot) == production.body
 }

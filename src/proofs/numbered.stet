@@ -59,7 +59,6 @@ proof fn keeps_derivations(
   if symbols.size == 0 { return }
   if symbols[0] is :token(_) {
     keeps_derivations(grammar, rules, start, parts[1..], symbols[1..], steps, tokens[1..])
-    prove grammar.numbers_of(tokens)[1..] == grammar.numbers_of(tokens[1..])
   } else {
     more_parts = grammar.productions[steps[0]].body + parts[1..]
     more_symbols = rules[steps[0]].body + symbols[1..]

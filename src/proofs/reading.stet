@@ -5,8 +5,6 @@ part of reading
 proof fn one_child(found: Reading, child: Child, rest: [Child]) {
   claim found.complete_among([child] + rest, -1)
     == found.complete_among([child], -1) + found.complete_among(rest, -1)
-
-  prove ([child] + rest)[1..] == rest
 }
 
 proof fn joined(found: Reading, children: [Child], rest: [Child], parent: Size) {
@@ -19,6 +17,5 @@ proof fn joined(found: Reading, children: [Child], rest: [Child], parent: Size) 
     == found.complete_among(children, parent) + found.complete_among(rest, -1)
 
   if children.size == 0 { return }
-  prove (children + rest)[1..] == children[1..] + rest
   joined(found, children[1..], rest, parent)
 }

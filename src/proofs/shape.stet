@@ -54,11 +54,5 @@ proof fn one_node(found: Reading, rules: [Rule], cut: Cut, id: Int) {
     symbol_of(found, child) == branch.children[first + at].symbol
       and extent_of(found, child)
         == (max(branch.children[first + at].start, 0), min(branch.children[first + at].end, size))
-  } by {
-    prove branch.children[first + at].is_parse(
-      rules,
-      found.prefix + found.tokens + found.suffix,
-      found.prefix.size,
-    )
   }
 }

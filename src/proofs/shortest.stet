@@ -70,7 +70,6 @@ pub proof fn derived_are_known(
   } else {
     production = grammar.productions[steps[0]]
     derived_are_known(grammar, texts, production.body + parts[1..], steps[1..], tokens)
-    prove are_known(production.body, texts) and are_known(parts[1..], texts)
   }
 }
 
