@@ -52,13 +52,28 @@ A Rejection has `at`, the index of the first bad token, and `before`, a reading 
 It uses Earley's algorithm. With a grammar like JSON's, time and memory grow in step with the fragment, and a million tokens take 0.3 to 2 seconds and 0.5 to 1.6 GB, depending on how deeply they nest. At worst, as with `e = e "+" e | "n"`, time is cubic and memory is quadratic: 1,000 tokens take 0.3 seconds, and 4,000 take 21. `parse` sets no limit of its own, so limit the size of a stranger's input.
 
 ## What's proved, and what's tested
+The proofs cover every grammar and fragment, but only calls that return. Nothing proves that a call ends, or that it doesn't panic. They rest on the definitions of a valid document (src/derivation.stet) and of a parse tree (src/parses.stet), which use the grammar's `rules` as they were given.
+
+**Proved,** with no check at run time:
+- No contiguous piece of a valid document is rejected.
+- On rejection, no document has the tokens up to and including the reported one.
+- `Grammar.new` says that a name is undefined, or that a grammar has no documents, only if that's so.
+
 **Checked on every call,** by a checker that's proved against the definition of a valid document. It's also proved that `parse` returns nothing that hasn't passed it. If the parser had a bug here, it would panic.
-- The prefix, the fragment and the suffix form a valid document, by the grammar's `rules`.
-- On rejection, the tokens before the reported one are an acceptable fragment.
+- The prefix, the fragment and the suffix form a valid document. So only pieces of valid documents are accepted.
+- On rejection, the tokens before the reported one are an acceptable fragment, with such an example. So the reported token is the first that can't be explained.
+
+**Proved of every reading,** including a rejection's, from the derivation that passed that check:
+- Its nodes form one tree, which is the fragment's part of a parse of the example. The root is the smallest construct in that parse that holds the fragment, and a node is open just where its construct has tokens beyond the fragment.
+- Every index is in range. Each node's missing symbols and children spell out its rule, and its children cover its tokens in order.
+- `complete_subtrees()` lists the largest complete nodes, from left to right. `open_left()` and `open_right()` list the nodes that are open on that side, with parents before their children.
 
 **Only tested,** against slow models, on random grammars and fragments:
-- Every contiguous piece of a valid document is accepted, so the reported token really can't be explained.
-- The reading's tree is part of a parse of the example, and no example is shorter.
+- `parse` does return, so the check above never fails.
+- No example is shorter than the one that's given.
 - `has_others` is true exactly when there's another reading.
+- A grammar is accepted if it has documents, and refused if it has none.
 
-Reading a grammar's text, and listing a reading's complete and open nodes, are tested by examples. test/large.stet tries fragments that are 400,000 tokens long or 200,000 levels deep.
+Those grammars have up to 12 constructs, 8 tokens and 7 symbols in a rule, and the fragments have up to 14 tokens. Pieces of up to 200 tokens are cut from generated trees, and a piece that's said to have no other readings has to agree with its tree. Nothing tests that such a long piece has the shortest example, or the others that it's said to have.
+
+Reading a grammar's text, printing a reading, refusing an undefined name and the limit `max_tree_size` are tested mainly by examples. test/large.stet tries fragments that are 400,000 tokens long or 200,000 levels deep.
