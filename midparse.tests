@@ -134,9 +134,27 @@ test "a rule that's in no document explains nothing" {
   expect rejected_at(grammar, each("b", "c", "d", "e")) == 0
 }
 
+// Returns rules by which the shortest s0 has 2^levels tokens.
+fn doubling(levels: Size) -> Text {
+  List.filled_by(levels, n => "s{n} = s{n + 1} s{n + 1}\n").join("") + "s{levels} = 'a'"
+}
+
 test "a grammar whose shortest document would fill memory is refused" {
-  doubling = List.filled_by(80, n => "s{n} = s{n + 1} s{n + 1}").join("\n") + ` s80 = "a"`
-  expect Grammar.from_text(doubling) fails GrammarError.too_large("s61")
+  expect Grammar.from_text(doubling(80)) fails GrammarError.too_large("s61")
+}
+
+test "a reading that needs too many tokens to count doesn't get in the way of a short one" {
+  // Read as a `long`, each x needs 2^43 tokens on one side of the fragment.
+  padding = "s0 ".repeat(1 << 13)
+  long = if each(true, false) { "{padding} long 'x'" } else { "'x' long {padding}" }
+  text = "s = short | long  short = | short 'x'  long = | {long}  {doubling(30)}"
+  grammar = Grammar.from_text(text, max_tree_size: u32.max_value())
+
+  expect grammar.parse("x ".repeat(10_000).words().list()) is :accepted(found)
+    and found.nodes[0].name == "short"
+    and found.prefix.is_empty()
+    and found.suffix.is_empty()
+    and found.has_others
 }
 
 fn complaint(grammar: Str) -> Text {
