@@ -14,13 +14,14 @@
 part proofs/chart
 
 import ./closure { Column, Progress, Wait }
+import ./count { Count }
 import ./numbered { Part }
 import ./tables { Tables }
 
 pub data Item {
   slot: Size,
   origin: Size,
-  cost: Size,
+  cost: Count,
   link: Link,
 
   // Only one link is kept. If no item in a match had a second, then that match is the only one.
@@ -149,7 +150,7 @@ fn Filler.begin_everywhere(edit self, tables: Tables) {
     }
 
     if slot.next is none { continue }
-    @chart.items.push(Item { slot: number, origin: 0, cost: slot.tokens_before, link: :begun })
+    @chart.items.push(Item { slot: number, origin: 0, cost: slot.margins.before, link: :begun })
     @await_next(tables, @chart.items.size - 1)
   }
 }
@@ -172,7 +173,7 @@ fn Filler.step(edit self, tables: Tables) {
   for done, previous in replace(edit @scanned, []) {
     invariant @extends(start) and @has_advanced(start.chart, (old @scanned)[..done])
 
-    @advance(tables, previous, :token(previous), 0)
+    @advance(tables, previous, :token(previous), Count(0))
   }
 
   spec scanned = self
@@ -213,7 +214,7 @@ fn Filler.follow(edit self, tables: Tables, id: Size) {
     some(:token(_)) => {}
     some(:construct(construct)) => {
       @predict(tables, construct)
-      if tables.can_be_empty(construct) { @advance(tables, id, :empty(id), 0) }
+      if tables.can_be_empty(construct) { @advance(tables, id, :empty(id), Count(0)) }
     }
 
     // An empty construct isn't completed, since its waiters have stepped over it, just above.
@@ -249,7 +250,7 @@ fn Filler.predict(edit self, tables: Tables, construct: Size) {
 
     // A construct may list thousands of words, and all but one would be stored for nothing.
     if tables.slots[slot].next is some(:token(token)) and token != @next_token { continue }
-    @chart.items.push(Item { slot, origin: @position, cost: 0, link: :begun })
+    @chart.items.push(Item { slot, origin: @position, cost: Count(0), link: :begun })
   }
 }
 
@@ -281,14 +282,15 @@ fn Filler.complete(edit self, tables: Tables, child: Size) {
 }
 
 // Offers the item that's one symbol further on than `previous`.
-fn Filler.advance(edit self, tables: Tables, previous: Size, link: Link, child_cost: Size) {
+fn Filler.advance(edit self, tables: Tables, previous: Size, link: Link, child_cost: Count) {
   claim @extends(old self) and @offered().has((old self).chart.progress(previous).advanced())
 
   before = @chart.items[previous]
   slot = before.slot + 1
-  cut_cost = if @position == @end { tables.slots[slot].tokens_after } else { 0 }
-  item = Item { slot, origin: before.origin, cost: before.cost + child_cost + cut_cost, link }
-  if item.cost == 0 { @add(item) } else { @costly.push(item, is_cheaper) }
+  cut_cost = if @position == @end { tables.slots[slot].margins.after } else { Count(0) }
+  cost = before.cost.plus(child_cost).plus(cut_cost)
+  item = Item { slot, origin: before.origin, cost, link }
+  if cost.is_zero() { @add(item) } else { @costly.push(item, is_cheaper) }
 }
 
 fn Filler.add(edit self, item: Item) {

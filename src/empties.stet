@@ -15,7 +15,7 @@ pub fn Empties.new(grammar: Numbered, texts: [Shortest?]) -> Empties {
   is_usable = grammar.productions.map(production => shortest.can_finish(production.body, texts))
   for rule, production in grammar.productions {
     if not is_usable[rule] { continue }
-    if production.body.all(part => shortest.fewest_tokens(part, texts) == 0) {
+    if production.body.all(part => shortest.fewest_tokens(part, texts).is_zero()) {
       empty_rule_counts[production.head] += 1
     } else {
       with_tokens.push(production.head)

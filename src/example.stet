@@ -1,6 +1,7 @@
 // Turns a chart into a whole document that has the fragment in it, with that document's derivation.
 
 import ./chart { Chart, Item }
+import ./count { Count }
 import ./numbered { Part }
 import ./shortest { Place }
 import ./tables { Tables }
@@ -48,8 +49,8 @@ pub fn cheapest(tables: Tables, chart: Chart) -> Example {
   take writer.example
 }
 
-fn total_cost(tables: Tables, root: Item) -> Size {
-  root.cost + tables.context(tables.slots[root.slot].head).tokens
+fn total_cost(tables: Tables, root: Item) -> Count {
+  root.cost.plus(tables.context(tables.slots[root.slot].head).tokens)
 }
 
 // Plans the root item, inside the constructs of its shortest context.

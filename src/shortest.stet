@@ -3,18 +3,22 @@
 
 part proofs/shortest
 
+import ./count { Count }
 import ./numbered { Numbered, Part, Production, Surroundings }
 import ./rules { GrammarError }
 
 // How a construct's shortest text is made. `tree_size` counts its tokens and constructs.
-pub data Shortest { rule: Size, tokens: Size, tree_size: Size }
+pub data Shortest { rule: Size, tokens: Count, tree_size: Count }
 
 // A position in a rule, after the first `dot` symbols of its body.
 pub data Place { rule: Size, dot: Size }
 
 // Where a construct stands in the document that has the fewest `tokens` around it. `parent` is the
 // place just before it, or none for the start symbol.
-pub data Context { parent: Place?, tokens: Size }
+pub data Context { parent: Place?, tokens: Count }
+
+// The fewest tokens that a rule's symbols can match on either side of a place.
+pub data Margins { before: Count, after: Count }
 
 // Returns each construct's shortest text, or none for one that can never be finished.
 pub fn shortest_texts(grammar: Numbered, max_tree_size: u32) -> List<Shortest?> fails GrammarError {
@@ -29,14 +33,14 @@ pub fn shortest_texts(grammar: Numbered, max_tree_size: u32) -> List<Shortest?> 
 
   // A rule becomes a candidate once none of the constructs in its body is still unknown.
   var unknown = grammar.productions.map(each => each.body.count(part => part is :construct(_)))
-  for rule, count in unknown {
+  for rule, left in unknown {
     invariant is_heap(candidates.items(), is_shorter)
     invariant every each in candidates.items() { is_measured(grammar, each, found) }
     invariant every other in 0..rule {
       unknown[other] > 0 or any each in candidates.items() { each.rule == other }
     }
 
-    if count == 0 { candidates.push(measure(grammar, rule, found), is_shorter) }
+    if left == 0 { candidates.push(measure(grammar, rule, found), is_shorter) }
   }
 
   while candidates.pop(is_shorter) is some(candidate) {
@@ -51,7 +55,7 @@ pub fn shortest_texts(grammar: Numbered, max_tree_size: u32) -> List<Shortest?> 
     if found[head] is not none { continue }
 
     // Forty rules that each double the last would otherwise ask for an example that fills memory.
-    if candidate.tree_size > max_tree_size { fail :too_large(grammar.construct_names[head]) }
+    if candidate.tree_size > Count(max_tree_size) { fail :too_large(grammar.construct_names[head]) }
 
     spec before = found
     found[head] = candidate
@@ -69,7 +73,7 @@ pub fn shortest_texts(grammar: Numbered, max_tree_size: u32) -> List<Shortest?> 
       }
 
       invariant is_search(grammar, found, unknown, candidates.items())
-      invariant candidate.tokens > 0 or every text in found { text is none or text?.tokens == 0 }
+      invariant not candidate.tokens.is_zero() or has_only_empties(found)
 
       prove grammar.productions[rule].body.has(:construct(head))
       unknown[rule] -= 1
@@ -99,7 +103,7 @@ pub fn shortest_contexts(grammar: Numbered, texts: [Shortest?]) -> List<Context?
 
   definitions = grammar.definitions()
   var found = List<Context?>.filled(texts.size, none), candidates = Heap<(Size, Context)>()
-  candidates.push((grammar.start, Context { parent: none, tokens: 0 }), is_closer)
+  candidates.push((grammar.start, Context { parent: none, tokens: Count(0) }), is_closer)
 
   while candidates.pop(is_closer) is some((head, context)) {
     invariant every production in grammar.productions {
@@ -123,14 +127,14 @@ pub fn shortest_contexts(grammar: Numbered, texts: [Shortest?]) -> List<Context?
       body = grammar.productions[rule].body
       if not can_finish(body, texts) { continue }
 
-      total = context.tokens + body.sum(part => fewest_tokens(part, texts))
+      margins = margins_of(body, texts)
       spec before = candidates.items()
       for dot, part in body {
         invariant every each in before { candidates.items().has(each) }
         invariant are_sought(body[..dot], found, candidates.items())
 
         :construct(inner) = part else continue
-        tokens = total - fewest_tokens(part, texts)
+        tokens = context.tokens.plus(margins[dot].before).plus(margins[dot + 1].after)
         candidates.push((inner, Context { parent: Place { rule, dot }, tokens }), is_closer)
       }
     }
@@ -145,9 +149,23 @@ pub fn can_finish(body: [Part], texts: [Shortest?]) -> Bool {
   not body.any(part => part is :construct(construct) and texts[construct] is none)
 }
 
-pub fn fewest_tokens(part: Part, texts: [Shortest?]) -> Size {
+// Returns the margins at each place in a rule's body, including its end.
+pub fn margins_of(body: [Part], texts: [Shortest?]) -> List<Margins> {
+  var margins = List.filled(body.size + 1, Margins { before: Count(0), after: Count(0) })
+  for dot, part in body {
+    margins[dot + 1].before = margins[dot].before.plus(fewest_tokens(part, texts))
+  }
+
+  for dot, part in reverse body {
+    margins[dot].after = margins[dot + 1].after.plus(fewest_tokens(part, texts))
+  }
+
+  margins
+}
+
+pub fn fewest_tokens(part: Part, texts: [Shortest?]) -> Count {
   match part {
-    :token(_) => 1
+    :token(_) => Count(1)
     :construct(construct) => text_of(construct, texts).tokens
   }
 }
@@ -159,10 +177,11 @@ pub fn text_of(construct: Size, texts: [Shortest?]) -> Shortest {
 fn measure(grammar: Numbered, rule: Size, texts: [Shortest?]) -> Shortest {
   claim result.rule == rule and is_measured(grammar, result, texts)
 
-  var total = Shortest { rule, tokens: 0, tree_size: 1 }
+  var total = Shortest { rule, tokens: Count(0), tree_size: Count(1) }
   for part in grammar.productions[rule].body {
-    total.tokens += fewest_tokens(part, texts)
-    total.tree_size += if part is :construct(inner) { text_of(inner, texts).tree_size } else { 1 }
+    tree_size = if part is :construct(inner) { text_of(inner, texts).tree_size } else { Count(1) }
+    total.tokens = total.tokens.plus(fewest_tokens(part, texts))
+    total.tree_size = total.tree_size.plus(tree_size)
   }
 
   total
@@ -190,7 +209,7 @@ pub spec fn is_empty(part: Part, texts: [Shortest?]) -> Bool {
   part is :construct(construct)
     and construct < texts.size
     and texts[construct] is some(text)
-    and text.tokens == 0
+    and text.tokens.is_zero()
 }
 
 pub spec fn are_known(parts: [Part], texts: [Shortest?]) -> Bool {

@@ -2,6 +2,8 @@ import ./notation
 
 fn grammar_of(text: Str) -> Numbered { Numbered.new(notation.read_rules(text), "s") }
 
+fn counts(sizes: [Size?]) -> List<Count?> { sizes.map(size => size.map(each => Count(each))) }
+
 const nested = """
   s = "(" s ")" | "[" pair "]" | "x" endless
   pair = item "," item | "a" "b" "c" "d"
@@ -13,15 +15,15 @@ const nested = """
 
 test "a construct's shortest text has the fewest tokens, wherever its rule is listed" {
   texts = shortest_texts(grammar_of(nested), 100)
-  expect texts.map(text => text?.tokens) == [5, 3, 1, 0, none, 1]
+  expect texts.map(text => text?.tokens) == counts([5, 3, 1, 0, none, 1])
   expect texts.map(text => text?.rule) == [1, 3, 6, 9, none, 11]
 }
 
 test "a construct has a context only if it's in some document" {
   grammar = grammar_of(nested)
   contexts = shortest_contexts(grammar, shortest_texts(grammar, 100))
-  expect contexts.map(context => context?.tokens) == [0, 2, 4, 6, none, none]
-  expect contexts[1] == Context { parent: Place { rule: 1, dot: 1 }, tokens: 2 }
+  expect contexts.map(context => context?.tokens) == counts([0, 2, 4, 6, none, none])
+  expect contexts[1] == Context { parent: Place { rule: 1, dot: 1 }, tokens: Count(2) }
 }
 
 test "a grammar needs a document, and a rule for each name" {
@@ -32,11 +34,13 @@ test "a grammar needs a document, and a rule for each name" {
 
 test "a shortest tree may be as large as the limit and no larger, even if it has no tokens" {
   grammar = grammar_of("s = a a  a = b b  b =")
-  expect shortest_texts(grammar, 7)[0] == Shortest { rule: 0, tokens: 0, tree_size: 7 }
+  expect shortest_texts(grammar, 7)[0]
+    == Shortest { rule: 0, tokens: Count(0), tree_size: Count(7) }
   expect shortest_texts(grammar, 6) fails :too_large("s")
 }
 
 test "among texts that are equally short, the limit applies to the one with the smallest tree" {
   grammar = grammar_of(`s = e e "a" | "a"  e =`)
-  expect shortest_texts(grammar, 2)[0] == Shortest { rule: 1, tokens: 1, tree_size: 2 }
+  expect shortest_texts(grammar, 2)[0]
+    == Shortest { rule: 1, tokens: Count(1), tree_size: Count(2) }
 }

@@ -3,18 +3,10 @@
 import ./empties { Empties }
 import ./numbered { Numbered, Part }
 import ./rules { GrammarError }
-import ./shortest { Context, Place, Shortest }
+import ./shortest { Context, Margins, Place, Shortest }
 
 // A place in a rule. A rule's slots are numbered in a row, so adding 1 steps over a symbol.
-pub data Slot {
-  place: Place,
-  head: Size,
-  next: Part?,
-
-  // The fewest tokens that the rule's symbols can match on either side of this place.
-  tokens_before: Size,
-  tokens_after: Size,
-}
+pub data Slot { place: Place, head: Size, next: Part?, margins: Margins }
 
 // Only rules that are in some document get slots. The parser relies on that: whatever it has begun
 // can be finished, so it stops at the very first token that nothing could explain.
@@ -49,8 +41,7 @@ pub fn Tables.new(take grammar: Numbered, max_tree_size: u32) -> Tables fails Gr
 
     spec before = slots
     first_slots[head].push(slots.size)
-    total = production.body.sum(part => shortest.fewest_tokens(part, texts))
-    var tokens_before = 0
+    margins = shortest.margins_of(production.body, texts)
     for dot in 0..production.body.size + 1 {
       invariant slots.size == before.size + dot and before.is_prefix_of(slots)
       invariant every number in before.size..slots.size {
@@ -62,8 +53,7 @@ pub fn Tables.new(take grammar: Numbered, max_tree_size: u32) -> Tables fails Gr
 
       place = Place { rule, dot }
       next = production.body.get(dot)
-      slots.push(Slot { place, head, next, tokens_before, tokens_after: total - tokens_before })
-      if next is some(part) { tokens_before += shortest.fewest_tokens(part, texts) }
+      slots.push(Slot { place, head, next, margins: margins[dot] })
     }
   }
 
@@ -80,7 +70,7 @@ pub fn Tables.context(self, construct: Size) -> Context {
 pub fn Tables.can_be_empty(self, construct: Size) -> Bool {
   claim result == shortest.is_empty(:construct(construct), @texts)
 
-  shortest.text_of(construct, @texts).tokens == 0
+  shortest.text_of(construct, @texts).tokens.is_zero()
 }
 
 // Every rule that some document uses has its slots, and every construct that can be empty is known.

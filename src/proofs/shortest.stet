@@ -5,7 +5,7 @@ part of shortest
 spec fn is_measured(grammar: Numbered, candidate: Shortest, texts: [Shortest?]) -> Bool {
   candidate.rule < grammar.productions.size
     and are_known(grammar.productions[candidate.rule].body, texts)
-    and (candidate.tokens == 0) == are_empty(grammar.productions[candidate.rule].body, texts)
+    and candidate.tokens.is_zero() == are_empty(grammar.productions[candidate.rule].body, texts)
 }
 
 spec fn unknown_in(parts: [Part], texts: [Shortest?]) -> Int {
@@ -27,9 +27,13 @@ spec fn is_search(
         or (are_known(production.body, found) and is_settled(production, found))
         or any each in candidates { each.rule == rule }
     })
-    and every each in candidates {
-      each.tokens > 0 or every text in found { text is none or text?.tokens == 0 }
-    }
+    and every each in candidates { not each.tokens.is_zero() or has_only_empties(found) }
+}
+
+spec fn has_only_empties(found: [Shortest?]) -> Bool {
+  every each in found {
+    if each is some(text) { text.tokens.is_zero() }
+  }
 }
 
 proof fn finding_one(parts: [Part], before: [Shortest?], after: [Shortest?], construct: Size) {
