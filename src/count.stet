@@ -18,5 +18,5 @@ pub fn Count.plus(self, other: Count) -> Count {
   claim never panics
   claim result.size == min(@size + other.size, Size.largest())
 
-  Count { size: @size + other.size }
+  Count { size: @size.plus_capped(other.size) }
 }
