@@ -143,6 +143,13 @@ test "a grammar whose shortest document would fill memory is refused" {
   expect Grammar.from_text(doubling(80)) fails GrammarError.too_large("s61")
 }
 
+test "a construct that's in no document may be any size" {
+  // The start symbol doesn't reach it, or does only by a rule that can never be finished.
+  rules = each(`s = "x"`, `s = "x" | s0 t  t = t`)
+  grammar = "{rules} {doubling(80)}"
+  expect outline(grammar, "x") == `s("x")` and rejected_at(grammar, "a") == 0
+}
+
 test "a reading that needs too many tokens to count doesn't get in the way of a short one" {
   // Read as a `long`, each x needs 2^43 tokens on one side of the fragment.
   padding = "s0 ".repeat(1 << 13)
