@@ -14,7 +14,7 @@
 5. I'm told that other readings exist exactly when they do.
 
 ## Other rules
-- A rule that can never be finished, or that the start symbol never reaches, is allowed. It's in no document, so it explains no fragment.
+- A rule that can never be finished, or that the start symbol never reaches, is allowed. It's in no document, so it explains no fragment, and `max_tree_size` doesn't apply to it.
 - A token that the grammar doesn't have is rejected like any other that can't be explained.
 - The empty fragment is always accepted. Its prefix is a shortest document, and its suffix is empty.
 - A construct that matches no tokens is in a reading, with its whole subtree, unless it's at an edge of the fragment where its parent is open.

@@ -32,7 +32,7 @@ Any context-free grammar will do, even one that's ambiguous, left-recursive or c
 - `Grammar.from_text(text)` reads definitions like those above. The first is the start symbol. Tokens go in double or single quotes, with no escapes. An alternative with nothing in it matches no tokens, and `#` starts a comment. Names have ASCII letters, digits, `_` and `-`.
 - `Grammar.new(rules, start)` takes the rules as data, such as `Rule { name: "term", body: [:token("n")] }`.
 
-Both refuse a grammar that uses an undefined name or has no documents. They also refuse one in which a construct's shortest text has a tree of over a million nodes, since examples are made of those. The argument `max_tree_size` changes that limit.
+Both refuse a grammar that uses an undefined name or has no documents. They also refuse one in which a construct's shortest text has a tree of over a million nodes, since examples are made of those. A construct that's in no document can be any size. The argument `max_tree_size` changes that limit.
 
 The package has no lexer. Pass each token's kind, as the grammar spells it, and use the indexes in the answer to find your own tokens.
 
@@ -72,8 +72,8 @@ The proofs cover every grammar and fragment, but only calls that return. Nothing
 - `parse` does return, so the check above never fails.
 - No example is shorter than the one that's given.
 - `has_others` is true exactly when there's another reading.
-- A grammar is accepted if it has documents, and refused if it has none.
+- A grammar is refused if it has an undefined name, no documents or a construct that's over `max_tree_size`, and is otherwise accepted.
 
 Those grammars have up to 12 constructs, 8 tokens and 7 symbols in a rule, and the fragments have up to 14 tokens. Pieces of up to 200 tokens are cut from generated trees, and a piece that's said to have no other readings has to agree with its tree. Nothing tests that such a long piece has the shortest example, or the others that it's said to have.
 
-Reading a grammar's text, printing a reading, refusing an undefined name and the limit `max_tree_size` are tested mainly by examples. test/large.stet tries fragments that are 400,000 tokens long or 200,000 levels deep.
+Reading a grammar's text and printing a reading are tested mainly by examples. test/large.stet tries fragments that are 400,000 tokens long or 200,000 levels deep.

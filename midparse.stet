@@ -44,7 +44,8 @@ pub fn read_rules(text: Str) -> List<Rule> fails NotationError { notation.read_r
 // Takes any context-free grammar that has a document, even an ambiguous or a cyclic one.
 //
 // Examples are built from each construct's shortest text, which a few rules can make exponentially
-// long. So a grammar is refused if such a text's tree has more than `max_tree_size` nodes.
+// long. So a grammar is refused if a construct that's in some document has a shortest text whose
+// tree has more than `max_tree_size` nodes.
 pub fn Grammar.new(
   take rules: List<Rule>,
   start: Str,

@@ -11,7 +11,7 @@ pub data Rule { name: Text, body: List<Symbol> }
 pub type GrammarError =
   | undefined(Text)     // No rule defines this construct.
   | no_documents(Text)  // Every rule for this start symbol recurses forever.
-  // This construct's shortest text has a tree of more than `max_tree_size` nodes.
+  // This construct is in some document, and its shortest text's tree is over `max_tree_size` nodes.
   | too_large(Text)
 
 Symbol is Shown {

@@ -21,7 +21,7 @@ pub data Context { parent: Place?, tokens: Count }
 pub data Margins { before: Count, after: Count }
 
 // Returns each construct's shortest text, or none for one that can never be finished.
-pub fn shortest_texts(grammar: Numbered, max_tree_size: u32) -> List<Shortest?> fails GrammarError {
+pub fn shortest_texts(grammar: Numbered) -> List<Shortest?> fails GrammarError {
   claim if succeeds {
     every production in grammar.productions { is_settled(production, result) }
   }
@@ -53,9 +53,6 @@ pub fn shortest_texts(grammar: Numbered, max_tree_size: u32) -> List<Shortest?> 
 
     head = grammar.productions[candidate.rule].head
     if found[head] is not none { continue }
-
-    // Forty rules that each double the last would otherwise ask for an example that fills memory.
-    if candidate.tree_size > Count(max_tree_size) { fail :too_large(grammar.construct_names[head]) }
 
     spec before = found
     found[head] = candidate
@@ -143,6 +140,19 @@ pub fn shortest_contexts(grammar: Numbered, texts: [Shortest?]) -> List<Context?
   found
 }
 
+// Of the constructs that are in some document, returns the one with the shortest text whose tree is
+// over the limit. No example is made of the others, so they can be any size.
+pub fn find_too_large(texts: [Shortest?], contexts: [Context?], max_tree_size: u32) -> Size? {
+  var too_large = List<Size>()
+  for construct, context in contexts {
+    if context is not none and text_of(construct, texts).tree_size > Count(max_tree_size) {
+      too_large.push(construct)
+    }
+  }
+
+  too_large.min_by(construct => text_of(construct, texts).rank())
+}
+
 pub fn can_finish(body: [Part], texts: [Shortest?]) -> Bool {
   claim result == are_known(body, texts)
 
@@ -187,9 +197,9 @@ fn measure(grammar: Numbered, rule: Size, texts: [Shortest?]) -> Shortest {
   total
 }
 
-fn is_shorter(a: Shortest, b: Shortest) -> Bool {
-  (a.tokens, a.tree_size, a.rule) < (b.tokens, b.tree_size, b.rule)
-}
+fn Shortest.rank(self) -> (Count, Count, Size) { (@tokens, @tree_size, @rule) }
+
+fn is_shorter(a: Shortest, b: Shortest) -> Bool { a.rank() < b.rank() }
 
 fn is_closer(a: (Size, Context), b: (Size, Context)) -> Bool { a.1.tokens < b.1.tokens }
 

@@ -29,8 +29,14 @@ pub fn Tables.new(take grammar: Numbered, max_tree_size: u32) -> Tables fails Gr
   claim if fails :no_documents(_) { (old grammar).is_in_no_document([]) }
   claim never fails :undefined(_)
 
-  texts = shortest.shortest_texts(grammar, max_tree_size)
+  texts = shortest.shortest_texts(grammar)
   contexts = shortest.shortest_contexts(grammar, texts)
+
+  // Forty rules that each double the last would otherwise ask for an example that fills memory.
+  if shortest.find_too_large(texts, contexts, max_tree_size) is some(construct) {
+    fail :too_large(grammar.construct_names[construct])
+  }
+
   var slots = List<Slot>(), first_slots = List.filled(texts.size, List<Size>())
   for rule, production in grammar.productions {
     invariant every number in 0..slots.size { is_laid_out(grammar, texts, contexts, slots, number) }
