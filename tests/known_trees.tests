@@ -3,6 +3,7 @@
 
 import midparse { Grammar, Node, Reading, Rule, Symbol }
 import random { Rng }
+import ./laws
 import ./lists_model
 import ./samples
 
@@ -80,6 +81,8 @@ fn expect_piece(grammar: Grammar, document: [Text], tree: Tree, from: Size, to: 
 
   expect reading.prefix.size + reading.suffix.size <= document.size - (to - from)
   lists_model.expect_right_lists(reading)
+  laws.expect_same_in_a_mirror(grammar, reading)
+  laws.expect_no_shortcut(grammar, reading)
 
   // If there's only one reading, it's this tree's.
   if not reading.has_others {
