@@ -73,7 +73,8 @@ The proofs cover every grammar and fragment, but only calls that return. Nothing
 - No example is shorter than the one that's given.
 - `has_others` is true exactly when there's another reading.
 - A grammar is refused if it has an undefined name, no documents or a construct that's over `max_tree_size`, and is otherwise accepted.
+- A grammar's text is read as the rules that it was written from, and a reading prints as its tree.
 
 Those grammars have up to 12 constructs, 8 tokens and 7 symbols in a rule, and the fragments have up to 14 tokens. Pieces of up to 200 tokens are cut from generated trees, and a piece that's said to have no other readings has to agree with its tree. No model checks that such a long piece has the shortest example, or the others that it's said to have. But both answers have to be the same when the grammar and the piece are written backward, and the example has to stay the same size when one of its tokens is moved into the piece.
 
-Reading a grammar's text and printing a reading are tested mainly by examples. test/large.stet tries fragments that are 400,000 tokens long or 200,000 levels deep.
+The errors for a grammar's text are tested by examples. test/large.stet tries fragments that are 400,000 tokens long or 200,000 levels deep.

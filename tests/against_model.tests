@@ -23,6 +23,7 @@ fn expect_right_reading(grammar: Grammar, tokens: [Str], reading: Reading) {
   expect model.fewest_around(grammar.rules, grammar.start, document) == 0
 
   lists_model.expect_right_lists(reading)
+  lists_model.expect_right_text(reading)
   if tokens.is_empty() {
     expect reading.nodes.is_empty() and not reading.has_others
     return

@@ -1,5 +1,5 @@
-// A plain model of the lists that a reading gives. It walks down from the root by recursion, and
-// calls none of a reading's methods.
+// A plain model of the lists and the text that a reading gives. It walks down from the root by
+// recursion, and calls none of a reading's methods.
 
 import midparse { Node, Reading }
 
@@ -14,6 +14,23 @@ pub fn expect_right_lists(reading: Reading) {
   expect reading.complete_subtrees() == roots.flat_map(root => complete(reading.nodes, root))
   expect reading.open_left() == roots.flat_map(root => left_edge(reading.nodes, root))
   expect reading.open_right() == roots.flat_map(root => right_edge(reading.nodes, root))
+}
+
+// The tokens can't have quotes in them.
+pub fn expect_right_text(reading: Reading) {
+  expect "{reading}" == if reading.nodes.is_empty() { "" } else { outline(reading, 0) }
+}
+
+fn outline(reading: Reading, id: Size) -> Text {
+  node = reading.nodes[id]
+  var words = node.children.map(child => match child {
+    :token(at) => "\"{reading.tokens[at]}\""
+    :node(inner) => outline(reading, inner)
+  })
+
+  if node.is_open_left { words.insert(0, "...") }
+  if node.is_open_right { words.push("...") }
+  "{node.name}({words.join(" ")})"
 }
 
 fn descendants(nodes: [Node], id: Size) -> List<Size> {
