@@ -32,7 +32,7 @@ Any context-free grammar will do, even one that's ambiguous, left-recursive or c
 - `Grammar.from_text(text)` reads definitions like those above. The first is the start symbol. Tokens go in double or single quotes, with no escapes. An alternative with nothing in it matches no tokens, and `#` starts a comment. Names have ASCII letters, digits, `_` and `-`.
 - `Grammar.new(rules, start)` takes the rules as data, such as `Rule { name: "term", body: [:token("n")] }`.
 
-Both refuse a grammar that uses an undefined name or has no documents. They also refuse one in which a construct's shortest text has a tree of over a million nodes, since examples are made of those. A construct that's in no document can be any size. The argument `max_tree_size` changes that limit.
+Both refuse a grammar that uses an undefined name or has no documents. They also refuse one in which a construct's shortest text has a tree of over a million nodes, since examples are made of those. A construct that's in no document can be any size. The argument `max_tree_size` changes that limit. It's for each construct, and doesn't limit a whole example.
 
 The package has no lexer. Pass each token's kind, as the grammar spells it, and use the indexes in the answer to find your own tokens.
 
@@ -49,7 +49,9 @@ The package has no lexer. Pass each token's kind, as the grammar spells it, and 
 
 A Rejection has `at`, the index of the first bad token, and `before`, a reading of the tokens before it.
 
-It uses Earley's algorithm. With a grammar like JSON's, time and memory grow in step with the fragment, and a million tokens take 0.3 to 2 seconds and 0.5 to 1.6 GB, depending on how deeply they nest. At worst, as with `e = e "+" e | "n"`, time is cubic and memory is quadratic: 1,000 tokens take 0.3 seconds, and 4,000 take 21. `parse` sets no limit of its own, so limit the size of a stranger's input.
+It uses Earley's algorithm. With a grammar like JSON's, time and memory grow in step with the fragment, and a million tokens take 0.3 to 2 seconds and 0.5 to 1.6 GB, depending on how deeply they nest. A long right-recursive list takes quadratic time and memory if its rule can go on after the recursion, even with a construct that's always empty: with `list = "a" | "a" list end`, 4,000 tokens take 3 seconds and 0.9 GB. A chain of `else if` does too, in a grammar with a dangling `else`. At worst, as with `e = e "+" e | "n"`, time is cubic and memory is quadratic: 1,000 tokens take 0.3 seconds, and 4,000 take 21.
+
+`parse` sets no limit of its own, so limit the size of a stranger's fragment. That isn't enough for a stranger's grammar, since one of 4 KB can make a single token's example fill memory.
 
 ## What's proved, and what's tested
 The proofs cover every grammar and fragment, but only calls that return. Nothing proves that a call ends, or that it doesn't panic. They rest on the definitions of a valid document (src/derivation.stet) and of a parse tree (src/parses.stet), which use the grammar's `rules` as they were given.

@@ -45,7 +45,7 @@ pub fn read_rules(text: Str) -> List<Rule> fails NotationError { notation.read_r
 //
 // Examples are built from each construct's shortest text, which a few rules can make exponentially
 // long. So a grammar is refused if a construct that's in some document has a shortest text whose
-// tree has more than `max_tree_size` nodes.
+// tree has more than `max_tree_size` nodes. An example can still have many such texts.
 pub fn Grammar.new(
   take rules: List<Rule>,
   start: Str,
