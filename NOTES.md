@@ -1,10 +1,7 @@
 # Notes
 
 ## Open questions about the spec
-- **Should `parse` refuse a fragment whose example couldn't fit in memory?** SPEC.md gives no limit and says that every piece is accepted, so no fragment is refused for this. A grammar is refused, when it's made, if one construct's shortest text is too large (`max_tree_size`). But an example can have any number of such texts, so `parse` can still run out of memory. If 18 rules that each double the last make `big`, then `s = "x" | "(" s big` is allowed, and 1,000 opening brackets need 262 million tokens after them. With `big` 1,000 times in one rule, so does a single token. The alternative is a limit on each call, at which `parse` fails. That would be an exception to rule 1, and every caller would have to handle it.
-- **When are two readings different?** SPEC.md doesn't say. Here a reading is the smallest construct that holds the whole fragment, without the parts that lie outside the fragment. Two readings differ if those trees do, or if a construct is cut off in one and complete in the other. Different surroundings alone don't make another reading. So `a + b` usually has others, since it could be the start of `a + b * c`. So does nearly any piece that begins in a left-recursive list, since there could be items before it. The alternative is to ignore differences at the edges, which would make `has_others` rarer, but would no longer warn that `a + b` may not be a sum at all.
-- **Which reading is returned?** One that needs the fewest tokens around it. So a whole document is read as itself.
-- **What if a grammar has no documents?** Not even the empty fragment would be acceptable, so a rejection couldn't keep rule 3. Such a grammar is refused.
+None.
 
 ## Rules that must always hold
 1. Every contiguous piece of a valid document is accepted.
@@ -12,10 +9,28 @@
 3. A rejection names the first token that no surroundings could explain, and the tokens before it are still an acceptable fragment.
 4. The reading is true of the example: its complete subtrees and its open rules are those of a parse of that document.
 5. I'm told that other readings exist exactly when they do.
+6. A node that's called certain or name-certain is really there, in every valid document that has the fragment, however that's parsed.
+7. Every guessed or name-certain node has a rival that shows why.
+8. A rival's prefix, the fragment and its suffix form a valid document, and its tree is true of that document.
 
 ## Other rules
+- No fragment is refused for its example's size, so `parse` can run out of memory. Only a grammar is refused for size, when it's made, if one construct's shortest text is over `max_tree_size`.
+- A reading is the smallest construct that holds the whole fragment, without the parts that lie outside the fragment. Two readings differ when their trees do, even at the edges, as when a construct is cut off in one and complete in the other. Different surroundings alone don't make another reading.
+- Parsing returns a reading with the fewest tokens around it, whether or not grades are asked for.
+- A grammar without documents is refused.
 - A rule that can never be finished, or that the start symbol never reaches, is allowed. It's in no document, so it explains no fragment, and `max_tree_size` doesn't apply to it.
 - A token that the grammar doesn't have is rejected like any other that can't be explained.
 - The empty fragment is always accepted. Its prefix is a shortest document, and its suffix is empty.
 - A construct that matches no tokens is in a reading, with its whole subtree, unless it's at an edge of the fragment and its parent is open there or is above the reading's root.
 - A rule that's written twice is two rules, so a fragment that uses it has other readings.
+
+### Grades and rivals
+- Two nodes match if they have the same name, cover the same tokens and are open on the same sides.
+- A node is *certain* if every reading has a matching node with its rule, *name-certain* if every reading has a matching node but some reading has none with its rule, and otherwise *guessed*. A node that covers no tokens has no grade. Grades are exact for every grammar.
+- On rejection, the tokens before the bad one are graded as a fragment in their own right.
+- The certain subtrees are the largest complete nodes that are certain and have no guessed or name-certain node inside, from left to right. A node without a grade is never listed, and keeps nothing off the list.
+- A guessed node's rival has no matching node, and a name-certain node's has none with its rule. Other nodes have no rival. Of the readings that qualify, it's one with the fewest tokens around it, and the same question always gets the same one.
+- A rival is graded too, and says that other readings exist. Nobody can ask about a reading that this grammar and fragment didn't give.
+- A graded reading prints with `?` after a guessed node's name and `~` after a name-certain one's.
+- The demo shows the rival of the first node that has one, in the order of the reading's `nodes`.
+- Grading every node, or finding one rival, costs a small multiple of a parse. A caller who doesn't ask for grades pays nothing for them.
