@@ -8,8 +8,12 @@
 // Skipping symbols at either edge costs the tokens that an example needs for them. At each
 // position, items are added in order of cost, so each one's link leads to its cheapest match.
 //
-// The claims here show that the chart is closed, as closure.stet defines that, so a rejection is
-// never wrong. They say nothing of costs or links.
+// One item stands for a construct that's open at an edge and for one that's complete there. To tell
+// those apart, a padded chart puts a wildcard, which matches any token, on each side of the
+// fragment. A construct is then open on a side just if it covers that wildcard.
+//
+// The claims here show that a chart without padding is closed, as closure.stet defines that, so a
+// rejection is never wrong. They say nothing of costs or links.
 
 part proofs/chart
 
@@ -32,6 +36,7 @@ pub data Item {
 pub type Link =
   | begun
   | token(previous: Size)
+  | wildcard(previous: Size)
   | empty(previous: Size)
   | construct(previous: Size, child: Size)
   | chain(previous: Size, innermost: Size)  // The items between these two were never made.
@@ -78,11 +83,13 @@ type Filler {
   chart: Chart = Chart {},
   position: Size = 0,
   first_item: Size = 0,
-  end: Size,  // The fragment's last position.
+  end: Size,  // The last position.
+  padding: Size = 0,  // How many wildcards the fragment has on each side, which is 0 or 1.
   next_token: Size? = none,  // This is none for a token that the grammar doesn't have.
   scanned: List<Size> = [],  // The items that next_token continues.
   costly: Heap<Item> = Heap(),  // Items that wait their turn, in case a cheaper match turns up.
   known: Map<(Size, Size), Size> = Map(),  // The items, by slot and origin.
+  finished: Set<(Size, Size)> = Set(),  // The constructs and their origins, if there's padding.
   predicted_at: List<Size>,  // For each construct, the last position where its rules were begun.
   past: ProofOnly<List<Column>> = proof_only([]),  // What each finished position had.
 }
@@ -137,6 +144,26 @@ pub fn fill(tables: Tables, tokens: [Str]) -> Filled {
   :accepted(take filler.chart)
 }
 
+// Returns the padded chart of a fragment that's acceptable and isn't empty. The fragment's first
+// token comes after position 1.
+pub fn fill_padded(tables: Tables, tokens: [Str]) -> Chart {
+  predicted_at = List<Size>.filled(tables.texts.size, 0)
+  var filler = Filler { end: tokens.size + 2, padding: 1, predicted_at }
+  filler.begin_everywhere(tables)
+  while filler.position < filler.end {
+    filler.end_position(tables)
+    filler.next_token = if tokens.get(filler.position) is some(token) {
+      tables.grammar.token_numbers.get(token)
+    } else {
+      none
+    }
+
+    filler.step(tables)
+  }
+
+  take filler.chart
+}
+
 // Every slot gets an item, so there's nothing to predict and no empty construct to step over.
 fn Filler.begin_everywhere(edit self, tables: Tables) {
   proved require @chart.items.size == 0
@@ -166,17 +193,29 @@ fn Filler.step(edit self, tables: Tables) {
   }
 
   var id = @chart.items.size
+  is_wildcard = @is_before_wildcard()
   @position += 1
   @first_item = id
   @known.clear()
+  @finished.clear()
   spec start = self
   for done, previous in replace(edit @scanned, []) {
     invariant @extends(start) and @has_advanced(start.chart, (old @scanned)[..done])
 
-    @advance(tables, previous, :token(previous), Count(0))
+    if is_wildcard {
+      @advance(tables, previous, :wildcard(previous), Count(1))
+    } else {
+      @advance(tables, previous, :token(previous), Count(0))
+    }
   }
 
   spec scanned = self
+
+  // A root that's complete on the left begins after the wildcard, with nothing to predict it.
+  if @position == @padding {
+    for construct in 0..@predicted_at.size { @predict(tables, construct) }
+  }
+
   loop {
     invariant if @position < @end and @position == @past.size { @has_followed(tables, id) }
 
@@ -184,7 +223,8 @@ fn Filler.step(edit self, tables: Tables) {
       invariant @extends(scanned) and @first_item <= id <= @chart.items.size
       invariant if @position < @end and @position == @past.size { @has_followed(tables, id) }
 
-      if @position == @end { @cut_off(tables, id) } else { @follow(tables, id) }
+      // At the end, an item counts as complete, however much of its rule is left.
+      if @position == @end { @finish(tables, id) } else { @follow(tables, id) }
       id += 1
     }
 
@@ -194,11 +234,26 @@ fn Filler.step(edit self, tables: Tables) {
   }
 }
 
-// Completes an item at the end of the fragment, however much of its rule is left.
-fn Filler.cut_off(edit self, tables: Tables, id: Size) {
+fn Filler.is_before_wildcard(self) -> Bool {
+  @padding > 0 and (@position == 0 or @position == @end - 1)
+}
+
+fn Filler.can_read(self, token: Size) -> Bool { token == @next_token or @is_before_wildcard() }
+
+// Completes an item, or makes it a root if it holds the whole fragment.
+fn Filler.finish(edit self, tables: Tables, id: Size) {
   claim @extends(old self)
 
-  if @chart.items[id].origin == 0 { @chart.roots.push(id) } else { @complete(tables, id) }
+  item = @chart.items[id]
+
+  // A wildcard can finish thousands of a construct's rules, and the first is the cheapest.
+  if @padding > 0 and not @finished.add((tables.slots[item.slot].head, item.origin)) { return }
+
+  if item.origin <= @padding and @position >= @end - @padding {
+    @chart.roots.push(id)
+  } else {
+    @complete(tables, id)
+  }
 }
 
 fn Filler.follow(edit self, tables: Tables, id: Size) {
@@ -218,7 +273,7 @@ fn Filler.follow(edit self, tables: Tables, id: Size) {
     }
 
     // An empty construct isn't completed, since its waiters have stepped over it, just above.
-    none => if item.origin < @position { @complete(tables, id) }
+    none => if item.origin < @position { @finish(tables, id) }
   }
 }
 
@@ -227,7 +282,7 @@ fn Filler.await_next(edit self, tables: Tables, id: Size) {
   claim if (old self).has_filed(tables, id) { @has_filed(tables, id + 1) }
 
   match tables.slots[@chart.items[id].slot].next {
-    some(:token(token)) => if token == @next_token { @scanned.push(id) }
+    some(:token(token)) => if @can_read(token) { @scanned.push(id) }
     some(:construct(construct)) => @chart.waiters.push(Waiter { construct, item: id })
     none => {}
   }
@@ -249,7 +304,7 @@ fn Filler.predict(edit self, tables: Tables, construct: Size) {
     }
 
     // A construct may list thousands of words, and all but one would be stored for nothing.
-    if tables.slots[slot].next is some(:token(token)) and token != @next_token { continue }
+    if tables.slots[slot].next is some(:token(token)) and not @can_read(token) { continue }
     @chart.items.push(Item { slot, origin: @position, cost: Count(0), link: :begun })
   }
 }
@@ -315,8 +370,9 @@ fn Filler.end_position(edit self, tables: Tables) {
 
   @chart.index_waiters()
 
-  // Chains stop short of position 0. Its waiters weren't predicted, so they could form a cycle.
-  if @position > 0 { @chart.find_chains(tables, @position, @first_item) }
+  // Chains stop short of the fragment's start. Its waiters weren't predicted by other items, so
+  // they could form a cycle.
+  if @position > @padding { @chart.find_chains(tables, @position, @first_item) }
   @past =
     proof_only(@past + [Column { items: (old self).offered(), waits: @chart.waits_at(@position) }])
   proof safe_as_stored(@chart, tables, @past)

@@ -81,7 +81,7 @@ fn Writer.plan_match(edit self, tables: Tables, chart: Chart, id: Size) {
   match item.link {
     :begun => @tasks.push(:opening(place))
     :token(previous) => @tasks.extend([:fragment_token, :match_of(previous)])
-    :empty(previous) => {
+    :empty(previous) | :wildcard(previous) => {
       @tasks.extend([:shortest(tables.body(place.rule)[place.dot - 1]), :match_of(previous)])
     }
     :construct(previous, child) => {

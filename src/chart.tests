@@ -1,0 +1,30 @@
+import ./example
+import ./notation
+import ./numbered { Numbered }
+
+fn tables_of(text: Str) -> Tables {
+  Tables.new(Numbered.new(notation.read_rules(text), "s"), 1000)
+}
+
+// Returns the origin and the cost of each root in the padded chart.
+fn padded_roots(grammar: Str, fragment: Str) -> List<(Size, Count)> {
+  chart = fill_padded(tables_of(grammar), fragment.words().list())
+  chart.roots.map(root => (chart.items[root].origin, chart.items[root].cost)).sorted()
+}
+
+test "a padded chart tells an open root from a complete one" {
+  expect padded_roots(`s = "a" "b"`, "a b") == [(1, Count(0))]
+  expect padded_roots(`s = "x" "y" "a"`, "a") == [(0, Count(2))]
+  expect padded_roots(`s = sign "n"  sign = | "-" "-" "-"`, "n") == [(0, Count(3)), (1, Count(0))]
+  expect padded_roots(`s = "n" unit  unit = | "k" "m"`, "n") == [(1, Count(0)), (1, Count(2))]
+}
+
+test "a construct above the one that holds the fragment isn't a root" {
+  expect padded_roots(`s = t | "(" s ")"  t = "a" "b"`, "a b") == [(1, Count(0))]
+}
+
+test "a padded chart's example has the tokens that its wildcards stood for" {
+  tables = tables_of(`s = "n" | "(" s ")" | "[" s "," s "]"`)
+  found = example.cheapest(tables, fill_padded(tables, [")", ",", "("]))
+  expect found.prefix == ["[", "(", "n"] and found.suffix == ["n", ")", "]"]
+}
