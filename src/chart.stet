@@ -20,6 +20,7 @@ part proofs/chart
 import ./closure { Column, Progress, Wait }
 import ./count { Count }
 import ./numbered { Part }
+import ./reading { Node }
 import ./tables { Tables }
 
 pub data Item {
@@ -47,10 +48,24 @@ pub type Link =
 // can only complete it in turn, and so on up a chain. `chain_top` is that chain's last waiter.
 // Going straight there is Leo's shortcut, without which a right-recursive list takes quadratic
 // time.
-data Waiter { construct: Size, item: Size, chain_top: Size? = none }
+pub data Waiter { construct: Size, item: Size, chain_top: Size? = none }
+
+// A construct between two positions of a padded chart. Two nodes match if they have the same one.
+pub data Stretch { construct: Size, origin: Size, end: Size }
+
+pub fn Stretch.of(tables: Tables, node: Node) -> Stretch {
+  Stretch {
+    construct: tables.grammar.productions[node.rule].head,
+    origin: if node.is_open_left { 0 } else { node.start + 1 },
+    end: if node.is_open_right { node.end + 2 } else { node.end + 1 },
+  }
+}
 
 pub type Chart {
   pub readonly items: List<Item> = [],
+
+  // Where each position's items begin. Only a padded chart keeps this.
+  pub readonly item_starts: List<Size> = [],
 
   // The items that hold the whole fragment, and have no child that does.
   pub readonly roots: List<Size> = [],
@@ -149,9 +164,11 @@ pub fn fill(tables: Tables, tokens: [Str]) -> Filled {
 pub fn fill_padded(tables: Tables, tokens: [Str]) -> Chart {
   predicted_at = List<Size>.filled(tables.texts.size, 0)
   var filler = Filler { end: tokens.size + 2, padding: 1, predicted_at }
+  filler.chart.item_starts.push(0)
   filler.begin_everywhere(tables)
   while filler.position < filler.end {
     filler.end_position(tables)
+    filler.chart.item_starts.push(filler.chart.items.size)
     filler.next_token = if tokens.get(filler.position) is some(token) {
       tables.grammar.token_numbers.get(token)
     } else {
@@ -435,6 +452,11 @@ pub fn Chart.next_in_chain(self, tables: Tables, id: Size) -> Size {
   item = @items[id]
   at = @only_waiter(tables.slots[item.slot].head, item.origin) else panic("the item is in a chain")
   @waiters[at].item
+}
+
+pub fn Chart.waiting(self, construct: Size, position: Size) -> [Waiter] {
+  (from, to) = @waiters_for(construct, position)
+  @waiters[from..to]
 }
 
 fn Chart.only_waiter(self, construct: Size, position: Size) -> Size? {

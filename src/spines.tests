@@ -1,0 +1,39 @@
+import ./notation
+import ./numbered { Numbered }
+
+// Writes each stretch that's in every reading, with the number of its rule if that is too.
+fn unavoidable(grammar: Str, fragment: Str) -> Text {
+  tables = Tables.new(Numbered.new(notation.read_rules(grammar), "s"), 1000)
+  var lines = List<Text>()
+  for stretch, rule in find_unavoidable(tables, fragment.words().list()) {
+    name = tables.grammar.construct_names[stretch.construct]
+    number = if rule is some(known) { "#{known}" } else { "" }
+    lines.push("{name}{number} {stretch.origin}..{stretch.end}")
+  }
+
+  lines.sorted().join(", ")
+}
+
+test unavoidable {
+  `s = "a" "b"`, ""                              => ""
+  `s = "a" "b"`, "a b"                           => "s#0 1..3"
+  `s = "a" "b" "c"`, "b"                         => "s#0 0..3"
+  `s = "a" "b" | "c" "b"`, "b"                   => "s 0..2"
+  `s = "a" e  e = | "b"`, "a"                    => ""
+  `s = "a" "b" "a" "c" "a" "d"`, "a"             => ""
+  `s = "x" "a" "b" "a" "c"`, "a"                 => "s#0 0..3"
+  `s = "(" t ")"  t = u | "x"  u = t`, "( x )"   => "s#0 1..4, t#2 2..3"
+  `s = "(" t ")"  t = u | "x"  u = "x"`, "( x )" => "s#0 1..4, t 2..3"
+}
+
+test "the constructs that a chain leaves out are found" {
+  expect unavoidable(`s = "[" l "]"  l = "x" | "x" m  m = l`, "[ x x x ]")
+    == "l#1 4..5, l#2 2..5, l#2 3..5, m#3 3..5, m#3 4..5, s#0 1..6"
+}
+
+test "a chain that ends at several positions is certain only below where they part" {
+  expect unavoidable(
+    `s = "[" l r  l = u | "x" l  u = v  v = "y" | "y" "z"  r = "z" "]" | "]"`,
+    "[ x x y z ]",
+  ) == "s#0 1..7"
+}
