@@ -7,12 +7,14 @@ import ./src/chart
 import ./src/cutting
 import ./src/derivation
 import ./src/example { Example }
+import ./src/grades
 import ./src/notation
 import ./src/numbered { Numbered }
 import ./src/parses
 import ./src/reading
 import ./src/rules
 import ./src/shape
+import ./src/spines { Unavoidable }
 import ./src/tables { Tables }
 import ./src/unfolding
 
@@ -22,6 +24,7 @@ pub type GrammarError = rules.GrammarError
 pub type Reading = reading.Reading
 pub type Node = reading.Node
 pub type Child = reading.Child
+pub type Grade = grades.Grade
 
 // Says what's wrong with a grammar's text, and at which line and column.
 pub type NotationError = scan.ParseError
@@ -37,6 +40,22 @@ pub type Outcome = accepted(Reading) | rejected(Rejection)
 // `at` is the index of the first token that no surroundings could explain, and `before` is a
 // reading of the tokens before it.
 pub data Rejection { at: Size, before: Reading }
+
+// A reading with a grade for each of its nodes, which is none if the node covers no tokens. Only
+// this module can make or change one, so it's always a reading that its grammar gave.
+pub type Graded {
+  pub readonly reading: Reading,
+  pub readonly grades: List<Grade?>,
+  source: Frozen<Source>,
+}
+
+// What all the graded readings of one fragment share.
+type Source { grammar: Grammar, unavoidable: Unavoidable }
+
+pub type GradedOutcome = accepted(Graded) | rejected(GradedRejection)
+
+// `before` is graded as a fragment in its own right.
+pub data GradedRejection { at: Size, before: Graded }
 
 // Reads rules such as `sum = sum "+" "n" | "n"`, and returns one for each alternative.
 pub fn read_rules(text: Str) -> List<Rule> fails NotationError { notation.read_rules(text) }
@@ -111,6 +130,22 @@ pub fn Grammar.parse(self, tokens: [Str]) -> Outcome {
   }
 }
 
+// Returns what `parse` does, with a grade for each node.
+pub fn Grammar.parse_graded(self, tokens: [Str]) -> GradedOutcome {
+  match take @parse(tokens) {
+    :accepted(found) => :accepted(@grade(found))
+    :rejected(Rejection { at, before }) => {
+      :rejected(GradedRejection { at, before: @grade(before) })
+    }
+  }
+}
+
+// Writes the tree as a Reading does, with `?` after a guessed node's name and `~` after a
+// name-certain one's.
+Graded is Shown {
+  fn text(self) -> Text { reading.outline(@reading, id => @grades[id]?.mark else "") }
+}
+
 // No contiguous piece of a valid document is rejected.
 pub proof fn pieces_are_accepted(grammar: Grammar, document: List<Str>, from: Size, to: Size) {
   require from <= to <= document.size,
@@ -168,4 +203,14 @@ fn Grammar.read(self, filled: chart.Chart, fragment: [Str]) -> Reading {
   found = Reading { nodes, has_others, prefix, tokens, suffix }
   proof if found.tokens.size > 0 { shape.follows_from_a_parse(found, @rules, @start) }
   found
+}
+
+fn Grammar.grade(self, take found: Reading) -> Graded {
+  unavoidable = spines.find_unavoidable(@tables, found.tokens)
+  Graded.of(found, Frozen.of(Source { grammar: self, unavoidable }))
+}
+
+fn Graded.of(take found: Reading, take source: Frozen<Source>) -> Graded {
+  all = found.nodes.map(node => grades.grade_of(node, source.grammar.tables, source.unavoidable))
+  Graded { reading: found, grades: all, source }
 }

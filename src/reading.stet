@@ -87,28 +87,31 @@ pub fn Reading.complete_subtrees(self) -> List<Size> {
   found
 }
 
-// Writes the tree on one line, with dots on each open side, as in `sum(... "+" product("n"))`.
 Reading is Shown {
-  fn text(self) -> Text {
-    var out = "", pending = @root_as_list().map(root => Piece.child(root))
-    while pending.pop() is some(piece) {
-      match piece {
-        :child(:token(at)) => add_word(edit out, "{Symbol.token(@tokens[at])}")
-        :child(:node(id)) => {
-          add_word(edit out, "{@nodes[id].name}(")
-          if @nodes[id].is_open_left { add_word(edit out, "...") }
-          pending.push(:end_of(id))
-          for child in reverse @nodes[id].children { pending.push(:child(child)) }
-        }
-        :end_of(id) => {
-          if @nodes[id].is_open_right { add_word(edit out, "...") }
-          out.add(")")
-        }
+  fn text(self) -> Text { outline(self, _ => "") }
+}
+
+// Writes the tree on one line, with dots on each open side, as in `sum(... "+" product("n"))`.
+// `mark_of` is given each node's index, and says what goes after its name.
+pub fn outline(found: Reading, mark_of: fn(Size) -> Text) -> Text {
+  var out = "", pending = found.root_as_list().map(root => Piece.child(root))
+  while pending.pop() is some(piece) {
+    match piece {
+      :child(:token(at)) => add_word(edit out, "{Symbol.token(found.tokens[at])}")
+      :child(:node(id)) => {
+        add_word(edit out, "{found.nodes[id].name}{mark_of(id)}(")
+        if found.nodes[id].is_open_left { add_word(edit out, "...") }
+        pending.push(:end_of(id))
+        for child in reverse found.nodes[id].children { pending.push(:child(child)) }
+      }
+      :end_of(id) => {
+        if found.nodes[id].is_open_right { add_word(edit out, "...") }
+        out.add(")")
       }
     }
-
-    out
   }
+
+  out
 }
 
 type Piece = child(Child) | end_of(Size)

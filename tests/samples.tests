@@ -12,6 +12,21 @@ pub const json = """
   items   = value | value "," items
   """
 
+// This is JSON too, but its lists both recurse on the left.
+pub const left_json = """
+  value   = "string" | "number" | object | array
+  object  = "\{" "}" | "\{" members "}"
+  members = member | members "," member
+  member  = "string" ":" value
+  array   = "[" "]" | "[" items "]"
+  items   = value | items "," value
+  """
+
+pub const sums = """
+  sum  = term | sum "+" term
+  term = "n" | "(" sum ")"
+  """
+
 pub const arithmetic = """
   sum     = sum "+" product | product
   product = product "*" factor | factor
