@@ -1,7 +1,7 @@
 // A plain model of the lists and the text that a reading gives. It walks down from the root by
 // recursion, and calls none of a reading's methods.
 
-import midparse { Node, Reading }
+import midparse { Grade, Graded, Node, Reading }
 
 // Expects the lists that SPEC.md promises to be those of the reading's tree.
 pub fn expect_right_lists(reading: Reading) {
@@ -18,19 +18,31 @@ pub fn expect_right_lists(reading: Reading) {
 
 // The tokens can't have quotes in them.
 pub fn expect_right_text(reading: Reading) {
-  expect "{reading}" == if reading.nodes.is_empty() { "" } else { outline(reading, 0) }
+  expect "{reading}" == if reading.nodes.is_empty() { "" } else { outline(reading, [], 0) }
 }
 
-fn outline(reading: Reading, id: Size) -> Text {
+pub fn expect_right_marks(found: Graded) {
+  expect "{found}"
+    == if found.grades.is_empty() { "" } else { outline(found.reading, found.grades, 0) }
+}
+
+// `grades` is empty for a reading that has none.
+fn outline(reading: Reading, grades: [Grade?], id: Size) -> Text {
   node = reading.nodes[id]
   var words = node.children.map(child => match child {
     :token(at) => "\"{reading.tokens[at]}\""
-    :node(inner) => outline(reading, inner)
+    :node(inner) => outline(reading, grades, inner)
   })
 
   if node.is_open_left { words.insert(0, "...") }
   if node.is_open_right { words.push("...") }
-  "{node.name}({words.join(" ")})"
+  mark = match grades.get(id) {
+    some(some(:guessed)) => "?"
+    some(some(:name_certain)) => "~"
+    else => ""
+  }
+
+  "{node.name}{mark}({words.join(" ")})"
 }
 
 fn descendants(nodes: [Node], id: Size) -> List<Size> {

@@ -97,6 +97,25 @@ pub fn random_rules(edit rng: Rng, scale: Scale) -> List<Rule> {
   rules
 }
 
+// Returns rules that mostly have a construct only at their end, and often nothing else. Those make
+// the chains that the parser takes shortcuts over. s can always be finished.
+pub fn random_lists(edit rng: Rng) -> List<Rule> {
+  names = construct_names[..2 + rng.below(5)]
+  tokens = token_names[..2 + rng.below(3)]
+  var rules: List<Rule> = [Rule { name: "s", body: [:token("e")] }]
+  for name in names {
+    for _ in 0..=rng.below(3) {
+      var body = List<Symbol>()
+      if rng.chance(0.2) { body.push(:construct(pick(edit rng, names))) }
+      if rng.chance(0.7) { body.push(:token(pick(edit rng, tokens))) }
+      if rng.chance(0.7) { body.push(:construct(pick(edit rng, names))) }
+      rules.push(Rule { name, body })
+    }
+  }
+
+  rules
+}
+
 // Returns a random piece of a random document, with one token changed in some of them.
 pub fn random_fragment(edit rng: Rng, rules: [Rule], scale: Scale) -> List<Text> {
   (tokens, _) = random_text(edit rng, rules, "s", 5 * scale.fragment)
