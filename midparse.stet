@@ -140,6 +140,12 @@ pub fn Grammar.parse_graded(self, tokens: [Str]) -> GradedOutcome {
   }
 }
 
+// Returns the largest complete nodes that are certain and have no guessed or name-certain node
+// inside them, from left to right, as indexes into the reading's nodes.
+pub fn Graded.certain_subtrees(self) -> List<Size> {
+  grades.certain_subtrees(@reading.nodes, @grades)
+}
+
 // Writes the tree as a Reading does, with `?` after a guessed node's name and `~` after a
 // name-certain one's.
 Graded is Shown {

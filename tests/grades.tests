@@ -74,10 +74,31 @@ test "the tokens before a rejected one are graded as a fragment in their own rig
     and rejection.at == 6
     and "{rejection.before}"
       == `term(... sum?(sum?(term("n")) "+" term("(" sum(term("n")) ")")) ")")`
+    and listed(rejection.before) == "term 0..1, term 2..5"
 }
 
 test "a rejected first token leaves nothing to grade" {
   expect Grammar.from_text(samples.sums).parse_graded(["oops"]) is :rejected(rejection)
     and rejection.at == 0
     and rejection.before.grades.is_empty()
+}
+
+fn listed(found: Graded) -> Text {
+  nodes = found.certain_subtrees().map(id => found.reading.nodes[id])
+  nodes.map(node => "{node.name} {node.start}..{node.end}").join(", ")
+}
+
+fn certain_subtrees(grammar: Str, fragment: Str) -> Text { listed(graded(grammar, fragment)) }
+
+test certain_subtrees {
+  samples.sums, "n ) + ( n +"          => "term 0..1, sum 4..5"
+  samples.sums, ""                     => ""
+  samples.left_json, "number , string" => "value 0..1"
+  blocks, ") \{ }"                     => "block 1..3"
+  ambiguous, "( n + n + n )"           => "e 1..2, e 3..4, e 5..6"
+  twice, "( x )"                       => ""
+  cyclic, "( x )"                      => "s 0..3"
+  right_list, "x , x , x"              => ""
+  right_list, "x , x , x ]"            => "l 0..5"
+  `s = "a" e "b" "c"  e =`, "a b"      => ""
 }

@@ -10,6 +10,7 @@ fn expect_agreement(edit rng: Rng, grammar: Grammar, tokens: [Str], node_count: 
   found = same_as_parsed(grammar, tokens)
   expect found.grades.size == found.reading.nodes.size
   lists_model.expect_right_marks(found)
+  lists_model.expect_right_certain_subtrees(found)
 
   var ids = List.filled_by(found.grades.size, id => Size(id))
   rng.shuffle(edit ids)

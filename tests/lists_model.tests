@@ -26,6 +26,20 @@ pub fn expect_right_marks(found: Graded) {
     == if found.grades.is_empty() { "" } else { outline(found.reading, found.grades, 0) }
 }
 
+pub fn expect_right_certain_subtrees(found: Graded) {
+  expect found.certain_subtrees() == if found.grades.is_empty() { [] } else { certain(found, 0) }
+}
+
+fn certain(found: Graded, id: Size) -> List<Size> {
+  node = found.reading.nodes[id]
+  inside = descendants(found.reading.nodes, id).filter_map(inner => found.grades[inner])
+  qualifies = not node.is_open_left
+    and not node.is_open_right
+    and found.grades[id] == :certain
+    and inside.all(grade => grade == :certain)
+  if qualifies { [id] } else { inner_nodes(node).flat_map(inner => certain(found, inner)) }
+}
+
 // `grades` is empty for a reading that has none.
 fn outline(reading: Reading, grades: [Grade?], id: Size) -> Text {
   node = reading.nodes[id]
