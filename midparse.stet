@@ -3,7 +3,7 @@
 pub module
 
 import scan
-import ./src/chart
+import ./src/chart { Ban, Stretch }
 import ./src/cutting
 import ./src/derivation
 import ./src/example { Example }
@@ -144,6 +144,24 @@ pub fn Grammar.parse_graded(self, tokens: [Str]) -> GradedOutcome {
 // inside them, from left to right, as indexes into the reading's nodes.
 pub fn Graded.certain_subtrees(self) -> List<Size> {
   grades.certain_subtrees(@reading.nodes, @grades)
+}
+
+// Returns a reading that shows why a node isn't certain, or none if it's certain or has no grade.
+// A guessed node's rival has no matching node, and a name-certain one's has none with its rule. Of
+// such readings, this is one that needs the fewest tokens around it.
+pub fn Graded.rival(self, id: Size) -> Graded? {
+  require id < @reading.nodes.size
+
+  grade = try @grades[id]
+  if grade == :certain { return none }
+
+  grammar = @source.grammar
+  node = @reading.nodes[id]
+  rule: Size? = if grade == :name_certain { node.rule } else { none }
+  ban = Ban { stretch: Stretch.of(grammar.tables, node), rule }
+  found = grammar.read(chart.fill_padded(grammar.tables, @reading.tokens, ban), @reading.tokens)
+  if not grades.shows_why(found.nodes, node, grade) { panic("a rival lacks the banned node") }
+  Graded.of(Reading { ..found, has_others: true }, @source)
 }
 
 // Writes the tree as a Reading does, with `?` after a guessed node's name and `~` after a

@@ -61,6 +61,9 @@ pub fn Stretch.of(tables: Tables, node: Node) -> Stretch {
   }
 }
 
+// Keeps a node out of every reading in a padded chart. With a rule, it only applies to that rule.
+pub data Ban { stretch: Stretch, rule: Size? }
+
 pub type Chart {
   pub readonly items: List<Item> = [],
 
@@ -98,8 +101,9 @@ type Filler {
   chart: Chart = Chart {},
   position: Size = 0,
   first_item: Size = 0,
-  end: Size,  // The last position.
+  end: Size,          // The last position.
   padding: Size = 0,  // How many wildcards the fragment has on each side, which is 0 or 1.
+  ban: Ban? = none,
   next_token: Size? = none,  // This is none for a token that the grammar doesn't have.
   scanned: List<Size> = [],  // The items that next_token continues.
   costly: Heap<Item> = Heap(),  // Items that wait their turn, in case a cheaper match turns up.
@@ -161,9 +165,9 @@ pub fn fill(tables: Tables, tokens: [Str]) -> Filled {
 
 // Returns the padded chart of a fragment that's acceptable and isn't empty. The fragment's first
 // token comes after position 1.
-pub fn fill_padded(tables: Tables, tokens: [Str]) -> Chart {
+pub fn fill_padded(tables: Tables, tokens: [Str], ban: Ban? = none) -> Chart {
   predicted_at = List<Size>.filled(tables.texts.size, 0)
-  var filler = Filler { end: tokens.size + 2, padding: 1, predicted_at }
+  var filler = Filler { end: tokens.size + 2, padding: 1, ban, predicted_at }
   filler.chart.item_starts.push(0)
   filler.begin_everywhere(tables)
   while filler.position < filler.end {
@@ -262,15 +266,24 @@ fn Filler.finish(edit self, tables: Tables, id: Size) {
   claim @extends(old self)
 
   item = @chart.items[id]
+  if @padding > 0 {
+    slot = tables.slots[item.slot]
+    stretch = Stretch { construct: slot.head, origin: item.origin, end: @position }
+    if @ban is some(ban) and ban.applies_to(stretch, slot.place.rule) { return }
 
-  // A wildcard can finish thousands of a construct's rules, and the first is the cheapest.
-  if @padding > 0 and not @finished.add((tables.slots[item.slot].head, item.origin)) { return }
+    // A wildcard can finish thousands of a construct's rules, and the first is the cheapest.
+    if not @finished.add((slot.head, item.origin)) { return }
+  }
 
   if item.origin <= @padding and @position >= @end - @padding {
     @chart.roots.push(id)
   } else {
     @complete(tables, id)
   }
+}
+
+fn Ban.applies_to(self, stretch: Stretch, rule: Size) -> Bool {
+  stretch == @stretch and (@rule is none or @rule == rule)
 }
 
 fn Filler.follow(edit self, tables: Tables, id: Size) {
@@ -389,7 +402,7 @@ fn Filler.end_position(edit self, tables: Tables) {
 
   // Chains stop short of the fragment's start. Its waiters weren't predicted by other items, so
   // they could form a cycle.
-  if @position > @padding { @chart.find_chains(tables, @position, @first_item) }
+  if @position > @padding { @chart.find_chains(tables, @position, @first_item, @ban) }
   @past =
     proof_only(@past + [Column { items: (old self).offered(), waits: @chart.waits_at(@position) }])
   proof safe_as_stored(@chart, tables, @past)
@@ -414,7 +427,7 @@ fn Chart.index_waiters(edit self) {
 
 // Sets `chain_top` for a position's waiters. An item always comes after the waiter that predicted
 // its rule, so the rest of its chain is already known.
-fn Chart.find_chains(edit self, tables: Tables, position: Size, first_item: Size) {
+fn Chart.find_chains(edit self, tables: Tables, position: Size, first_item: Size, ban: Ban?) {
   proved require position + 2 == @waiter_starts.size
   proved require every at in @waiter_starts[position]..@waiters.size {
     @waiters[at].chain_top is none
@@ -441,7 +454,11 @@ fn Chart.find_chains(edit self, tables: Tables, position: Size, first_item: Size
 
     // This item has a waiter, so it's the only one. Each `chain_top` is therefore set just once.
     prove @waiters[at].item == id
-    above = @only_waiter(slot.head, item.origin)
+
+    // A chain ends at an item that may be banned, or the shortcut would skip the test for that.
+    may_be_banned =
+      ban?.stretch is some(banned) and (banned.construct, banned.origin) == (slot.head, item.origin)
+    above = if may_be_banned { none } else { @only_waiter(slot.head, item.origin) }
     @waiters[at].chain_top =
       (if above is some(outer) { @waiters[outer].chain_top } else { none }) else id
   }

@@ -48,3 +48,14 @@ fn find_firm(nodes: [Node], grades: [Grade?]) -> List<Bool> {
 }
 
 pub fn is_in_doubt(grade: Grade?) -> Bool { grade is some(:guessed | :name_certain) }
+
+// Returns whether these nodes lack what the grade says that some reading lacks.
+pub fn shows_why(nodes: [Node], doubted: Node, grade: Grade) -> Bool {
+  not nodes.any(node => matches(node, doubted) and (grade == :guessed or node.rule == doubted.rule))
+}
+
+fn matches(a: Node, b: Node) -> Bool {
+  (a.start, a.end, a.is_open_left, a.is_open_right)
+      == (b.start, b.end, b.is_open_left, b.is_open_right)
+    and a.name == b.name
+}

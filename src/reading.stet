@@ -13,7 +13,8 @@ pub data Reading {
   // Whether any document, or another parse of this one, would give the fragment different nodes.
   has_others: Bool,
 
-  // These three form a valid document, and no document has fewer tokens around the fragment.
+  // These three form a valid document. Unless this is a rival, no document has fewer tokens around
+  // the fragment.
   prefix: List<Text>,
   tokens: List<Text>,
   suffix: List<Text>,

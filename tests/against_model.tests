@@ -30,8 +30,12 @@ fn expect_right_reading(grammar: Grammar, tokens: [Str], reading: Reading) {
   }
 
   expect reading.has_others == readings_model.has_several(grammar.rules, grammar.start, tokens)
+  expect_true_of_example(grammar, reading)
+}
 
-  (from, to) = (reading.prefix.size, reading.prefix.size + tokens.size)
+pub fn expect_true_of_example(grammar: Grammar, reading: Reading) {
+  document = reading.prefix + reading.tokens + reading.suffix
+  (from, to) = (reading.prefix.size, reading.prefix.size + reading.tokens.size)
   expect readings_model.is_reading(
     grammar.rules,
     grammar.start,

@@ -1,4 +1,4 @@
-// A slow, plain model of grades, which calls nothing of the parser's.
+// A slow, plain model of grades and rivals, which calls nothing of the parser's.
 //
 // As in readings_model.tests, text is a path through points. The first point stands for anywhere
 // before the fragment, and the last for anywhere after it. Every rule is applied between every two
@@ -9,6 +9,12 @@ import midparse { Grade, Node, Rule, Symbol }
 
 // With `by_rule`, a matching node is avoided only if it has the same rule too.
 pub data Avoided { node: Node, by_rule: Bool }
+
+pub fn Avoided.covers(self, other: Node) -> Bool {
+  (other.name, other.start, other.end) == (@node.name, @node.start, @node.end)
+    and (other.is_open_left, other.is_open_right) == (@node.is_open_left, @node.is_open_right)
+    and (other.rule == @node.rule or not @by_rule)
+}
 
 type World { rules: [Rule], last: Int, avoided: Avoided, costs: Costs = Map() }
 type Costs = Map<(Symbol, Int, Int), Int>

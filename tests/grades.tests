@@ -1,6 +1,6 @@
-// Grades, on fragments whose answers were worked out by hand.
+// Grades and rivals, on fragments whose answers were worked out by hand.
 
-import midparse { Graded, Grammar }
+import midparse { Grade, Graded, Grammar }
 import ./samples
 
 const blocks = """
@@ -101,4 +101,76 @@ test certain_subtrees {
   right_list, "x , x , x"              => ""
   right_list, "x , x , x ]"            => "l 0..5"
   `s = "a" e "b" "c"  e =`, "a b"      => ""
+}
+
+fn rival_of(found: Graded, id: Size) -> Graded { found.rival(id) else panic("it has no rival") }
+
+fn first_with(found: Graded, grade: Grade) -> Size {
+  found.grades.find(grade) else panic("no node has that grade")
+}
+
+fn around(found: Graded) -> (Text, Text) {
+  (found.reading.prefix.join(" "), found.reading.suffix.join(" "))
+}
+
+fn count_around(found: Graded) -> Int { found.reading.prefix.size + found.reading.suffix.size }
+
+test "a rival has its own prefix and suffix, and a certain node has no rival" {
+  found = graded(samples.sums, "n ) + ( n +")
+  expect around(rival_of(found, first_with(found, :guessed))) == ("( n +", "n )")
+  expect around(rival_of(found, first_with(found, :name_certain))) == ("n + (", "n )")
+  expect found.rival(0) is none
+}
+
+test "a rival is graded, and its nodes have rivals in turn" {
+  found = graded(samples.left_json, "number , string")
+  expect count_around(rival_of(found, 0)) == 4
+
+  last = found.reading.nodes.find_where(node => node.start == 2) else panic("it has no node")
+  rival = rival_of(found, last)
+  expect count_around(rival) == 6 and rival.reading.has_others
+  expect "{rival}"
+    == `members?(... members?(... member?(... value("number"))) "," member?("string" ...) ...)`
+  expect around(rival_of(rival, 0)) == ("[", "]")
+}
+
+test "a name-certain node's rival uses another rule, and an empty node has no rival" {
+  found = graded(blocks, ") \{ }")
+  expect [around(found), around(rival_of(found, 0))].sorted()
+    == [("\{ if ( x", "}"), ("\{ while ( x", "}")]
+  expect found.reading.nodes[2].name == "stmts" and found.rival(2) is none
+}
+
+test "a rival can be another parse of the same document" {
+  found = graded(ambiguous, "( n + n + n )")
+  rival = rival_of(found, first_with(found, :guessed))
+  expect around(rival) == ("", "")
+  expect ["{found}", "{rival}"].sorted() == [
+    `e("(" e(e("n") "+" e?(e("n") "+" e("n"))) ")")`,
+    `e("(" e(e?(e("n") "+" e("n")) "+" e("n")) ")")`,
+  ]
+}
+
+test "a rival may need tokens where the shortest text has none" {
+  found = graded(`s = sign "n"  sign = | "-" "-" "-" | "+" "+"`, "n")
+  expect "{rival_of(found, 0)}" == `s?(... "n")` and around(rival_of(found, 0)) == ("+ +", "")
+}
+
+test "a node in the middle of a right-recursive list has a rival" {
+  found =
+    graded(`s = "[" l "]"  l = "x" | "x" l | "y" l | "y" "z" "x" l | "z" l`, "[ x x y z x x ]")
+  for id, node in found.reading.nodes {
+    is_guessed = node.start == 4 or node.start == 5
+    expect (found.grades[id] == :guessed) == is_guessed
+    expect (found.rival(id) is not none) == (is_guessed or node.start == 3)
+  }
+}
+
+test "the tokens before a rejected one have rivals of their own" {
+  tokens = "n + ( n ) ) (".words().list()
+  :rejected(rejection) =
+    Grammar.from_text(samples.sums).parse_graded(tokens) else panic("it was accepted")
+
+  rival = rival_of(rejection.before, first_with(rejection.before, :guessed))
+  expect rival.reading.tokens.join(" ") == "n + ( n ) )" and around(rival) == ("( n +", "")
 }

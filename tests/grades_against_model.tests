@@ -1,6 +1,7 @@
 import midparse { Graded, Grammar }
 import random { Rng }
-import ./avoiding_model
+import ./against_model
+import ./avoiding_model { Avoided }
 import ./lists_model
 import ./model
 import ./samples { Scale }
@@ -8,13 +9,20 @@ import ./samples { Scale }
 // Compares at most `node_count` of the nodes with the model, which is slow.
 fn expect_agreement(edit rng: Rng, grammar: Grammar, tokens: [Str], node_count: Size) {
   found = same_as_parsed(grammar, tokens)
-  expect found.grades.size == found.reading.nodes.size
-  lists_model.expect_right_marks(found)
-  lists_model.expect_right_certain_subtrees(found)
+  expect_right_lists(found)
 
   var ids = List.filled_by(found.grades.size, id => Size(id))
   rng.shuffle(edit ids)
-  for id in ids.first_items(node_count) { expect_right_grade(grammar, found, id) }
+  for id in ids.first_items(node_count) {
+    rival = checked_rival(grammar, found, id) else continue
+    _ = checked_rival(grammar, rival, rng.below(rival.grades.size))
+  }
+}
+
+fn expect_right_lists(found: Graded) {
+  expect found.grades.size == found.reading.nodes.size
+  lists_model.expect_right_marks(found)
+  lists_model.expect_right_certain_subtrees(found)
 }
 
 fn same_as_parsed(grammar: Grammar, tokens: [Str]) -> Graded {
@@ -31,10 +39,26 @@ fn same_as_parsed(grammar: Grammar, tokens: [Str]) -> Graded {
   }
 }
 
-fn expect_right_grade(grammar: Grammar, found: Graded, id: Size) {
-  node = found.reading.nodes[id]
-  expect found.grades[id]
-    == avoiding_model.grade(grammar.rules, grammar.start, found.reading.tokens, node)
+// Checks a node's grade and its rival, and returns the rival.
+fn checked_rival(grammar: Grammar, found: Graded, id: Size) -> Graded? {
+  (node, tokens) = (found.reading.nodes[id], found.reading.tokens)
+  grade = avoiding_model.grade(grammar.rules, grammar.start, tokens, node)
+  expect found.grades[id] == grade
+
+  answer = found.rival(id)
+  expect (answer is none) == (grade is none or grade == :certain)
+  rival = try answer
+  reading = rival.reading
+  expect reading.tokens == tokens and reading.has_others and found.rival(id)?.reading == reading
+
+  avoided = Avoided { node, by_rule: grade == :name_certain }
+  expect not reading.nodes.any(other => avoided.covers(other))
+  expect avoiding_model.fewest_around(grammar.rules, grammar.start, tokens, avoided)
+    == reading.prefix.size + reading.suffix.size
+
+  against_model.expect_true_of_example(grammar, reading)
+  expect_right_lists(rival)
+  rival
 }
 
 fn try_random_grammar(edit rng: Rng, scale: Scale, node_count: Size) {
@@ -48,21 +72,20 @@ fn try_random_grammar(edit rng: Rng, scale: Scale, node_count: Size) {
   }
 }
 
-test "random grammars and fragments get the model's grades" (seed: u64) {
+test "random grammars and fragments get the model's grades and rivals" (seed: u64) {
   set_time_limit(120s)
   var rng = random.new(seed)
-  for _ in 0..5 {
-    try_random_grammar(edit rng, each(Scale.small, Scale.hollow), 20)
-  }
+  scale = each(Scale.small, Scale.hollow)
+  for _ in 0..10 { try_random_grammar(edit rng, scale, 20) }
 }
 
-test "large random grammars and fragments get the model's grades" (seed: u64) {
+test "large random grammars and fragments get the model's grades and rivals" (seed: u64) {
   set_time_limit(120s)
   var rng = random.new(seed)
   try_random_grammar(edit rng, :large, 1)
 }
 
-test "lists that recurse on the right get the model's grades" (seed: u64) {
+test "lists that recurse on the right get the model's grades and rivals" (seed: u64) {
   set_time_limit(120s)
   var rng = random.new(seed)
   grammar = Grammar.new(samples.random_lists(edit rng), "s")
@@ -72,7 +95,7 @@ test "lists that recurse on the right get the model's grades" (seed: u64) {
   }
 }
 
-test "pieces of realistic documents get the model's grades" (seed: u64) {
+test "pieces of realistic documents get the model's grades and rivals" (seed: u64) {
   set_time_limit(120s)
   var rng = random.new(seed)
   texts = [samples.json, samples.left_json, samples.arithmetic, samples.brackets, samples.language]
