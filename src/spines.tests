@@ -1,3 +1,6 @@
+import random
+import /tests/samples
+import ./chart { Ban }
 import ./notation
 import ./numbered { Numbered }
 
@@ -36,4 +39,23 @@ test "a chain that ends at several positions is certain only below where they pa
     `s = "[" l r  l = u | "x" l  u = v  v = "y" | "y" "z"  r = "z" "]" | "]"`,
     "[ x x y z ]",
   ) == "s#0 1..7"
+}
+
+// This is how a rival is found, and it has no use for spines.
+fn can_avoid(tables: Tables, tokens: [Str], ban: Ban) -> Bool {
+  not chart.fill_padded(tables, tokens, ban).roots.is_empty()
+}
+
+test "banning what's said to be in every reading leaves none" (seed: u64) {
+  set_time_limit(120s)
+  var rng = random.new(seed)
+  for _ in 0..20 {
+    rules = samples.random_lists(edit rng)
+    tables = Tables.new(Numbered.new(rules, "s"), 1000)
+    tokens = samples.random_fragment(edit rng, rules, :large)
+    if chart.fill(tables, tokens) is :rejected(_) { continue }
+    for stretch, rule in find_unavoidable(tables, tokens) {
+      expect not can_avoid(tables, tokens, Ban { stretch, rule })
+    }
+  }
 }

@@ -1,8 +1,9 @@
 // Grows a document from a random tree, and parses its pieces. The tree shows one reading of each
 // piece with no search, so these can be much longer than the models allow.
 
-import midparse { Grammar, Node, Reading, Rule, Symbol }
+import midparse { Graded, Grammar, Node, Reading, Rule, Symbol }
 import random { Rng }
+import ./avoiding_model { Avoided }
 import ./laws
 import ./lists_model
 import ./samples
@@ -153,4 +154,68 @@ test "long pieces that have only one reading are compared with their trees" {
   grammar = Grammar.from_text(samples.brackets)
   for _ in 0..40 { sizes.append(try_pieces(edit rng, grammar, 400, 200)) }
   expect sizes.count(size => size >= 50) >= 200
+}
+
+// Adds a node for each construct in the tree that has tokens in the piece from..to.
+fn add_seen(edit nodes: List<Node>, tree: Tree, from: Size, to: Size) {
+  :construct(name) = tree.symbol else return
+  rule = tree.rule else return
+  if tree.end <= from or tree.start >= to { return }
+  nodes.push(Node {
+    name,
+    rule,
+    start: max(tree.start, from) - from,
+    end: min(tree.end, to) - from,
+    is_open_left: tree.start < from,
+    is_open_right: tree.end > to,
+    missing_before: [],
+    children: [],
+    missing_after: [],
+  })
+
+  for child in tree.children { add_seen(edit nodes, child, from, to) }
+}
+
+// `real` is what the piece sees of the tree that it was cut from, which has `around` more tokens.
+fn expect_borne_out(edit rng: Rng, found: Graded, real: [Node], around: Int) {
+  for id, node in found.reading.nodes {
+    grade = found.grades[id] else continue
+    avoided = Avoided { node, by_rule: grade != :guessed }
+    is_lacking = not real.any(other => avoided.covers(other))
+    if grade == :certain { expect not is_lacking }
+    if grade == :name_certain {
+      expect real.any(other => Avoided { node, by_rule: false }.covers(other))
+    }
+
+    // Each rival takes a parse, so this only asks for some.
+    if grade == :certain or not rng.chance(0.1) { continue }
+    expect found.rival(id)?.reading is some(rival)
+      and not rival.nodes.any(other => avoided.covers(other))
+      and (not is_lacking or rival.prefix.size + rival.suffix.size <= around)
+  }
+}
+
+fn try_graded_pieces(edit rng: Rng, grammar: Grammar, budget: Int, max_size: Size) {
+  (document, tree) = long_document(edit rng, grammar, budget)
+  for _ in 0..min(4, document.size) {
+    from = rng.below(document.size)
+    to = min(from + 1 + rng.below(max_size), document.size)
+    :accepted(found) = grammar.parse_graded(document[from..to]) else panic("a piece was rejected")
+
+    var real = List<Node>()
+    add_seen(edit real, holder(tree, from, to), from, to)
+    expect_borne_out(edit rng, found, real, document.size - (to - from))
+    lists_model.expect_right_certain_subtrees(found)
+    laws.expect_same_grades_in_a_mirror(grammar, found)
+  }
+}
+
+test "a long piece's certain and name-certain nodes are in the tree that it came from" (seed: u64) {
+  set_time_limit(120s)
+  var rng = random.new(seed)
+  for rules in [samples.random_rules(edit rng, :large), samples.random_lists(edit rng)] {
+    if endings_of(rules).has("s") { try_graded_pieces(edit rng, Grammar.new(rules, "s"), 40, 40) }
+  }
+
+  try_graded_pieces(edit rng, Grammar.from_text(samples.language), 400, 200)
 }

@@ -1,15 +1,43 @@
 // Checks a reading against the parser's answers to related questions. That needs no model, so it
 // works on a fragment of any length.
 
-import midparse { Grammar, Reading, Rule }
+import midparse { Graded, Grammar, Reading, Rule }
 
 // Writing the rules and the fragment backward changes neither the size of the shortest example nor
 // whether there are other readings. The parser treats the two edges, and the two kinds of
 // recursion, in quite different ways, so a mistake is unlikely to be its own mirror image.
 pub fn expect_same_in_a_mirror(grammar: Grammar, reading: Reading) {
-  backward = grammar.rules.map(rule => Rule { name: rule.name, body: rule.body.reversed() })
-  expect Grammar.new(backward, grammar.start).parse(reading.tokens.reversed()) is :accepted(mirror)
+  expect backward(grammar).parse(reading.tokens.reversed()) is :accepted(mirror)
     and (around(mirror), mirror.has_others) == (around(reading), reading.has_others)
+}
+
+fn backward(grammar: Grammar) -> Grammar {
+  rules = grammar.rules.map(rule => Rule { name: rule.name, body: rule.body.reversed() })
+  Grammar.new(rules, grammar.start)
+}
+
+// Nor does it change what's in every reading, though it may change which reading is returned.
+pub fn expect_same_grades_in_a_mirror(grammar: Grammar, found: Graded) {
+  expect backward(grammar).parse_graded(found.reading.tokens.reversed()) is :accepted(mirror)
+    and sure_nodes(mirror, is_mirrored: true) == sure_nodes(found, is_mirrored: false)
+}
+
+// Describes each node that's certain or name-certain.
+fn sure_nodes(found: Graded, is_mirrored: Bool) -> Set<Text> {
+  size = found.reading.tokens.size
+  var described = Set<Text>()
+  for id, node in found.reading.nodes {
+    place = if is_mirrored {
+      "{size - node.end} {node.is_open_right} {size - node.start} {node.is_open_left}"
+    } else {
+      "{node.start} {node.is_open_left} {node.end} {node.is_open_right}"
+    }
+
+    if found.grades[id] is some(:certain | :name_certain) { described.add("{node.name} {place}") }
+    if found.grades[id] == :certain { described.add("rule {node.rule} {place}") }
+  }
+
+  described
 }
 
 // A shortest example is still shortest if one of its tokens is moved into the fragment.
