@@ -7,6 +7,10 @@ fn printed(fragment: Str) -> (u8, Text) {
 }
 
 test "the sample is explained" {
+  // The rival's tree looks the same, since its rule differs only in what's cut off.
+  tree = `program(... program~(... statement(... program(... program~(... statement(... sum~(... `
+    + `term(... sum?(term("1")) ")")) ";")) statement(name("y") "=" sum(term(name("x"))) ";")) `
+    + `"}")) statement("while" "(" sum(sum(term(name("y"))) "+" ...) ...) ...)`
   expected = """
     prefix:     while ( 1 ) \{ x = (
     fragment:   1 ) ; y = x ; } while ( y +
@@ -17,6 +21,14 @@ test "the sample is explained" {
     complete:   sum `y`
     open right: program > statement > sum
     There are other readings.
+    graded:     {tree}
+    certain:    term `1`
+    certain:    statement `y = x ;`
+    certain:    sum `y`
+    in doubt:   program `1 ) ; y = x ; }`
+    rival:      {tree}
+    its prefix: x = 1 ; while ( 1 ) \{ x = (
+    its suffix: 1 ) \{ x = 1 ; }
 
     """
 
@@ -26,4 +38,7 @@ test "the sample is explained" {
 test "a bad token is named" {
   (code, text) = printed("x = ( y ;")
   expect code == 1 and text.starts_with("Nothing explains `;` at index 4.")
+
+  // No node is in doubt, so there's no rival.
+  expect text.ends_with("certain:    name `x`\ncertain:    sum `y`\n")
 }
