@@ -48,6 +48,7 @@ pub type Graded {
   pub readonly grades: List<Grade?>,
   source: Frozen<Source>,
 }
+  claim @source.grammar.allows(@reading) and grades.are_for(@grades, @reading.nodes)
 
 // What all the graded readings of one fragment share.
 type Source { grammar: Grammar, unavoidable: Unavoidable }
@@ -132,6 +133,12 @@ pub fn Grammar.parse(self, tokens: [Str]) -> Outcome {
 
 // Returns what `parse` does, with a grade for each node.
 pub fn Grammar.parse_graded(self, tokens: [Str]) -> GradedOutcome {
+  claim result.graded().is_from(self) and result.graded().reading == @parse(tokens).reading()
+  claim match result {
+    :accepted(_) => @parse(tokens) is :accepted(_)
+    :rejected(rejection) => @parse(tokens) is :rejected(plain) and plain.at == rejection.at
+  }
+
   match take @parse(tokens) {
     :accepted(found) => :accepted(@grade(found))
     :rejected(Rejection { at, before }) => {
@@ -143,7 +150,9 @@ pub fn Grammar.parse_graded(self, tokens: [Str]) -> GradedOutcome {
 // Returns the largest complete nodes that are certain and have no guessed or name-certain node
 // inside them, from left to right, as indexes into the reading's nodes.
 pub fn Graded.certain_subtrees(self) -> List<Size> {
-  grades.certain_subtrees(@reading.nodes, @grades)
+  claim result == grades.certain_among(@reading.nodes, @grades, [:node(0)], -1)
+
+  grades.certain_subtrees(@reading, @grades)
 }
 
 // Returns a reading that shows why a node isn't certain, or none if it's certain or has no grade.
@@ -151,6 +160,18 @@ pub fn Graded.certain_subtrees(self) -> List<Size> {
 // such readings, this is one that needs the fewest tokens around it.
 pub fn Graded.rival(self, id: Size) -> Graded? {
   require id < @reading.nodes.size
+  claim (result is not none) == (@grades[id] is some(:guessed | :name_certain))
+
+  // The rival is a reading of the same tokens by the same grammar, and it lacks the node.
+  claim if result is some(rival) {
+    rival.is_from(@source.grammar)
+      and rival.reading.tokens == @reading.tokens
+      and rival.reading.has_others
+      and every other in rival.reading.nodes {
+        not grades.is_match(other, @reading.nodes[id])
+          or (@grades[id] == :name_certain and other.rule != @reading.nodes[id].rule)
+      }
+  }
 
   grade = try @grades[id]
   if grade == :certain { return none }
@@ -185,6 +206,26 @@ pub spec fn Outcome.reading(self) -> Reading {
     :accepted(found) => found
     :rejected(rejection) => rejection.before
   }
+}
+
+pub spec fn GradedOutcome.graded(self) -> Graded {
+  match self {
+    :accepted(found) => found
+    :rejected(rejection) => rejection.before
+  }
+}
+
+// The reading is true of this grammar, and so are its rivals.
+pub spec fn Graded.is_from(self, grammar: Grammar) -> Bool {
+  identical(@source.grammar, grammar) and grammar.allows(@reading)
+}
+
+// The reading's example is a valid document, and its tree is true of that document.
+pub spec fn Grammar.allows(self, found: Reading) -> Bool {
+  derivation.is_document(@rules, @start, found.prefix + found.tokens + found.suffix)
+    and @is_true_of_example(found)
+    and shape.is_well_formed(found, @rules)
+    and found.has_parents_first()
 }
 
 // Some valid document has these tokens in a row.
@@ -230,11 +271,17 @@ fn Grammar.read(self, filled: chart.Chart, fragment: [Str]) -> Reading {
 }
 
 fn Grammar.grade(self, take found: Reading) -> Graded {
+  proved require @allows(found)
+  claim result.is_from(self) and result.reading == old found
+
   unavoidable = spines.find_unavoidable(@tables, found.tokens)
   Graded.of(found, Frozen.of(Source { grammar: self, unavoidable }))
 }
 
 fn Graded.of(take found: Reading, take source: Frozen<Source>) -> Graded {
+  proved require source.grammar.allows(found)
+  claim result.is_from((old source).grammar) and result.reading == old found
+
   all = found.nodes.map(node => grades.grade_of(node, source.grammar.tables, source.unavoidable))
   Graded { reading: found, grades: all, source }
 }

@@ -171,6 +171,9 @@ pub fn fill_padded(tables: Tables, tokens: [Str], ban: Ban? = none) -> Chart {
   filler.chart.item_starts.push(0)
   filler.begin_everywhere(tables)
   while filler.position < filler.end {
+    invariant filler.position == filler.past.size and filler.costly.size == 0
+    invariant if filler.position < filler.end { filler.has_filed(tables, filler.chart.items.size) }
+
     filler.end_position(tables)
     filler.chart.item_starts.push(filler.chart.items.size)
     filler.next_token = if tokens.get(filler.position) is some(token) {
@@ -207,8 +210,9 @@ fn Filler.begin_everywhere(edit self, tables: Tables) {
 fn Filler.step(edit self, tables: Tables) {
   claim @position == old @position + 1 and @costly.size == 0
   claim @has_advanced((old self).chart, old @scanned)
-  claim if @position < @end and @position == @past.size {
-    @has_filed(tables, @chart.items.size) and every item in @offered() {
+  claim if @position < @end { @has_filed(tables, @chart.items.size) }
+  claim if @is_followed_in_full() {
+    every item in @offered() {
       closure.has_followed(tables, @past, @offered(), item, @next_token)
     }
   }
@@ -238,11 +242,13 @@ fn Filler.step(edit self, tables: Tables) {
   }
 
   loop {
-    invariant if @position < @end and @position == @past.size { @has_followed(tables, id) }
+    invariant if @position < @end { @has_filed(tables, id) }
+    invariant if @is_followed_in_full() { @has_followed(tables, id) }
 
     while id < @chart.items.size {
       invariant @extends(scanned) and @first_item <= id <= @chart.items.size
-      invariant if @position < @end and @position == @past.size { @has_followed(tables, id) }
+      invariant if @position < @end { @has_filed(tables, id) }
+      invariant if @is_followed_in_full() { @has_followed(tables, id) }
 
       // At the end, an item counts as complete, however much of its rule is left.
       if @position == @end { @finish(tables, id) } else { @follow(tables, id) }
@@ -264,6 +270,7 @@ fn Filler.can_read(self, token: Size) -> Bool { token == @next_token or @is_befo
 // Completes an item, or makes it a root if it holds the whole fragment.
 fn Filler.finish(edit self, tables: Tables, id: Size) {
   claim @extends(old self)
+  claim if @is_followed_in_full() { @has_completed(tables, (old self).chart.items[id]) }
 
   item = @chart.items[id]
   if @padding > 0 {
@@ -288,7 +295,8 @@ fn Ban.applies_to(self, stretch: Stretch, rule: Size) -> Bool {
 
 fn Filler.follow(edit self, tables: Tables, id: Size) {
   claim @extends(old self)
-  claim if @position == @past.size and (old self).has_followed(tables, id) {
+  claim if (old self).has_filed(tables, id) { @has_filed(tables, id + 1) }
+  claim if @is_followed_in_full() and (old self).has_followed(tables, id) {
     @has_followed(tables, id + 1)
   }
 
@@ -340,15 +348,7 @@ fn Filler.predict(edit self, tables: Tables, construct: Size) {
 }
 
 fn Filler.complete(edit self, tables: Tables, child: Size) {
-  spec finished = (old self).chart.items[child]
-
-  claim @extends(old self)
-  claim finished.origin < @past.size
-    and closure.has_completed(
-      @offered(),
-      @past[finished.origin].waits,
-      closure.head_of(tables, finished.slot),
-    )
+  claim @extends(old self) and @has_completed(tables, (old self).chart.items[child])
 
   item = @chart.items[child]
   (from, to) = @chart.waiters_for(tables.slots[item.slot].head, item.origin)

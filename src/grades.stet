@@ -1,7 +1,7 @@
 // Says how far each node of a reading can be trusted.
 
 import ./chart { Stretch }
-import ./reading { Child, Node }
+import ./reading { Child, Node, Reading }
 import ./spines { Unavoidable }
 import ./tables { Tables }
 
@@ -14,21 +14,34 @@ pub table Grade | mark: Str {
 }
 
 pub fn grade_of(node: Node, tables: Tables, unavoidable: Unavoidable) -> Grade? {
+  claim (result is none) == (node.start == node.end)
+
   if node.start == node.end { return none }
   rule = unavoidable.get(Stretch.of(tables, node)) else return :guessed
   if rule == node.rule { :certain } else { :name_certain }
 }
 
 // Returns the largest complete nodes that are certain all the way down, from left to right.
-pub fn certain_subtrees(nodes: [Node], grades: [Grade?]) -> List<Size> {
-  is_firm = find_firm(nodes, grades)
-  var found = List<Size>(), pending: List<Child> = if nodes.is_empty() { [] } else { [:node(0)] }
+pub fn certain_subtrees(tree: Reading, grades: [Grade?]) -> List<Size> {
+  proved require are_for(grades, tree.nodes) and tree.has_parents_first()
+  claim result == certain_among(tree.nodes, grades, [:node(0)], -1)
+
+  is_firm = find_firm(tree, grades)
+  var found = List<Size>()
+  var pending: List<Child> = if tree.nodes.is_empty() { [] } else { [:node(0)] }
   while pending.pop() is some(child) {
+    invariant found + certain_among(tree.nodes, grades, pending.reversed(), -1)
+      == certain_among(tree.nodes, grades, [:node(0)], -1)
+
+    spec rest = pending.reversed()
+    proof joined(tree.nodes, grades, [child], rest, -1)
     :node(id) = child else continue
-    if nodes[id].is_complete() and grades[id] == :certain and is_firm[id] {
+    if tree.nodes[id].is_complete() and grades[id] == :certain and is_firm[id] {
       found.push(id)
     } else {
-      pending.append(nodes[id].children.reversed())
+      pending.append(tree.nodes[id].children.reversed())
+      prove pending.reversed() == tree.nodes[id].children + rest
+      proof joined(tree.nodes, grades, tree.nodes[id].children, rest, id)
     }
   }
 
@@ -37,9 +50,16 @@ pub fn certain_subtrees(nodes: [Node], grades: [Grade?]) -> List<Size> {
 
 // A node is firm if neither it nor any node inside it is in doubt. Children come after their
 // parent, so this goes backward.
-fn find_firm(nodes: [Node], grades: [Grade?]) -> List<Bool> {
-  var is_firm = List.filled(nodes.size, false)
-  for id, node in reverse nodes {
+fn find_firm(tree: Reading, grades: [Grade?]) -> List<Bool> {
+  proved require are_for(grades, tree.nodes) and tree.has_parents_first()
+  claim result.size == tree.nodes.size
+    and every id, is_firm in result { is_firm != has_doubt(tree.nodes, grades, id) }
+
+  var is_firm = List.filled(tree.nodes.size, false)
+  for id, node in reverse tree.nodes {
+    invariant is_firm.size == tree.nodes.size
+      and every done in id..tree.nodes.size { is_firm[done] != has_doubt(tree.nodes, grades, done) }
+
     is_firm[id] = not is_in_doubt(grades[id])
       and not node.children.any(child => child is :node(inner) and not is_firm[inner])
   }
@@ -47,7 +67,7 @@ fn find_firm(nodes: [Node], grades: [Grade?]) -> List<Bool> {
   is_firm
 }
 
-pub fn is_in_doubt(grade: Grade?) -> Bool { grade is some(:guessed | :name_certain) }
+fn is_in_doubt(grade: Grade?) -> Bool { grade is some(:guessed | :name_certain) }
 
 // Returns whether these nodes lack what the grade says that some reading lacks.
 pub fn shows_why(nodes: [Node], doubted: Node, grade: Grade) -> Bool {
@@ -58,4 +78,63 @@ fn matches(a: Node, b: Node) -> Bool {
   (a.start, a.end, a.is_open_left, a.is_open_right)
       == (b.start, b.end, b.is_open_left, b.is_open_right)
     and a.name == b.name
+}
+
+// There's a grade for each node that covers some tokens, and for no other.
+pub spec fn are_for(grades: [Grade?], nodes: [Node]) -> Bool {
+  grades.size == nodes.size
+    and every id, node in nodes { (grades[id] is none) == (node.start == node.end) }
+}
+
+pub spec fn is_match(a: Node, b: Node) -> Bool {
+  a.name == b.name
+    and a.start == b.start
+    and a.end == b.end
+    and a.is_open_left == b.is_open_left
+    and a.is_open_right == b.is_open_right
+}
+
+// The node, or one inside it, is guessed or name-certain.
+spec fn has_doubt(nodes: [Node], grades: [Grade?], id: Int) -> Bool {
+  decreases max(nodes.size - id, 0)
+
+  node = nodes.get(id) else return false
+  grades.get(id) is some(some(:guessed | :name_certain)) or any child in node.children {
+    child is :node(inner) and id < inner and has_doubt(nodes, grades, inner)
+  }
+}
+
+// The certain subtrees in these children of `parent`, from left to right.
+pub spec fn certain_among(
+  nodes: [Node],
+  grades: [Grade?],
+  children: [Child],
+  parent: Int,
+) -> [Size] {
+  decreases (max(nodes.size - parent, 0), children.size)
+
+  first = children.first() else return []
+  later = certain_among(nodes, grades, children[1..], parent)
+  :node(id) = first else return later
+  if not (parent < id < nodes.size) { return later }
+
+  node = nodes[id]
+  qualifies = not node.is_open_left
+    and not node.is_open_right
+    and grades.get(id) is some(some(:certain))
+    and not has_doubt(nodes, grades, id)
+  if qualifies { [id] + later } else { certain_among(nodes, grades, node.children, id) + later }
+}
+
+proof fn joined(nodes: [Node], grades: [Grade?], children: [Child], rest: [Child], parent: Int) {
+  require every child in children {
+    if child is :node(id) { parent < id }
+  }
+
+  decreases children.size
+  claim certain_among(nodes, grades, children + rest, -1)
+    == certain_among(nodes, grades, children, parent) + certain_among(nodes, grades, rest, -1)
+
+  if children.size == 0 { return }
+  joined(nodes, grades, children[1..], rest, parent)
 }

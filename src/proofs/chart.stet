@@ -137,3 +137,19 @@ spec fn Filler.has_followed(self, tables: Tables, done: Int) -> Bool {
     closure.has_followed(tables, @past, @offered(), @chart.items[id].progress(), @next_token)
   }
 }
+
+// Everything that waited for this finished item has been offered one symbol further on.
+spec fn Filler.has_completed(self, tables: Tables, item: Item) -> Bool {
+  item.origin < @past.size
+    and closure.has_completed(
+      @offered(),
+      @past[item.origin].waits,
+      closure.head_of(tables, item.slot),
+    )
+}
+
+// A padded chart doesn't complete its roots or a banned node, and nothing follows the last
+// position.
+spec fn Filler.is_followed_in_full(self) -> Bool {
+  @padding == 0 and @position < @end and @position == @past.size
+}
