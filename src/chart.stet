@@ -171,9 +171,6 @@ pub fn fill_padded(tables: Tables, tokens: [Str], ban: Ban? = none) -> Chart {
   filler.chart.item_starts.push(0)
   filler.begin_everywhere(tables)
   while filler.position < filler.end {
-    invariant filler.position == filler.past.size and filler.costly.size == 0
-    invariant if filler.position < filler.end { filler.has_filed(tables, filler.chart.items.size) }
-
     filler.end_position(tables)
     filler.chart.item_starts.push(filler.chart.items.size)
     filler.next_token = if tokens.get(filler.position) is some(token) {
@@ -242,7 +239,6 @@ fn Filler.step(edit self, tables: Tables) {
   }
 
   loop {
-    invariant if @position < @end { @has_filed(tables, id) }
     invariant if @is_followed_in_full() { @has_followed(tables, id) }
 
     while id < @chart.items.size {

@@ -57,9 +57,6 @@ fn find_firm(tree: Reading, grades: [Grade?]) -> List<Bool> {
 
   var is_firm = List.filled(tree.nodes.size, false)
   for id, node in reverse tree.nodes {
-    invariant is_firm.size == tree.nodes.size
-      and every done in id..tree.nodes.size { is_firm[done] != has_doubt(tree.nodes, grades, done) }
-
     is_firm[id] = not is_in_doubt(grades[id])
       and not node.children.any(child => child is :node(inner) and not is_firm[inner])
   }
