@@ -59,3 +59,8 @@ test "banning what's said to be in every reading leaves none" (seed: u64) {
     }
   }
 }
+
+test "a chain that a later position has taken is still found, where it has only one origin" {
+  expect unavoidable(`s = "[" h "]"  h = d  d = c  c = h "x" | "y"`, "[ y x ]")
+    == "c#3 2..4, c#4 2..3, d#2 2..3, d#2 2..4, h#1 2..3, h#1 2..4, s#0 1..5"
+}
