@@ -1,5 +1,5 @@
 # midparse
-Parses a piece of a document whose beginning and end are missing, such as a search result, a diff hunk or a selection. Given a context-free grammar and the fragment's tokens, it returns a reading with an example prefix and suffix, or the first token that no surroundings could explain.
+Parses a piece of a document whose beginning and end are missing, such as a search result, a diff hunk or a selection. Given a context-free grammar and the fragment's tokens, it returns a reading with an example prefix and suffix, or the first token that no surroundings could explain. It can also say which parts of the reading hold whatever surrounds the fragment, and what else the rest could be.
 
 Add it to a program with `stet add PATH/TO/THIS/FOLDER local/midparse`.
 
@@ -53,6 +53,48 @@ It uses Earley's algorithm. With a grammar like JSON's, time and memory grow in 
 
 `parse` sets no limit of its own, so limit the size of a stranger's fragment. That isn't enough for a stranger's grammar, since one of 4 KB can make a single token's example fill memory.
 
+## Grades and rivals
+Most fragments have other readings, so `has_others` doesn't say what to trust. `parse_graded` returns the same reading or rejection as `parse`, with a grade for each node. With the grammar above:
+
+```stet
+:accepted(graded) = grammar.parse_graded(["n", ")", "+", "(", "n", "+"]) else return
+Console.print("{graded}")
+for id in graded.certain_subtrees() {
+  node = graded.reading.nodes[id]
+  Console.print("{node.name} at {node.start}..{node.end} is certain")
+}
+
+if graded.grades.find(:guessed) is some(id) and graded.rival(id) is some(rival) {
+  Console.print("{rival.reading.prefix.join(" ")} ... {rival.reading.suffix.join(" ")}")
+}
+```
+```text
+sum(... sum~(... term(... sum?(term("n")) ")")) "+" term("(" sum(sum(term("n")) "+" ...) ...) ...)
+term at 0..1 is certain
+sum at 4..5 is certain
+( n + ... n )
+```
+The first `n` is always a term, but after `( n +` it isn't a sum.
+
+Two nodes match if they have the same name, cover the same tokens and are open on the same sides.
+
+| Grade | Printed as | What it means | Its rival |
+|-|-|-|-|
+| `:certain` | `sum` | Every reading has a matching node with the same rule. | None |
+| `:name_certain` | `sum~` | Every reading has a matching node, but some have none with that rule. | A reading with no matching node of that rule |
+| `:guessed` | `sum?` | Some reading has no matching node. | Such a reading |
+
+| In a Graded | What it is |
+|-|-|
+| `reading` | The Reading. |
+| `grades` | A grade for each of its nodes, or none for one that covers no tokens. |
+| `certain_subtrees()` | The largest complete nodes that are certain and have no guessed or name-certain node inside, from left to right, as indexes into `reading.nodes`. |
+| `rival(id)` | That node's rival, which is a Graded too. Of the readings that qualify, it's one that needs the fewest tokens around it. It prints as the same tree if its rule differs only in the symbols that are cut off. |
+
+Only the package can make or change a Graded. It holds a copy of its grammar, which its rivals share. A GradedRejection has `at` and `before`, which is graded as a fragment in its own right.
+
+`parse_graded` takes about 2 to 6 times as long as `parse`, and `rival` 1 to 2 times, so a million tokens of JSON are graded in 3 to 6 seconds and 0.7 to 1.5 GB. Two kinds of grammar cost more. With 20,000 rules, grading two tokens takes 6 ms, which is 20 to 40 times a parse. An ambiguous list inside a chain of 100 rules such as `a = b` and `b = c` takes about 30 times a parse. A rival's example has no limit either, and can fill memory where the reading's own is short.
+
 ## What's proved, and what's tested
 The proofs cover every grammar and fragment, but only calls that return. Nothing proves that a call ends, or that it doesn't panic. They rest on the definitions of a valid document (src/derivation.stet) and of a parse tree (src/parses.stet), which use the grammar's `rules` as they were given.
 
@@ -60,12 +102,17 @@ The proofs cover every grammar and fragment, but only calls that return. Nothing
 - No contiguous piece of a valid document is rejected.
 - On rejection, no document has the tokens up to and including the reported one.
 - `Grammar.new` says that a name is undefined, or that a grammar has no documents, only if that's so.
+- `parse_graded` returns the reading or the rejection that `parse` does, and just the nodes that cover some tokens have grades.
+- Given the grades, `certain_subtrees()` lists the nodes that it should, in order.
+- `rival` returns a reading just for a guessed or a name-certain node. That has the same tokens, and says that other readings exist.
 
-**Checked on every call,** by a checker that's proved against the definition of a valid document. It's also proved that `parse` returns nothing that hasn't passed it. If the parser had a bug here, it would panic.
+**Checked on every call,** by a checker that's proved against the definition of a valid document. It's also proved that `parse`, `parse_graded` and `rival` return nothing that hasn't passed it. If the parser had a bug here, it would panic.
 - The prefix, the fragment and the suffix form a valid document. So only pieces of valid documents are accepted.
 - On rejection, the tokens before the reported one are an acceptable fragment, with such an example. So the reported token is the first that can't be explained.
 
-**Proved of every reading,** including a rejection's, from the derivation that passed that check:
+A second check, which is proved too, makes sure that a guessed node's rival has no matching node, and that a name-certain one's has none with its rule.
+
+**Proved of every reading,** including a rejection's and a rival, from the derivation that passed that check:
 - Its nodes form one tree, which is the fragment's part of a parse of the example. The root is the smallest construct in that parse that holds the fragment, and a node is open just where its construct has tokens beyond the fragment.
 - Every index is in range. Each node's missing symbols and children spell out its rule, and its children cover its tokens in order.
 - `complete_subtrees()` lists the largest complete nodes, from left to right. `open_left()` and `open_right()` list the nodes that are open on that side, with parents before their children.
@@ -74,9 +121,11 @@ The proofs cover every grammar and fragment, but only calls that return. Nothing
 - `parse` does return, so the check above never fails.
 - No example is shorter than the one that's given.
 - `has_others` is true exactly when there's another reading.
+- The grades are right. In particular, it's only tested that a certain or name-certain node is in every reading.
+- `rival` does return, and no reading that qualifies needs fewer tokens.
 - A grammar is refused if it has an undefined name, no documents or a construct that's over `max_tree_size`, and is otherwise accepted.
-- A grammar's text is read as the rules that it was written from, and a reading prints as its tree.
+- A grammar's text is read as the rules that it was written from, and a reading prints as its tree, with its grades if it has them.
 
-Those grammars have up to 12 constructs, 8 tokens and 7 symbols in a rule, and the fragments have up to 14 tokens. Pieces of up to 200 tokens are cut from generated trees, and a piece that's said to have no other readings has to agree with its tree. No model checks that such a long piece has the shortest example, or the others that it's said to have. But both answers have to be the same when the grammar and the piece are written backward, and the example has to stay the same size when one of its tokens is moved into the piece.
+Those grammars have up to 12 constructs, 8 tokens and 7 symbols in a rule, and the fragments have up to 14 tokens. Pieces of up to 200 tokens are cut from generated trees, and a piece that's said to have no other readings has to agree with its tree. No model checks that such a long piece has the shortest example, or the others that it's said to have. But both answers have to be the same when the grammar and the piece are written backward, and the example has to stay the same size when one of its tokens is moved into the piece. A long piece's certain and name-certain nodes have to be in the tree that it was cut from, and have to be the same backward.
 
-The errors for a grammar's text are tested by examples. test/large.stet tries fragments that are 400,000 tokens long or 200,000 levels deep.
+The errors for a grammar's text are tested by examples. test/large.stet tries fragments that are 400,000 tokens long or 200,000 levels deep, and test/large_graded.stet grades ones of half that size.
