@@ -261,8 +261,6 @@ fn Filler.is_before_wildcard(self) -> Bool {
   @padding > 0 and (@position == 0 or @position == @end - 1)
 }
 
-fn Filler.can_read(self, token: Size) -> Bool { token == @next_token or @is_before_wildcard() }
-
 // Completes an item, or makes it a root if it holds the whole fragment.
 fn Filler.finish(edit self, tables: Tables, id: Size) {
   claim @extends(old self)
@@ -316,7 +314,7 @@ fn Filler.await_next(edit self, tables: Tables, id: Size) {
   claim if (old self).has_filed(tables, id) { @has_filed(tables, id + 1) }
 
   match tables.slots[@chart.items[id].slot].next {
-    some(:token(token)) => if @can_read(token) { @scanned.push(id) }
+    some(:token(token)) => if token == @next_token or @is_before_wildcard() { @scanned.push(id) }
     some(:construct(construct)) => @chart.waiters.push(Waiter { construct, item: id })
     none => {}
   }
@@ -330,6 +328,7 @@ fn Filler.predict(edit self, tables: Tables, construct: Size) {
 
   if @predicted_at[construct] == @position { return }
   @predicted_at[construct] = @position
+  is_wildcard = @is_before_wildcard()
   for done, slot in tables.first_slots[construct] {
     invariant @extends(old self)
     invariant every first in tables.first_slots[construct][..done] {
@@ -338,7 +337,10 @@ fn Filler.predict(edit self, tables: Tables, construct: Size) {
     }
 
     // A construct may list thousands of words, and all but one would be stored for nothing.
-    if tables.slots[slot].next is some(:token(token)) and not @can_read(token) { continue }
+    if not is_wildcard and tables.slots[slot].next is some(:token(token)) and token != @next_token {
+      continue
+    }
+
     @chart.items.push(Item { slot, origin: @position, cost: Count(0), link: :begun })
   }
 }
