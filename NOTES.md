@@ -33,4 +33,4 @@ None.
 - A rival is graded too, and says that other readings exist. Nobody can ask about a reading that this grammar and fragment didn't give.
 - A graded reading prints with `?` after a guessed node's name and `~` after a name-certain one's.
 - The demo shows the rival of the first node that has one, in the order of the reading's `nodes`.
-- Grading every node, or finding one rival, costs a small multiple of a parse. A caller who doesn't ask for grades pays nothing for them.
+- Grading every node, or finding one rival, costs a small multiple of a parse. Grades are worked out only for a caller who asks for them.
