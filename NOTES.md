@@ -1,17 +1,20 @@
 # Notes
 
 ## Open questions about the spec
-None.
+1. **Where is a fragment rejected if it's said to end the document, and only stops too soon?** With Sums, `n +` at the end has to be rejected, but more text would explain each of its tokens, and an empty whole document has no token to name at all. For now the rejection names the end: `at` is the fragment's size, so it isn't an index of a token. The other choice is to blame the last token, where there is one.
+2. **Do the tokens before a rejected one end the document, if the fragment was said to?** For now they don't, even when the rejection names the end. Otherwise rule 3 couldn't hold, since no first part of `( n` is a whole document. So a rejection's example can have a suffix, which shows how the text could have gone on.
 
 ## Rules that must always hold
-1. Every contiguous piece of a valid document is accepted.
+1. A fragment is accepted exactly when some valid document has it where the caller said. If nothing is said, every contiguous piece of a valid document is accepted.
 2. The example prefix, the fragment and the example suffix together form a valid document.
-3. A rejection names the first token that no surroundings could explain, and the tokens before it are still an acceptable fragment.
+3. A rejection names the first token that no surroundings could explain, and the tokens before it are still an acceptable fragment. If only the document's end can't be explained, it names that (question 1).
 4. The reading is true of the example: its complete subtrees and its open rules are those of a parse of that document.
 5. I'm told that other readings exist exactly when they do.
-6. A node that's called certain or name-certain is really there, in every valid document that has the fragment, however that's parsed.
+6. A node that's called certain or name-certain is really there, in every valid document that has the fragment where the caller said, however that's parsed.
 7. Every guessed or name-certain node has a rival that shows why.
 8. A rival's prefix, the fragment and its suffix form a valid document, and its tree is true of that document.
+9. No example, not even a rival's, has a token before the document's start or after its end (but see question 2).
+10. A caller who doesn't say where the fragment is pays nothing, in time or memory, for those who do.
 
 ## Other rules
 - No fragment is refused for its example's size, so `parse` can run out of memory. Only a grammar is refused for size, when it's made, if one construct's shortest text is over `max_tree_size`.
@@ -20,9 +23,15 @@ None.
 - A grammar without documents is refused.
 - A rule that can never be finished, or that the start symbol never reaches, is allowed. It's in no document, so it explains no fragment, and `max_tree_size` doesn't apply to it.
 - A token that the grammar doesn't have is rejected like any other that can't be explained.
-- The empty fragment is always accepted. Its prefix is a shortest document, and its suffix is empty.
+- The empty fragment is accepted, unless it's said to be a whole document and the grammar has no empty one. Its example is a shortest document, which is its suffix if it starts the document, and otherwise its prefix.
 - A construct that matches no tokens is in a reading, with its whole subtree, unless it's at an edge of the fragment and its parent is open there or is above the reading's root.
 - A rule that's written twice is two rules, so a fragment that uses it has other readings.
+
+### Starting or ending the document
+- On each call, with or without grades, a caller can say that the fragment starts the document, ends it, or both. On such a side, the example has no tokens and no node is open.
+- Only the documents that have the fragment in that place count: for the fewest tokens around it, other readings, grades, certain subtrees, rivals and their rivals. The root is still the smallest construct that holds the fragment.
+- The tokens before a rejected one start the document if the fragment does.
+- A call that says where the fragment is costs about as much as one that doesn't.
 
 ### Grades and rivals
 - Two nodes match if they have the same name, cover the same tokens and are open on the same sides.
