@@ -1,0 +1,12 @@
+// Where a caller knows a fragment to be.
+
+// Nothing comes before a fragment that starts its document, or after one that ends it. A fragment
+// that does both is a whole document, and one that's said to do neither could be anywhere.
+pub data Placement { starts_document: Bool = false, ends_document: Bool = false }
+
+pub fn Placement.is_anywhere(self) -> Bool { not @starts_document and not @ends_document }
+
+// Returns whether there can be tokens on the sides that have them.
+pub fn Placement.allows(self, has_before: Bool, has_after: Bool) -> Bool {
+  not (@starts_document and has_before) and not (@ends_document and has_after)
+}
