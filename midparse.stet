@@ -11,6 +11,7 @@ import ./src/grades
 import ./src/notation
 import ./src/numbered { Numbered }
 import ./src/parses
+import ./src/placement
 import ./src/reading
 import ./src/rules
 import ./src/shape
@@ -21,6 +22,7 @@ import ./src/unfolding
 pub type Symbol = rules.Symbol
 pub type Rule = rules.Rule
 pub type GrammarError = rules.GrammarError
+pub type Placement = placement.Placement
 pub type Reading = reading.Reading
 pub type Node = reading.Node
 pub type Child = reading.Child
@@ -38,7 +40,8 @@ pub type Grammar { pub readonly rules: List<Rule>, pub readonly start: Text, tab
 pub type Outcome = accepted(Reading) | rejected(Rejection)
 
 // `at` is the index of the first token that no surroundings could explain, and `before` is a
-// reading of the tokens before it.
+// reading of the tokens before it. If the fragment is said to end the document, and only stops too
+// soon, then `at` is its size. Either way, `before` is read as text that may go on.
 pub data Rejection { at: Size, before: Reading }
 
 // A reading with a grade for each of its nodes, which is none if the node covers no tokens. Only
@@ -74,7 +77,7 @@ pub fn Grammar.new(
   claim if succeeds { result.rules == old rules and result.start == start }
 
   // Unless it's too large, a grammar is refused only for a reason that's true of it.
-  claim if fails :no_documents(_) { not derivation.is_piece(old rules, start, []) }
+  claim if fails :no_documents(_) { not derivation.is_piece(old rules, start, [], Placement {}) }
   claim if fails :undefined(name) { numbered.is_undefined(old rules, start, name) }
 
   grammar = Numbered.new(rules, start)
@@ -94,23 +97,30 @@ pub fn Grammar.from_text(text: Str, max_tree_size: u32 = default_max_tree_size) 
   Grammar.new(written, written[0].name, max_tree_size)
 }
 
-// Decides whether the tokens could appear, in a row, somewhere in a valid document.
-pub fn Grammar.parse(self, tokens: [Str]) -> Outcome {
-  // A fragment is accepted exactly when some valid document has it.
-  claim (result is :accepted(_)) == @has_piece(tokens)
+// Decides whether the tokens could appear, in a row, somewhere in a valid document. If `placement`
+// says that they start or end it, then only the documents that have them there count.
+pub fn Grammar.parse(self, tokens: [Str], placement: Placement = Placement {}) -> Outcome {
+  // A fragment is accepted exactly when some valid document has it where the caller said.
+  claim (result is :accepted(_)) == @has_piece_at(tokens, placement)
 
-  // The reported token is the first that no surroundings could explain.
+  // The reported token is the first that no surroundings could explain. If there's no such token,
+  // it's the document's end that can't be explained.
   claim if result is :rejected(rejection) {
-    rejection.at < tokens.size
-      and @has_piece(tokens[..rejection.at])
-      and not @has_piece(tokens[..rejection.at + 1])
+    rejection.at <= tokens.size
+      and @has_piece_at(tokens[..rejection.at], placement.without_end())
+      and if rejection.at < tokens.size {
+        not @has_piece_at(tokens[..rejection.at + 1], placement.without_end())
+      } else {
+        placement.ends_document
+      }
   }
 
-  // The example is a valid document.
-  claim @surrounds(
-    result.reading(),
-    if result is :rejected(rejection) { tokens[..rejection.at] } else { tokens },
-  )
+  // The example is a valid document, which has the tokens in that place.
+  claim match result {
+    :accepted(found) => @surrounds(found, tokens) and found.is_at(placement)
+    :rejected(rejection) => @surrounds(rejection.before, tokens[..rejection.at])
+      and rejection.before.is_at(placement.without_end())
+  }
 
   // The reading's tree is part of a parse of that document.
   claim @is_true_of_example(result.reading())
@@ -118,11 +128,11 @@ pub fn Grammar.parse(self, tokens: [Str]) -> Outcome {
   // Its indexes are in range, and each node lines up with its rule and with the tokens.
   claim shape.is_well_formed(result.reading(), @rules) and result.reading().has_parents_first()
 
-  match chart.fill(@tables, tokens) {
+  match chart.fill(@tables, tokens, placement) {
     :accepted(filled) => :accepted(@read(filled, tokens))
     :rejected(at) => {
       proof numbered.is_no_piece(@tables.grammar, @rules, @start, tokens, at + 1)
-      :accepted(filled) = chart.fill(@tables, tokens[..at]) else {
+      :accepted(filled) = chart.fill(@tables, tokens[..at], placement.without_end()) else {
         panic("the tokens before the first bad one are acceptable")
       }
 
@@ -229,8 +239,10 @@ pub spec fn Grammar.allows(self, found: Reading) -> Bool {
 }
 
 // Some valid document has these tokens in a row.
-pub spec fn Grammar.has_piece(self, tokens: [Str]) -> Bool {
-  derivation.is_piece(@rules, @start, tokens)
+pub spec fn Grammar.has_piece(self, tokens: [Str]) -> Bool { @has_piece_at(tokens, Placement {}) }
+
+pub spec fn Grammar.has_piece_at(self, tokens: [Str], placement: Placement) -> Bool {
+  derivation.is_piece(@rules, @start, tokens, placement)
 }
 
 // The reading is of these tokens, and its prefix and suffix make them a valid document.
@@ -247,12 +259,17 @@ pub spec fn Grammar.is_true_of_example(self, found: Reading) -> Bool {
 
 fn Grammar.read(self, filled: chart.Chart, fragment: [Str]) -> Reading {
   claim @surrounds(result, fragment) and @is_true_of_example(result)
-  claim shape.is_well_formed(result, @rules)
+  claim shape.is_well_formed(result, @rules) and result.is_at(filled.frame.placement)
 
   Example { steps, prefix, suffix, has_other_matches } = example.cheapest(@tables, filled)
   tokens = fragment.map(token => Text(token))
   if not derivation.is_derivation(@rules, @start, steps, prefix + tokens + suffix) {
     panic("the parser's derivation is of its example")
+  }
+
+  placement = filled.frame.placement
+  if not placement.allows(not prefix.is_empty(), not suffix.is_empty()) {
+    panic("the example has nothing beyond the document's start or end")
   }
 
   spec document = prefix + tokens + suffix
@@ -264,7 +281,9 @@ fn Grammar.read(self, filled: chart.Chart, fragment: [Str]) -> Reading {
   )
   nodes = cutting.cut(@rules, steps, prefix.size, tokens.size, proof_only(document))
   has_others = has_other_matches
-    or nodes.any(node => @tables.empties.has_alternative(@tables.grammar, node, tokens.size))
+    or nodes.any(
+      node => @tables.empties.has_alternative(@tables.grammar, node, tokens.size, placement)
+    )
   found = Reading { nodes, has_others, prefix, tokens, suffix }
   proof if found.tokens.size > 0 { shape.follows_from_a_parse(found, @rules, @start) }
   found

@@ -5,6 +5,9 @@
 // slot, as though whatever comes before that slot had just been read. In the same way, every item
 // counts as complete at the end of the fragment.
 //
+// Neither applies at an edge that's the document's own. At its start, this begins as an ordinary
+// parser does, and at its end, an item is kept only if the rest of its rule can be empty.
+//
 // Skipping symbols at either edge costs the tokens that an example needs for them. At each
 // position, items are added in order of cost, so each one's link leads to its cheapest match.
 //
@@ -19,7 +22,9 @@ part proofs/chart
 
 import ./closure { Column, Progress, Wait }
 import ./count { Count }
+import ./frame { Frame }
 import ./numbered { Part }
+import ./placement { Placement }
 import ./reading { Node }
 import ./tables { Tables }
 
@@ -65,12 +70,13 @@ pub fn Stretch.of(tables: Tables, node: Node) -> Stretch {
 pub data Ban { stretch: Stretch, rule: Size? }
 
 pub type Chart {
+  pub readonly frame: Frame,
   pub readonly items: List<Item> = [],
 
   // Where each position's items begin. Only a padded chart keeps this.
   pub readonly item_starts: List<Size> = [],
 
-  // The items that hold the whole fragment, and have no child that does.
+  // The items that hold the whole fragment, and have no child that does. Each has a context.
   pub readonly roots: List<Size> = [],
 
   // The waiters at position p are from waiter_starts[p] to waiter_starts[p + 1], by construct.
@@ -98,7 +104,7 @@ pub type Chart {
 
 // What's needed only while the chart is filled. All but `chart` is about the current position.
 type Filler {
-  chart: Chart = Chart {},
+  chart: Chart,
   position: Size = 0,
   first_item: Size = 0,
   end: Size,          // The last position.
@@ -109,7 +115,7 @@ type Filler {
   costly: Heap<Item> = Heap(),  // Items that wait their turn, in case a cheaper match turns up.
   known: Map<(Size, Size), Size> = Map(),  // The items, by slot and origin.
   finished: Set<(Size, Size)> = Set(),  // The constructs and their origins, if there's padding.
-  predicted_at: List<Size>,  // For each construct, the last position where its rules were begun.
+  predicted_at: List<Int>,  // For each construct, where its rules were last begun, or else -1.
   past: ProofOnly<List<Column>> = proof_only([]),  // What each finished position had.
 }
   claim @first_item <= @chart.items.size
@@ -122,8 +128,9 @@ type Filler {
 
 pub type Filled = accepted(Chart) | rejected(Size)
 
-// Returns the chart, or the index of the first token that no surroundings could explain.
-pub fn fill(tables: Tables, tokens: [Str]) -> Filled {
+// Returns the chart, or the index of the first token that no surroundings could explain. That's
+// the fragment's size if every token could be explained, but the document can't end after them.
+pub fn fill(tables: Tables, tokens: [Str], placement: Placement) -> Filled {
   spec numbers = tables.grammar.numbers_of(tokens)
 
   claim if result is :rejected(at) {
@@ -131,7 +138,7 @@ pub fn fill(tables: Tables, tokens: [Str]) -> Filled {
       and (not tables.misses_nothing() or tables.grammar.is_in_no_document(numbers[..at + 1]))
   }
 
-  var filler = Filler { end: tokens.size, predicted_at: List.filled(tables.texts.size, 0) }
+  var filler = Filler.new(tables, placement, tokens.size)
   for at, token in tokens {
     invariant filler.end == tokens.size and filler.past.size == at and filler.costly.size == 0
     invariant closure.is_closed(tables, filler.past, numbers)
@@ -143,7 +150,7 @@ pub fn fill(tables: Tables, tokens: [Str]) -> Filled {
     }
 
     filler.next_token = tables.grammar.token_numbers.get(token)
-    if at == 0 { filler.begin_everywhere(tables) } else { filler.step(tables) }
+    if at == 0 { filler.begin(tables) } else { filler.step(tables) }
     prove closure.is_full(tables, filler.past, filler.offered(), numbers)
     prove filler.can_scan(tables, filler.offered(), numbers[at])
     if filler.scanned.is_empty() {
@@ -160,14 +167,20 @@ pub fn fill(tables: Tables, tokens: [Str]) -> Filled {
   }
 
   filler.step(tables)
+  falls_short = if tokens.is_empty() {
+    placement.starts_document and not tables.can_be_empty(tables.grammar.start)
+  } else {
+    filler.chart.roots.is_empty()
+  }
+
+  if placement.ends_document and falls_short { return :rejected(tokens.size) }
   :accepted(take filler.chart)
 }
 
 // Returns the padded chart of a fragment that's acceptable and isn't empty. The fragment's first
 // token comes after position 1.
 pub fn fill_padded(tables: Tables, tokens: [Str], ban: Ban? = none) -> Chart {
-  predicted_at = List<Size>.filled(tables.texts.size, 0)
-  var filler = Filler { end: tokens.size + 2, padding: 1, ban, predicted_at }
+  var filler = Filler { ..Filler.new(tables, Placement {}, tokens.size + 2), padding: 1, ban }
   filler.chart.item_starts.push(0)
   filler.begin_everywhere(tables)
   while filler.position < filler.end {
@@ -183,6 +196,23 @@ pub fn fill_padded(tables: Tables, tokens: [Str], ban: Ban? = none) -> Chart {
   }
 
   take filler.chart
+}
+
+fn Filler.new(tables: Tables, placement: Placement, end: Size) -> Filler {
+  chart = Chart { frame: Frame.new(tables, placement) }
+  Filler { chart, end, predicted_at: List.filled(tables.texts.size, -1) }
+}
+
+fn Filler.placement(self) -> Placement { @chart.frame.placement }
+
+// Adds the first position's items.
+fn Filler.begin(edit self, tables: Tables) {
+  if @placement().starts_document {
+    @predict(tables, tables.grammar.start)
+    @close(tables)
+  } else {
+    @begin_everywhere(tables)
+  }
 }
 
 // Every slot gets an item, so there's nothing to predict and no empty construct to step over.
@@ -214,10 +244,9 @@ fn Filler.step(edit self, tables: Tables) {
     }
   }
 
-  var id = @chart.items.size
   is_wildcard = @is_before_wildcard()
   @position += 1
-  @first_item = id
+  @first_item = @chart.items.size
   @known.clear()
   @finished.clear()
   spec start = self
@@ -231,18 +260,22 @@ fn Filler.step(edit self, tables: Tables) {
     }
   }
 
-  spec scanned = self
-
   // A root that's complete on the left begins after the wildcard, with nothing to predict it.
   if @position == @padding {
     for construct in 0..@predicted_at.size { @predict(tables, construct) }
   }
 
+  @close(tables)
+}
+
+// Adds all that follows from the current position's items.
+fn Filler.close(edit self, tables: Tables) {
+  var id = @first_item
   loop {
     invariant if @is_followed_in_full() { @has_followed(tables, id) }
 
     while id < @chart.items.size {
-      invariant @extends(scanned) and @first_item <= id <= @chart.items.size
+      invariant @extends(old self) and @first_item <= id <= @chart.items.size
       invariant if @position < @end { @has_filed(tables, id) }
       invariant if @is_followed_in_full() { @has_followed(tables, id) }
 
@@ -277,7 +310,8 @@ fn Filler.finish(edit self, tables: Tables, id: Size) {
   }
 
   if item.origin <= @padding and @position >= @end - @padding {
-    @chart.roots.push(id)
+    head = tables.slots[item.slot].head
+    if @chart.frame.context(tables, head) is not none { @chart.roots.push(id) }
   } else {
     @complete(tables, id)
   }
@@ -371,6 +405,8 @@ fn Filler.advance(edit self, tables: Tables, previous: Size, link: Link, child_c
   before = @chart.items[previous]
   slot = before.slot + 1
   cut_cost = if @position == @end { tables.slots[slot].margins.after } else { Count(0) }
+  if not cut_cost.is_zero() and @placement().ends_document { return }
+
   cost = before.cost.plus(child_cost).plus(cut_cost)
   item = Item { slot, origin: before.origin, cost, link }
   if cost.is_zero() { @add(item) } else { @costly.push(item, is_cheaper) }

@@ -1,6 +1,7 @@
 // Says what a valid document is, and checks a derivation of one. This works on the rules as their
 // author wrote them, and shares nothing with the parser whose answers it checks.
 
+import ./placement { Placement }
 import ./rules { Rule, Symbol }
 
 // The tokens are a valid document if some series of steps derives them from the start symbol.
@@ -8,10 +9,13 @@ pub spec fn is_document(rules: [Rule], start: Text, tokens: [Text]) -> Bool {
   any steps: List<Size> { derives(rules, [:construct(start)], steps, tokens) }
 }
 
-// The tokens are a contiguous piece of some valid document.
-pub spec fn is_piece(rules: [Rule], start: Text, tokens: [Text]) -> Bool {
+// The tokens are a contiguous piece of some valid document, at its start or its end if that's said.
+pub spec fn is_piece(rules: [Rule], start: Text, tokens: [Text], placement: Placement) -> Bool {
   any prefix: List<Text> {
-    any suffix: List<Text> { is_document(rules, start, prefix + tokens + suffix) }
+    any suffix: List<Text> {
+      placement.leaves_room(prefix.size, suffix.size)
+        and is_document(rules, start, prefix + tokens + suffix)
+    }
   }
 }
 

@@ -4,6 +4,7 @@
 // the fragment's edges with their shortest text. So it doesn't see these choices.
 
 import ./numbered { Numbered }
+import ./placement { Placement }
 import ./reading { Node }
 import ./shortest { Shortest }
 
@@ -37,9 +38,17 @@ pub fn Empties.new(grammar: Numbered, texts: [Shortest?]) -> Empties {
 
 // Returns whether the node is empty, and either another rule could have made it so, or it's at an
 // edge, where it could have had tokens outside the fragment. Its parent would then be open.
-pub fn Empties.has_alternative(self, grammar: Numbered, node: Node, fragment_size: Size) -> Bool {
+// There's nothing outside an edge that's the document's own.
+pub fn Empties.has_alternative(
+  self,
+  grammar: Numbered,
+  node: Node,
+  fragment_size: Size,
+  placement: Placement,
+) -> Bool {
   if node.start < node.end { return false }
   construct = grammar.productions[node.rule].head
-  is_at_edge = node.start == 0 or node.end == fragment_size
+  is_at_edge = (node.start == 0 and not placement.starts_document)
+    or (node.end == fragment_size and not placement.ends_document)
   @empty_rule_counts[construct] > 1 or (is_at_edge and @can_have_tokens[construct])
 }

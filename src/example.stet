@@ -3,7 +3,7 @@
 import ./chart { Chart, Item }
 import ./count { Count }
 import ./numbered { Part }
-import ./shortest { Place }
+import ./shortest { Context, Place }
 import ./tables { Tables }
 
 pub data Example {
@@ -26,13 +26,17 @@ type Task =
 type Writer {
   example: Example,
   tasks: List<Task> = [],  // The last is done first, so they're pushed from right to left.
-  is_in_prefix: Bool = true,
+  is_in_prefix: Bool,
 }
 
 // Returns an example with the fewest tokens. That's a shortest document if the fragment is empty.
 pub fn cheapest(tables: Tables, chart: Chart) -> Example {
-  var writer = Writer { example: Example { has_other_matches: chart.roots.size > 1 } }
-  match chart.roots.min_by(root => total_cost(tables, chart.items[root])) {
+  var writer = Writer {
+    example: Example { has_other_matches: chart.roots.size > 1 },
+    is_in_prefix: not chart.frame.placement.starts_document,
+  }
+
+  match chart.roots.min_by(root => total_cost(tables, chart, chart.items[root])) {
     some(root) => writer.plan_document(tables, chart, root)
     none => writer.tasks.push(:shortest(:construct(tables.grammar.start)))
   }
@@ -49,14 +53,18 @@ pub fn cheapest(tables: Tables, chart: Chart) -> Example {
   take writer.example
 }
 
-fn total_cost(tables: Tables, root: Item) -> Count {
-  root.cost.plus(tables.context(tables.slots[root.slot].head).tokens)
+fn total_cost(tables: Tables, chart: Chart, root: Item) -> Count {
+  root.cost.plus(context_of(tables, chart, tables.slots[root.slot].head).tokens)
+}
+
+fn context_of(tables: Tables, chart: Chart, construct: Size) -> Context {
+  chart.frame.context(tables, construct) else panic("a root and all that's above it have contexts")
 }
 
 // Plans the root item, inside the constructs of its shortest context.
 fn Writer.plan_document(edit self, tables: Tables, chart: Chart, root: Size) {
   var construct = tables.slots[chart.items[root].slot].head, parents = List<Place>()
-  while tables.context(construct).parent is some(place) {
+  while context_of(tables, chart, construct).parent is some(place) {
     parents.push(place)
     construct = tables.grammar.productions[place.rule].head
   }

@@ -3,6 +3,7 @@
 part proofs/numbered
 
 import ./derivation
+import ./placement { Placement }
 import ./rules { GrammarError, Rule, Symbol }
 
 pub type Part = token(Size) | construct(Size)
@@ -203,8 +204,8 @@ pub proof fn is_no_piece(
 ) {
   require grammar.stands_for(rules, start), 0 <= count <= tokens.size
   require grammar.is_in_no_document(grammar.numbers_of(tokens)[..count])
-  claim not derivation.is_piece(rules, start, tokens[..count])
-    and not derivation.is_piece(rules, start, tokens)
+  claim not derivation.is_piece(rules, start, tokens[..count], Placement {})
+    and not derivation.is_piece(rules, start, tokens, Placement {})
 
   prove every prefix: List<Text> {
     every suffix: List<Text> {

@@ -2,6 +2,7 @@
 
 part proofs/reading
 
+import ./placement { Placement }
 import ./rules { Symbol }
 
 // One way to understand a fragment.
@@ -11,6 +12,7 @@ pub data Reading {
   nodes: List<Node>,
 
   // Whether any document, or another parse of this one, would give the fragment different nodes.
+  // Here and below, a document counts only if it has the fragment where the caller said.
   has_others: Bool,
 
   // These three form a valid document. Unless this is a rival, no document has fewer tokens around
@@ -133,6 +135,14 @@ fn Reading.nodes_where(self, is_wanted: fn(Node) -> Bool) -> List<Size> {
   }
 
   found
+}
+
+// The example has no token, and the tree no open node, beyond the document's start or end.
+pub spec fn Reading.is_at(self, placement: Placement) -> Bool {
+  placement.leaves_room(@prefix.size, @suffix.size) and every node in @nodes {
+    not (placement.starts_document and node.is_open_left)
+      and not (placement.ends_document and node.is_open_right)
+  }
 }
 
 // The numbers of the nodes among its children.

@@ -3,6 +3,7 @@ import /tests/samples
 import ./chart { Ban }
 import ./notation
 import ./numbered { Numbered }
+import ./placement { Placement }
 
 // Writes each stretch that's in every reading, with the number of its rule if that is too.
 fn unavoidable(grammar: Str, fragment: Str) -> Text {
@@ -53,7 +54,7 @@ test "banning what's said to be in every reading leaves none" (seed: u64) {
     rules = samples.random_lists(edit rng)
     tables = Tables.new(Numbered.new(rules, "s"), 1000)
     tokens = samples.random_fragment(edit rng, rules, :large)
-    if chart.fill(tables, tokens) is :rejected(_) { continue }
+    if chart.fill(tables, tokens, Placement {}) is :rejected(_) { continue }
     for stretch, rule in find_unavoidable(tables, tokens) {
       expect not can_avoid(tables, tokens, Ban { stretch, rule })
     }

@@ -1,23 +1,29 @@
-import midparse { Grammar, Reading }
+import midparse { Grammar, Placement, Reading, Rule }
 import random
 import ./lists_model
 import ./model
 import ./readings_model
-import ./samples { Scale }
+import ./samples { Scale, anywhere, at_end, at_start, whole }
 
-fn expect_agreement(grammar: Grammar, tokens: [Str]) {
-  match grammar.parse(tokens) {
-    :accepted(reading) => expect_right_reading(grammar, tokens, reading)
+fn expect_agreement(grammar: Grammar, tokens: [Str], placement: Placement = anywhere) {
+  match grammar.parse(tokens, placement) {
+    :accepted(reading) => expect_right_reading(grammar, tokens, placement, reading)
     :rejected(rejection) => {
-      expect_right_reading(grammar, tokens[..rejection.at], rejection.before)
-      expect model.fewest_around(grammar.rules, grammar.start, tokens[..rejection.at + 1]) is none
+      going_on = Placement { ..placement, ends_document: false }
+      expect_right_reading(grammar, tokens[..rejection.at], going_on, rejection.before)
+      expect model.fewest_around(grammar.rules, grammar.start, tokens, placement) is none
+      if rejection.at == tokens.size { return }
+
+      with_bad = tokens[..rejection.at + 1]
+      expect model.fewest_around(grammar.rules, grammar.start, with_bad, going_on) is none
     }
   }
 }
 
-fn expect_right_reading(grammar: Grammar, tokens: [Str], reading: Reading) {
+fn expect_right_reading(grammar: Grammar, tokens: [Str], placement: Placement, reading: Reading) {
   around = reading.prefix.size + reading.suffix.size
-  expect model.fewest_around(grammar.rules, grammar.start, tokens) == around
+  expect model.fewest_around(grammar.rules, grammar.start, tokens, placement) == around
+  expect_in_place(reading, placement)
 
   document = reading.prefix + tokens.map(token => Text(token)) + reading.suffix
   expect model.fewest_around(grammar.rules, grammar.start, document) == 0
@@ -29,8 +35,19 @@ fn expect_right_reading(grammar: Grammar, tokens: [Str], reading: Reading) {
     return
   }
 
-  expect reading.has_others == readings_model.has_several(grammar.rules, grammar.start, tokens)
+  expect reading.has_others
+    == readings_model.has_several(grammar.rules, grammar.start, tokens, placement)
   expect_true_of_example(grammar, reading)
+}
+
+pub fn expect_in_place(reading: Reading, placement: Placement) {
+  if placement.starts_document {
+    expect reading.prefix.is_empty() and reading.open_left().is_empty()
+  }
+
+  if placement.ends_document {
+    expect reading.suffix.is_empty() and reading.open_right().is_empty()
+  }
 }
 
 pub fn expect_true_of_example(grammar: Grammar, reading: Reading) {
@@ -91,6 +108,39 @@ fn try_random_grammar(edit rng: random.Rng, scale: Scale) {
   }
 }
 
+test "fragments that start or end a document get the model's answers" (seed: u64) {
+  set_time_limit(120s)
+  var rng = random.new(seed)
+  for scale in [Scale.small, Scale.hollow] {
+    for _ in 0..4 {
+      try_placements(edit rng, samples.random_rules(edit rng, scale), scale)
+    }
+  }
+
+  try_placements(edit rng, samples.random_lists(edit rng), :small)
+}
+
+test "large fragments that start or end a document get the model's answers" (seed: u64) {
+  set_time_limit(120s)
+  var rng = random.new(seed)
+  try_placements(edit rng, samples.random_rules(edit rng, :large), :large)
+}
+
+fn try_placements(edit rng: random.Rng, rules: [Rule], scale: Scale) {
+  if model.fewest_around(rules, "s", []) is none { return }
+
+  grammar = Grammar.new(copy rules, "s")
+  for placement in [at_start, at_end, whole] {
+    fragment = if rng.chance(0.75) {
+      samples.placed_fragment(edit rng, rules, scale, placement)
+    } else {
+      samples.random_fragment(edit rng, rules, scale)
+    }
+
+    expect_agreement(grammar, fragment, placement)
+  }
+}
+
 // This needs no model, so it can try longer fragments.
 test "every piece of a generated document is accepted" (seed: u64) {
   var rng = random.new(seed)
@@ -106,10 +156,12 @@ test "every piece of a generated document is accepted" (seed: u64) {
 
 test "every short fragment of arithmetic gets the model's answer" {
   grammar = Grammar.from_text(samples.arithmetic)
+  placement = each(anywhere, at_start, at_end, whole)
   alphabet = ["n", "+", "*", "(", ")"]
   for size in 0..=3 {
     for number in 0..5.pow(size) {
-      expect_agreement(grammar, List.filled_by(size, at => alphabet[number / 5.pow(at) % 5]))
+      fragment = List.filled_by(size, at => alphabet[number / 5.pow(at) % 5])
+      expect_agreement(grammar, fragment, placement)
     }
   }
 }
@@ -125,5 +177,9 @@ test "lists that recurse in each way get the model's answers" {
     """
 
   fragment = each(", n , n , n ,", "; n ; n ; n ;", "< n n n n >", "[ [ [", "] ] ]", "n , n , n )")
-  expect_agreement(Grammar.from_text(rules), fragment.words().list())
+  expect_agreement(
+    Grammar.from_text(rules),
+    fragment.words().list(),
+    each(anywhere, at_start, at_end, whole),
+  )
 }

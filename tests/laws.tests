@@ -1,7 +1,8 @@
 // Checks a reading against the parser's answers to related questions. That needs no model, so it
 // works on a fragment of any length.
 
-import midparse { Graded, Grammar, Reading, Rule }
+import midparse { Graded, Grammar, Reading }
+import ./samples
 
 // Writing the rules and the fragment backward changes neither the size of the shortest example nor
 // whether there are other readings. The parser treats the two edges, and the two kinds of
@@ -12,8 +13,7 @@ pub fn expect_same_in_a_mirror(grammar: Grammar, reading: Reading) {
 }
 
 fn backward(grammar: Grammar) -> Grammar {
-  rules = grammar.rules.map(rule => Rule { name: rule.name, body: rule.body.reversed() })
-  Grammar.new(rules, grammar.start)
+  Grammar.new(samples.backward(grammar.rules), grammar.start)
 }
 
 // Nor does it change what's in every reading, though it may change which reading is returned.

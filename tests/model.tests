@@ -3,18 +3,24 @@
 // It treats text as a path through numbered points, with a token on each edge, and applies every
 // rule between every two points until nothing changes.
 
-import midparse { Rule, Symbol }
+import midparse { Placement, Rule, Symbol }
 
 // Returns the fewest tokens that a document has around these, or none if no document has them.
-pub fn fewest_around(rules: [Rule], start: Str, tokens: [Str]) -> Int? {
+pub fn fewest_around(
+  rules: [Rule],
+  start: Str,
+  tokens: [Str],
+  placement: Placement = Placement {},
+) -> Int? {
   var costs = Map<(Symbol, Int, Int), Int>()
   for at, token in tokens { costs[(:token(token), at, at + 1)] = 0 }
 
-  // Any token can be added at either end, at a cost of 1.
+  // Any token can be added at a cost of 1, at either end that isn't the document's own.
   for rule in rules {
     for symbol in rule.body {
       if symbol is not :token(_) { continue }
-      for edge in [0, tokens.size] { costs[(symbol, edge, edge)] = 1 }
+      if not placement.starts_document { costs[(symbol, 0, 0)] = 1 }
+      if not placement.ends_document { costs[(symbol, tokens.size, tokens.size)] = 1 }
     }
   }
 

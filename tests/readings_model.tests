@@ -4,15 +4,15 @@
 // it. There may be no end of them, so it keeps two for each stretch of text, and any that a test is
 // after.
 
-import midparse { Rule, Symbol }
+import midparse { Placement, Rule, Symbol }
 
 // Text is a path through the points from 0 to `last`, and the fragment lies between `from` and
 // `to`.
 type World { rules: [Rule], last: Int, from: Int, to: Int, wanted: Str, trees: Trees = Map() }
 type Trees = Map<(Symbol, Int, Int), List<Text>>
 
-// Returns whether the fragment has more than one reading, over all documents.
-pub fn has_several(rules: [Rule], start: Str, tokens: [Str]) -> Bool {
+// Returns whether the fragment has more than one reading, over all documents that have it there.
+pub fn has_several(rules: [Rule], start: Str, tokens: [Str], placement: Placement) -> Bool {
   last = tokens.size + 2
   var world = World { rules, last, from: 1, to: last - 1, wanted: "" }
   for at, token in tokens { world.add_token(token, at + 1, at + 2) }
@@ -28,7 +28,13 @@ pub fn has_several(rules: [Rule], start: Str, tokens: [Str]) -> Bool {
   world.grow()
   var found = Set<Text>()
   for a in [0, 1] {
-    for b in [last - 1, last] { found.extend(world.trees_of(:construct(start), a, b)) }
+    for b in [last - 1, last] {
+      if (placement.starts_document and a == 0) or (placement.ends_document and b == last) {
+        continue
+      }
+
+      found.extend(world.trees_of(:construct(start), a, b))
+    }
   }
 
   found.size > 1

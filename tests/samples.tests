@@ -1,7 +1,12 @@
 // Grammars and fragments for the tests.
 
-import midparse { Rule, Symbol }
+import midparse { Placement, Rule, Symbol }
 import random { Rng }
+
+pub const anywhere = Placement {}
+pub const at_start = Placement { starts_document: true }
+pub const at_end = Placement { ends_document: true }
+pub const whole = Placement { starts_document: true, ends_document: true }
 
 pub const json = """
   value   = object | array | "string" | "number"
@@ -126,6 +131,31 @@ pub fn random_fragment(edit rng: Rng, rules: [Rule], scale: Scale) -> List<Text>
   }
 
   fragment
+}
+
+// Returns a fragment that's likely to be in this place in some document, with one token changed in
+// some of them. A few are empty.
+pub fn placed_fragment(
+  edit rng: Rng,
+  rules: [Rule],
+  scale: Scale,
+  placement: Placement,
+) -> List<Text> {
+  // The start of a backward document is the end of a forward one.
+  is_backward = not placement.starts_document
+  grown_from = if is_backward { backward(rules) } else { copy rules }
+  (tokens, _) = random_text(edit rng, grown_from, "s", 5 * scale.fragment)
+  size = if placement == whole { scale.fragment } else { rng.below(scale.fragment + 1) }
+  var fragment = copy tokens.first_items(size)
+  if not fragment.is_empty() and rng.chance(0.3) {
+    fragment[rng.below(fragment.size)] = pick(edit rng, token_names[..scale.tokens])
+  }
+
+  if is_backward { fragment.reversed() } else { fragment }
+}
+
+pub fn backward(rules: [Rule]) -> List<Rule> {
+  rules.map(rule => Rule { name: rule.name, body: rule.body.reversed() })
 }
 
 // Returns a whole document of at least 12 tokens. The grammar has to have some short ones like

@@ -1,0 +1,71 @@
+// Fragments that start or end their document, whose answers were worked out by hand.
+
+import midparse { Grammar, Placement, Reading, Rejection }
+import ./samples { anywhere, at_end, at_start, left_json, sums, whole }
+
+fn read(grammar: Str, fragment: Str, placement: Placement) -> Reading {
+  :accepted(found) = Grammar.from_text(grammar).parse(fragment.words().list(), placement)
+    else panic("the fragment was rejected")
+
+  found
+}
+
+fn rejected(grammar: Str, fragment: Str, placement: Placement) -> Rejection {
+  :rejected(found) = Grammar.from_text(grammar).parse(fragment.words().list(), placement)
+    else panic("the fragment was accepted")
+
+  found
+}
+
+fn around(found: Reading) -> (Text, Text) { (found.prefix.join(" "), found.suffix.join(" ")) }
+
+test "a fragment at the start is rejected where only earlier text could explain it" {
+  expect around(read(left_json, "string : number", anywhere)) == ("\{", "}")
+  rejection = rejected(left_json, "string : number", at_start)
+  expect rejection.at == 1 and "{rejection.before}" == `value("string")`
+  expect rejected(sums, "n + n )", at_start).at == 3
+
+  first = rejected(sums, ") + n", at_start)
+  expect first.at == 0 and around(first.before) == ("", "n")
+}
+
+test "a fragment that only stops too soon is rejected at its end, with what could come next" {
+  rejection = rejected(sums, "( n +", each(at_end, whole))
+  expect rejection.at == 3 and around(rejection.before) == ("", "n )")
+
+  // Each rule that's in the fragment is finished, but nothing above them can be.
+  expect rejected(`s = t "."  t = "a" "b"`, "a b", each(at_end, whole)).at == 2
+
+  // A t can start a document, and it can end one, but it can't be one.
+  expect rejected(`s = t "." | "." t  t = "a"`, "a", whole).at == 1
+}
+
+test "the tokens before a bad one needn't end the document" {
+  rejection = rejected(sums, "( n + ) n", each(at_end, whole))
+  expect rejection.at == 3 and around(rejection.before) == ("", "n )")
+}
+
+test "the empty fragment has a shortest document on the side that's left" {
+  expect around(read(sums, "", at_start)) == ("", "n")
+  expect around(read(sums, "", at_end)) == ("n", "")
+  expect around(read(`s = | s "x"`, "", whole)) == ("", "")
+
+  rejection = rejected(sums, "", whole)
+  expect rejection.at == 0 and around(rejection.before) == ("", "n")
+}
+
+test "the example is the shortest that has the fragment in its place" {
+  grammar = `s = "(" t ")" | t "a" "b" "c" | "d" "e" "f" "g" t  t = "x"`
+  expect around(read(grammar, "x", anywhere)) == ("(", ")")
+  expect around(read(grammar, "x", at_start)) == ("", "a b c")
+  expect around(read(grammar, "x", at_end)) == ("d e f g", "")
+}
+
+test "an empty construct at the document's edge can't have had tokens beyond it" {
+  signed = `s = sign "n"  sign = | "-"`
+  expect read(signed, "n", at_end).has_others and not read(signed, "n", at_start).has_others
+
+  measured = `s = "n" unit  unit = | "m"`
+  expect read(measured, "n", at_start).has_others and not read(measured, "n", at_end).has_others
+  expect "{read(measured, "n", whole)}" == `s("n" unit())`
+}
