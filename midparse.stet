@@ -52,9 +52,10 @@ pub type Graded {
   source: Frozen<Source>,
 }
   claim @source.grammar.allows(@reading) and grades.are_for(@grades, @reading.nodes)
+  claim @reading.is_at(@source.placement)
 
 // What all the graded readings of one fragment share.
-type Source { grammar: Grammar, unavoidable: Unavoidable }
+type Source { grammar: Grammar, placement: Placement, unavoidable: Unavoidable }
 
 pub type GradedOutcome = accepted(Graded) | rejected(GradedRejection)
 
@@ -142,17 +143,24 @@ pub fn Grammar.parse(self, tokens: [Str], placement: Placement = Placement {}) -
 }
 
 // Returns what `parse` does, with a grade for each node.
-pub fn Grammar.parse_graded(self, tokens: [Str]) -> GradedOutcome {
-  claim result.graded().is_from(self) and result.graded().reading == @parse(tokens).reading()
+pub fn Grammar.parse_graded(
+  self,
+  tokens: [Str],
+  placement: Placement = Placement {},
+) -> GradedOutcome {
+  claim result.graded().is_from(self)
+    and result.graded().reading == @parse(tokens, placement).reading()
   claim match result {
-    :accepted(_) => @parse(tokens) is :accepted(_)
-    :rejected(rejection) => @parse(tokens) is :rejected(plain) and plain.at == rejection.at
+    :accepted(found) => @parse(tokens, placement) is :accepted(_) and found.placement() == placement
+    :rejected(rejection) => @parse(tokens, placement) is :rejected(plain)
+      and plain.at == rejection.at
+      and rejection.before.placement() == placement.without_end()
   }
 
-  match take @parse(tokens) {
-    :accepted(found) => :accepted(@grade(found))
+  match take @parse(tokens, placement) {
+    :accepted(found) => :accepted(@grade(found, placement))
     :rejected(Rejection { at, before }) => {
-      :rejected(GradedRejection { at, before: @grade(before) })
+      :rejected(GradedRejection { at, before: @grade(before, placement.without_end()) })
     }
   }
 }
@@ -172,9 +180,12 @@ pub fn Graded.rival(self, id: Size) -> Graded? {
   require id < @reading.nodes.size
   claim (result is not none) == (@grades[id] is some(:guessed | :name_certain))
 
-  // The rival is a reading of the same tokens by the same grammar, and it lacks the node.
+  // The rival is a reading of the same tokens, in the same place and by the same grammar, and it
+  // lacks the node.
   claim if result is some(rival) {
     rival.is_from(@source.grammar)
+      and rival.placement() == @placement()
+      and rival.reading.is_at(@placement())
       and rival.reading.tokens == @reading.tokens
       and rival.reading.has_others
       and every other in rival.reading.nodes {
@@ -190,7 +201,8 @@ pub fn Graded.rival(self, id: Size) -> Graded? {
   node = @reading.nodes[id]
   rule: Size? = if grade == :name_certain { node.rule } else { none }
   ban = Ban { stretch: Stretch.of(grammar.tables, node), rule }
-  found = grammar.read(chart.fill_padded(grammar.tables, @reading.tokens, ban), @reading.tokens)
+  padded = chart.fill_padded(grammar.tables, @reading.tokens, @source.placement, ban)
+  found = grammar.read(padded, @reading.tokens)
   if not grades.shows_why(found.nodes, node, grade) { panic("a rival lacks the banned node") }
   Graded.of(Reading { ..found, has_others: true }, @source)
 }
@@ -229,6 +241,9 @@ pub spec fn GradedOutcome.graded(self) -> Graded {
 pub spec fn Graded.is_from(self, grammar: Grammar) -> Bool {
   identical(@source.grammar, grammar) and grammar.allows(@reading)
 }
+
+// Where the fragment is taken to be, for its grades and its rivals.
+pub spec fn Graded.placement(self) -> Placement { @source.placement }
 
 // The reading's example is a valid document, and its tree is true of that document.
 pub spec fn Grammar.allows(self, found: Reading) -> Bool {
@@ -289,17 +304,18 @@ fn Grammar.read(self, filled: chart.Chart, fragment: [Str]) -> Reading {
   found
 }
 
-fn Grammar.grade(self, take found: Reading) -> Graded {
-  proved require @allows(found)
-  claim result.is_from(self) and result.reading == old found
+fn Grammar.grade(self, take found: Reading, placement: Placement) -> Graded {
+  proved require @allows(found) and found.is_at(placement)
+  claim result.is_from(self) and result.reading == old found and result.placement() == placement
 
-  unavoidable = spines.find_unavoidable(@tables, found.tokens)
-  Graded.of(found, Frozen.of(Source { grammar: self, unavoidable }))
+  unavoidable = spines.find_unavoidable(@tables, found.tokens, placement)
+  Graded.of(found, Frozen.of(Source { grammar: self, placement, unavoidable }))
 }
 
 fn Graded.of(take found: Reading, take source: Frozen<Source>) -> Graded {
-  proved require source.grammar.allows(found)
+  proved require source.grammar.allows(found) and found.is_at(source.placement)
   claim result.is_from((old source).grammar) and result.reading == old found
+  claim result.placement() == (old source).placement
 
   all = found.nodes.map(node => grades.grade_of(node, source.grammar.tables, source.unavoidable))
   Graded { reading: found, grades: all, source }

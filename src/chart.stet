@@ -13,7 +13,8 @@
 //
 // One item stands for a construct that's open at an edge and for one that's complete there. To tell
 // those apart, a padded chart puts a wildcard, which matches any token, on each side of the
-// fragment. A construct is then open on a side just if it covers that wildcard.
+// fragment. A construct is then open on a side just if it covers that wildcard. Nothing gets
+// past a wildcard that's beyond the document's start or end.
 //
 // The claims here show that a chart without padding is closed, as closure.stet defines that, so a
 // rejection is never wrong. They say nothing of costs or links.
@@ -179,10 +180,10 @@ pub fn fill(tables: Tables, tokens: [Str], placement: Placement) -> Filled {
 
 // Returns the padded chart of a fragment that's acceptable and isn't empty. The fragment's first
 // token comes after position 1.
-pub fn fill_padded(tables: Tables, tokens: [Str], ban: Ban? = none) -> Chart {
-  var filler = Filler { ..Filler.new(tables, Placement {}, tokens.size + 2), padding: 1, ban }
+pub fn fill_padded(tables: Tables, tokens: [Str], placement: Placement, ban: Ban? = none) -> Chart {
+  var filler = Filler { ..Filler.new(tables, placement, tokens.size + 2), padding: 1, ban }
   filler.chart.item_starts.push(0)
-  filler.begin_everywhere(tables)
+  if not placement.starts_document { filler.begin_everywhere(tables) }
   while filler.position < filler.end {
     filler.end_position(tables)
     filler.chart.item_starts.push(filler.chart.items.size)
@@ -262,7 +263,11 @@ fn Filler.step(edit self, tables: Tables) {
 
   // A root that's complete on the left begins after the wildcard, with nothing to predict it.
   if @position == @padding {
-    for construct in 0..@predicted_at.size { @predict(tables, construct) }
+    if @placement().starts_document {
+      @predict(tables, tables.grammar.start)
+    } else {
+      for construct in 0..@predicted_at.size { @predict(tables, construct) }
+    }
   }
 
   @close(tables)
@@ -291,7 +296,7 @@ fn Filler.close(edit self, tables: Tables) {
 }
 
 fn Filler.is_before_wildcard(self) -> Bool {
-  @padding > 0 and (@position == 0 or @position == @end - 1)
+  @padding > 0 and (@position == 0 or (@position == @end - 1 and not @placement().ends_document))
 }
 
 // Completes an item, or makes it a root if it holds the whole fragment.

@@ -8,7 +8,7 @@ fn tables_of(text: Str) -> Tables {
 
 // Returns the origin and the cost of each root in the padded chart.
 fn padded_roots(grammar: Str, fragment: Str) -> List<(Size, Count)> {
-  chart = fill_padded(tables_of(grammar), fragment.words().list())
+  chart = fill_padded(tables_of(grammar), fragment.words().list(), Placement {})
   chart.roots.map(root => (chart.items[root].origin, chart.items[root].cost)).sorted()
 }
 
@@ -25,6 +25,6 @@ test "a construct above the one that holds the fragment isn't a root" {
 
 test "a padded chart's example has the tokens that its wildcards stood for" {
   tables = tables_of(`s = "n" | "(" s ")" | "[" s "," s "]"`)
-  found = example.cheapest(tables, fill_padded(tables, [")", ",", "("]))
+  found = example.cheapest(tables, fill_padded(tables, [")", ",", "("], Placement {}))
   expect found.prefix == ["[", "(", "n"] and found.suffix == ["n", ")", "]"]
 }

@@ -11,6 +11,7 @@
 
 import graph { Graph }
 import ./chart { Chart, Stretch, Waiter }
+import ./placement { Placement }
 import ./tables { Tables }
 
 // The stretches that are in every reading. Each has its rule, if that's in every reading too. There
@@ -43,12 +44,12 @@ type Spines {
   edges: List<Edge> = [],
 }
 
-// The fragment has to be acceptable.
-pub fn find_unavoidable(tables: Tables, tokens: [Str]) -> Unavoidable {
+// The fragment has to be acceptable in this place.
+pub fn find_unavoidable(tables: Tables, tokens: [Str], placement: Placement) -> Unavoidable {
   var found: Unavoidable = Map()
   if tokens.is_empty() { return found }
 
-  padded = chart.fill_padded(tables, tokens)
+  padded = chart.fill_padded(tables, tokens, placement)
   var spines = Spines { tables, chart: padded, is_continued: List.filled(padded.items.size, false) }
   for end in reverse 2..padded.item_starts.size {
     spines.connect(end)
@@ -113,9 +114,12 @@ fn Spines.add_construct(edit self, construct: Size, origin: Size, rule_number: S
 }
 
 fn Spines.connect_upward(edit self, lower: Size, construct: Size, origin: Size) {
-  // Nothing is above a construct that holds the whole fragment.
+  // Nothing is above a construct that holds the whole fragment. It's a root if it has a context.
   if origin <= 1 and @position >= @last_position() - 1 {
-    @edges.push(Edge { upper: entry, lower })
+    if @chart.frame.context(@tables, construct) is not none {
+      @edges.push(Edge { upper: entry, lower })
+    }
+
     return
   }
 

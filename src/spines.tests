@@ -1,15 +1,14 @@
 import random
-import /tests/samples
+import /tests/samples { anywhere, at_end, at_start, whole }
 import ./chart { Ban }
 import ./notation
 import ./numbered { Numbered }
-import ./placement { Placement }
 
 // Writes each stretch that's in every reading, with the number of its rule if that is too.
 fn unavoidable(grammar: Str, fragment: Str) -> Text {
   tables = Tables.new(Numbered.new(notation.read_rules(grammar), "s"), 1000)
   var lines = List<Text>()
-  for stretch, rule in find_unavoidable(tables, fragment.words().list()) {
+  for stretch, rule in find_unavoidable(tables, fragment.words().list(), anywhere) {
     name = tables.grammar.construct_names[stretch.construct]
     number = if rule is some(known) { "#{known}" } else { "" }
     lines.push("{name}{number} {stretch.origin}..{stretch.end}")
@@ -43,8 +42,8 @@ test "a chain that ends at several positions is certain only below where they pa
 }
 
 // This is how a rival is found, and it has no use for spines.
-fn can_avoid(tables: Tables, tokens: [Str], ban: Ban) -> Bool {
-  not chart.fill_padded(tables, tokens, ban).roots.is_empty()
+fn can_avoid(tables: Tables, tokens: [Str], placement: Placement, ban: Ban) -> Bool {
+  not chart.fill_padded(tables, tokens, placement, ban).roots.is_empty()
 }
 
 test "banning what's said to be in every reading leaves none" (seed: u64) {
@@ -54,9 +53,11 @@ test "banning what's said to be in every reading leaves none" (seed: u64) {
     rules = samples.random_lists(edit rng)
     tables = Tables.new(Numbered.new(rules, "s"), 1000)
     tokens = samples.random_fragment(edit rng, rules, :large)
-    if chart.fill(tables, tokens, Placement {}) is :rejected(_) { continue }
-    for stretch, rule in find_unavoidable(tables, tokens) {
-      expect not can_avoid(tables, tokens, Ban { stretch, rule })
+    for placement in [anywhere, at_start, at_end, whole] {
+      if chart.fill(tables, tokens, placement) is :rejected(_) { continue }
+      for stretch, rule in find_unavoidable(tables, tokens, placement) {
+        expect not can_avoid(tables, tokens, placement, Ban { stretch, rule })
+      }
     }
   }
 }

@@ -5,7 +5,7 @@
 // points until nothing changes, except where that would give the reading a node that's to be
 // avoided.
 
-import midparse { Grade, Node, Rule, Symbol }
+import midparse { Grade, Node, Placement, Rule, Symbol }
 
 // With `by_rule`, a matching node is avoided only if it has the same rule too.
 pub data Avoided { node: Node, by_rule: Bool }
@@ -19,11 +19,12 @@ pub fn Avoided.covers(self, other: Node) -> Bool {
 type World { rules: [Rule], last: Int, avoided: Avoided, costs: Costs = Map() }
 type Costs = Map<(Symbol, Int, Int), Int>
 
-pub fn grade(rules: [Rule], start: Str, tokens: [Str], node: Node) -> Grade? {
+pub fn grade(rules: [Rule], start: Str, tokens: [Str], placement: Placement, node: Node) -> Grade? {
   if node.start == node.end { return none }
-  if fewest_around(rules, start, tokens, Avoided { node, by_rule: false }) is not none {
+  if fewest_around(rules, start, tokens, placement, Avoided { node, by_rule: false }) is not none {
     :guessed
-  } else if fewest_around(rules, start, tokens, Avoided { node, by_rule: true }) is not none {
+  } else if fewest_around(rules, start, tokens, placement, Avoided { node, by_rule: true })
+      is not none {
     :name_certain
   } else {
     :certain
@@ -31,7 +32,13 @@ pub fn grade(rules: [Rule], start: Str, tokens: [Str], node: Node) -> Grade? {
 }
 
 // Returns the fewest tokens around a reading that avoids the node, or none if no reading does.
-pub fn fewest_around(rules: [Rule], start: Str, tokens: [Str], avoided: Avoided) -> Int? {
+pub fn fewest_around(
+  rules: [Rule],
+  start: Str,
+  tokens: [Str],
+  placement: Placement,
+  avoided: Avoided,
+) -> Int? {
   last = tokens.size + 2
   var world = World { rules, last, avoided }
   for at, token in tokens { world.costs[(:token(token), at + 1, at + 2)] = 0 }
@@ -42,7 +49,9 @@ pub fn fewest_around(rules: [Rule], start: Str, tokens: [Str], avoided: Avoided)
   }
 
   while world.apply_every_rule() {}
-  ends = [(0, last - 1), (0, last), (1, last - 1), (1, last)]
+  var ends: List<(Int, Int)> = [(0, last - 1), (0, last), (1, last - 1), (1, last)]
+  if placement.starts_document { ends.retain(((a, _)) => a == 1) }
+  if placement.ends_document { ends.retain(((_, b)) => b == last - 1) }
   ends.filter_map(((a, b)) => world.costs.get((:construct(start), a, b))).min()
 }
 

@@ -1,7 +1,7 @@
 // Grades and rivals, on fragments whose answers were worked out by hand.
 
-import midparse { Grade, Graded, Grammar }
-import ./samples
+import midparse { Grade, Graded, Grammar, Placement }
+import ./samples { anywhere, at_end, at_start, whole }
 
 const blocks = """
   block = "\{" stmts "}"
@@ -14,8 +14,8 @@ const twice = `s = "(" t ")"  t = "x" | "x"`
 const cyclic = `s = "(" t ")"  t = u | "x"  u = t`
 const right_list = `s = "[" l "]"  l = "x" | "x" "," l`
 
-fn graded(grammar: Str, fragment: Str) -> Graded {
-  :accepted(found) = Grammar.from_text(grammar).parse_graded(fragment.words().list())
+fn graded(grammar: Str, fragment: Str, placement: Placement = anywhere) -> Graded {
+  :accepted(found) = Grammar.from_text(grammar).parse_graded(fragment.words().list(), placement)
     else panic("the fragment was rejected")
 
   found
@@ -173,4 +173,55 @@ test "the tokens before a rejected one have rivals of their own" {
 
   rival = rival_of(rejection.before, first_with(rejection.before, :guessed))
   expect rival.reading.tokens.join(" ") == "n + ( n ) )" and around(rival) == ("( n +", "")
+}
+
+test "a sum is certain at the start of a document, and guessed at the end" {
+  first = graded(samples.sums, "n + n", each(at_start, whole))
+  expect "{first}" == `sum(sum(term("n")) "+" term("n"))`
+  expect around(first) == ("", "") and not first.reading.has_others
+  expect first.certain_subtrees() == [0]
+
+  last = graded(samples.sums, "n + n", at_end)
+  expect "{last}" == `sum?(sum?(term("n")) "+" term("n"))`
+  expect around(rival_of(last, 0)) == ("n +", "")
+}
+
+test "a fragment at the start can still be open on the right" {
+  found = graded(samples.sums, "n + ( n", at_start)
+  expect "{found}" == `sum(sum(term("n")) "+" term("(" sum(term("n")) ...) ...)`
+  expect around(found) == ("", ")") and found.reading.has_others
+  expect listed(found) == "sum 0..1, sum 3..4"
+}
+
+test "a string at the end of a document can't be a member's name" {
+  expect outline(samples.left_json, "string") == `value?("string")`
+  found = graded(samples.left_json, "string", at_end)
+  expect "{found}" == `value("string")` and not found.reading.has_others
+}
+
+test "one grammar serves each place in turn, and a rival's rivals keep to the place" {
+  grammar = Grammar.from_text(`file = "let" "us" body | body "."  body = "x" | body "x"`)
+  expect grammar.parse_graded(["x", "x"], at_start) is :accepted(first)
+    and "{first}" == `body(body("x") "x")`
+    and around(first) == ("", ".")
+    and not first.reading.has_others
+
+  :accepted(last) = grammar.parse_graded(["x", "x"], at_end) else panic("it was rejected")
+  expect "{last}" == `body?(body?("x") "x")` and around(last) == ("let us", "")
+  expect around(rival_of(last, 0)) == ("let us x", "")
+  expect around(rival_of(rival_of(last, 0), 0)) == ("let us", "")
+
+  expect grammar.parse_graded(["x", "x"]) is :accepted(found)
+    and "{found}" == `body?(body?("x") "x")`
+    and around(found) == ("", ".")
+}
+
+test "the tokens before a rejected one are graded at the start, but not at the end" {
+  json = Grammar.from_text(samples.left_json)
+  expect json.parse_graded(["string", ":", "number"], at_start) is :rejected(first)
+    and first.at == 1
+    and "{first.before}" == `value("string")`
+  expect json.parse_graded(["string", "oops"], at_end) is :rejected(last)
+    and last.at == 1
+    and "{last.before}" == `value?("string")`
 }

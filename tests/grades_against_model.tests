@@ -1,21 +1,27 @@
-import midparse { Graded, Grammar }
+import midparse { Graded, Grammar, Placement, Rule }
 import random { Rng }
 import ./against_model
 import ./avoiding_model { Avoided }
 import ./lists_model
 import ./model
-import ./samples { Scale }
+import ./samples { Scale, anywhere, at_end, at_start, whole }
 
 // Compares at most `node_count` of the nodes with the model, which is slow.
-fn expect_agreement(edit rng: Rng, grammar: Grammar, tokens: [Str], node_count: Size) {
-  found = same_as_parsed(grammar, tokens)
+fn expect_agreement(
+  edit rng: Rng,
+  grammar: Grammar,
+  tokens: [Str],
+  node_count: Size,
+  said: Placement = anywhere,
+) {
+  (found, placement) = same_as_parsed(grammar, tokens, said)
   expect_right_lists(found)
 
   var ids = List.filled_by(found.grades.size, id => Size(id))
   rng.shuffle(edit ids)
   for id in ids.first_items(node_count) {
-    rival = checked_rival(grammar, found, id) else continue
-    _ = checked_rival(grammar, rival, rng.below(rival.grades.size))
+    rival = checked_rival(grammar, found, placement, id) else continue
+    _ = checked_rival(grammar, rival, placement, rng.below(rival.grades.size))
   }
 }
 
@@ -25,24 +31,25 @@ fn expect_right_lists(found: Graded) {
   lists_model.expect_right_certain_subtrees(found)
 }
 
-fn same_as_parsed(grammar: Grammar, tokens: [Str]) -> Graded {
-  match grammar.parse_graded(tokens) {
+// Also returns the place of the tokens that were graded.
+fn same_as_parsed(grammar: Grammar, tokens: [Str], placement: Placement) -> (Graded, Placement) {
+  match grammar.parse_graded(tokens, placement) {
     :accepted(found) => {
-      expect grammar.parse(tokens) is :accepted(reading) and reading == found.reading
-      found
+      expect grammar.parse(tokens, placement) is :accepted(reading) and reading == found.reading
+      (found, placement)
     }
     :rejected(rejection) => {
-      expect grammar.parse(tokens) is :rejected(plain)
+      expect grammar.parse(tokens, placement) is :rejected(plain)
         and (plain.at, plain.before) == (rejection.at, rejection.before.reading)
-      rejection.before
+      (rejection.before, Placement { ..placement, ends_document: false })
     }
   }
 }
 
 // Checks a node's grade and its rival, and returns the rival.
-fn checked_rival(grammar: Grammar, found: Graded, id: Size) -> Graded? {
+fn checked_rival(grammar: Grammar, found: Graded, placement: Placement, id: Size) -> Graded? {
   (node, tokens) = (found.reading.nodes[id], found.reading.tokens)
-  grade = avoiding_model.grade(grammar.rules, grammar.start, tokens, node)
+  grade = avoiding_model.grade(grammar.rules, grammar.start, tokens, placement, node)
   expect found.grades[id] == grade
 
   answer = found.rival(id)
@@ -53,9 +60,10 @@ fn checked_rival(grammar: Grammar, found: Graded, id: Size) -> Graded? {
 
   avoided = Avoided { node, by_rule: grade == :name_certain }
   expect not reading.nodes.any(other => avoided.covers(other))
-  expect avoiding_model.fewest_around(grammar.rules, grammar.start, tokens, avoided)
+  expect avoiding_model.fewest_around(grammar.rules, grammar.start, tokens, placement, avoided)
     == reading.prefix.size + reading.suffix.size
 
+  against_model.expect_in_place(reading, placement)
   against_model.expect_true_of_example(grammar, reading)
   expect_right_lists(rival)
   rival
@@ -98,9 +106,45 @@ test "lists that recurse on the right get the model's grades and rivals" (seed: 
 test "pieces of realistic documents get the model's grades and rivals" (seed: u64) {
   set_time_limit(120s)
   var rng = random.new(seed)
-  texts = [samples.json, samples.left_json, samples.arithmetic, samples.brackets, samples.language]
-  grammar = Grammar.from_text(texts[rng.below(texts.size)])
+  grammar = realistic_grammar(edit rng)
   document = samples.random_document(edit rng, grammar.rules, grammar.start)
   piece = document[rng.below(document.size)..].first_items(1 + rng.below(8))
   expect_agreement(edit rng, grammar, piece, 6)
+}
+
+test "fragments that start or end a document get the model's grades and rivals" (seed: u64) {
+  set_time_limit(120s)
+  var rng = random.new(seed)
+  for scale in [Scale.small, Scale.hollow] {
+    for _ in 0..4 {
+      try_placements(edit rng, samples.random_rules(edit rng, scale))
+    }
+  }
+
+  try_placements(edit rng, samples.random_lists(edit rng))
+}
+
+fn try_placements(edit rng: Rng, rules: [Rule]) {
+  if model.fewest_around(rules, "s", []) is none { return }
+
+  grammar = Grammar.new(copy rules, "s")
+  for placement in [at_start, at_end, whole] {
+    fragment = samples.placed_fragment(edit rng, rules, :small, placement)
+    expect_agreement(edit rng, grammar, fragment, 6, placement)
+  }
+}
+
+test "the ends of realistic documents get the model's grades and rivals" (seed: u64) {
+  set_time_limit(120s)
+  var rng = random.new(seed)
+  grammar = realistic_grammar(edit rng)
+  document = samples.random_document(edit rng, grammar.rules, grammar.start)
+  size = 1 + rng.below(8)
+  expect_agreement(edit rng, grammar, document.first_items(size), 3, at_start)
+  expect_agreement(edit rng, grammar, document.last_items(size), 3, at_end)
+}
+
+fn realistic_grammar(edit rng: Rng) -> Grammar {
+  texts = [samples.json, samples.left_json, samples.arithmetic, samples.brackets, samples.language]
+  Grammar.from_text(texts[rng.below(texts.size)])
 }
