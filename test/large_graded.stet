@@ -1,7 +1,7 @@
 // Grades long and deep fragments in a built program, and finds rivals in them. Quadratic time would
 // take hours on any of the long ones, and recursion would overflow the stack.
 
-import midparse { Grade, Graded, Grammar }
+import midparse { Grade, Graded, Grammar, Placement }
 
 const json = """
   value   = "string" | "number" | object | array
@@ -18,8 +18,18 @@ data WrongAnswer { title: Text }
 data TooSlow { title: Text }
 
 fn check(title: Str, grammar: Str, text: Str, is_right: fn(Graded) -> Bool) {
+  check_at(title, grammar, text, Placement {}, is_right)
+}
+
+fn check_at(
+  title: Str,
+  grammar: Str,
+  text: Str,
+  placement: Placement,
+  is_right: fn(Graded) -> Bool,
+) {
   began = Clock.monotonic()
-  :accepted(found) = Grammar.from_text(grammar).parse_graded(text.words().list())
+  :accepted(found) = Grammar.from_text(grammar).parse_graded(text.words().list(), placement)
     else fail WrongAnswer { title }
 
   if not is_right(found) or "{found}".count("?") != count(found, :guessed) {
@@ -91,5 +101,38 @@ fn main() {
 
   check("ambiguous", `e = e "+" e | "n"`, "+ n ".repeat(300) + "+", found => {
     subtrees(found).size == 300 and around_rival(found, 1) == 2
+  })
+
+  check_placements(n)
+}
+
+fn check_placements(n: Size) {
+  at_start = Placement { starts_document: true }
+  check_at("openings at the start", json, "[ ".repeat(n), at_start, found => {
+    found.reading.prefix.is_empty() and found.reading.suffix == List.filled(n, Text("]"))
+  })
+
+  at_end = Placement { ends_document: true }
+  check_at("closings at the end", json, "number " + "] ".repeat(n), at_end, found => {
+    found.reading.prefix == List.filled(n, Text("["))
+      and found.reading.suffix.is_empty()
+      and subtrees(found) == ["value 0..1"]
+      and around_rival(found, found.grades.size - 2) == n + 2
+  })
+
+  bare_list = `l = "x" | "x" "," l`
+  check_at("a list at the start", bare_list, "x , ".repeat(n) + "x", at_start, found => {
+    count(found, :guessed) == found.grades.size and around_rival(found, n / 2) == 2
+  })
+
+  whole = Placement { starts_document: true, ends_document: true }
+  check_at("a whole list", bare_list, "x , ".repeat(n) + "x", whole, found => {
+    subtrees(found) == ["l 0..{2 * n + 1}"]
+  })
+
+  // An e would take cubic time, but no document starts with one.
+  ruled_out = `s = l | "(" e  l = "x" | l "x"  e = "x" | e e`
+  check_at("ambiguous elsewhere", ruled_out, "x ".repeat(n), at_start, found => {
+    subtrees(found) == ["l 0..{n}"]
   })
 }

@@ -1,12 +1,13 @@
 // Grows a document from a random tree, and parses its pieces. The tree shows one reading of each
 // piece with no search, so these can be much longer than the models allow.
 
-import midparse { Graded, Grammar, Node, Reading, Rule, Symbol }
+import midparse { Graded, Grammar, Node, Placement, Reading, Rule, Symbol }
 import random { Rng }
+import ./against_model
 import ./avoiding_model { Avoided }
 import ./laws
 import ./lists_model
-import ./samples
+import ./samples { anywhere, at_end, at_start, whole }
 
 // A token has no rule. `start` and `end` count the document's tokens.
 data Tree { symbol: Symbol, rule: Size?, start: Size, end: Size, children: List<Tree> }
@@ -75,15 +76,23 @@ fn expect_same(reading: Reading, node: Node, tree: Tree, from: Size, to: Size) {
 }
 
 // Returns whether the piece had only one reading.
-fn expect_piece(grammar: Grammar, document: [Text], tree: Tree, from: Size, to: Size) -> Bool {
-  outcome = grammar.parse(document[from..to])
+fn expect_piece(
+  grammar: Grammar,
+  document: [Text],
+  tree: Tree,
+  from: Size,
+  to: Size,
+  placement: Placement,
+) -> Bool {
+  outcome = grammar.parse(document[from..to], placement)
   expect outcome is :accepted(_)
   :accepted(reading) = outcome else return false
 
   expect reading.prefix.size + reading.suffix.size <= document.size - (to - from)
   lists_model.expect_right_lists(reading)
-  laws.expect_same_in_a_mirror(grammar, reading)
-  laws.expect_no_shortcut(grammar, reading)
+  against_model.expect_in_place(reading, placement)
+  laws.expect_same_in_a_mirror(grammar, reading, placement)
+  laws.expect_no_shortcut(grammar, reading, placement)
 
   // If there's only one reading, it's this tree's.
   if not reading.has_others {
@@ -121,7 +130,7 @@ fn try_pieces(edit rng: Rng, grammar: Grammar, budget: Int, max_size: Size) -> L
   for _ in 0..min(12, document.size) {
     from = rng.below(document.size)
     to = min(from + 1 + rng.below(max_size), document.size)
-    if expect_piece(grammar, document, tree, from, to) { sizes.push(to - from) }
+    if expect_piece(grammar, document, tree, from, to, anywhere) { sizes.push(to - from) }
   }
 
   sizes
@@ -200,14 +209,27 @@ fn try_graded_pieces(edit rng: Rng, grammar: Grammar, budget: Int, max_size: Siz
   for _ in 0..min(4, document.size) {
     from = rng.below(document.size)
     to = min(from + 1 + rng.below(max_size), document.size)
-    :accepted(found) = grammar.parse_graded(document[from..to]) else panic("a piece was rejected")
-
-    var real = List<Node>()
-    add_seen(edit real, holder(tree, from, to), from, to)
-    expect_borne_out(edit rng, found, real, document.size - (to - from))
-    lists_model.expect_right_certain_subtrees(found)
-    laws.expect_same_grades_in_a_mirror(grammar, found)
+    expect_graded_piece(edit rng, grammar, document, tree, from, to, anywhere)
   }
+}
+
+fn expect_graded_piece(
+  edit rng: Rng,
+  grammar: Grammar,
+  document: [Text],
+  tree: Tree,
+  from: Size,
+  to: Size,
+  placement: Placement,
+) {
+  :accepted(found) =
+    grammar.parse_graded(document[from..to], placement) else panic("a piece was rejected")
+
+  var real = List<Node>()
+  add_seen(edit real, holder(tree, from, to), from, to)
+  expect_borne_out(edit rng, found, real, document.size - (to - from))
+  lists_model.expect_right_certain_subtrees(found)
+  laws.expect_same_grades_in_a_mirror(grammar, found, placement)
 }
 
 test "a long piece's certain and name-certain nodes are in the tree that it came from" (seed: u64) {
@@ -218,4 +240,27 @@ test "a long piece's certain and name-certain nodes are in the tree that it came
   }
 
   try_graded_pieces(edit rng, Grammar.from_text(samples.language), 400, 200)
+}
+
+// Tries the start of a document, its end and the whole of it, and says which each is.
+fn try_ends(edit rng: Rng, grammar: Grammar, budget: Int) {
+  (document, tree) = long_document(edit rng, grammar, budget)
+  if document.is_empty() { return }
+
+  for placement in [at_start, at_end, whole] {
+    from = if placement.starts_document { 0 } else { rng.below(document.size) }
+    to = if placement.ends_document { document.size } else { 1 + rng.below(document.size) }
+    _ = expect_piece(grammar, document, tree, from, to, placement)
+    expect_graded_piece(edit rng, grammar, document, tree, from, to, placement)
+  }
+}
+
+test "long pieces that start or end a document agree with their trees" (seed: u64) {
+  set_time_limit(120s)
+  var rng = random.new(seed)
+  for rules in [samples.random_rules(edit rng, :large), samples.random_lists(edit rng)] {
+    if endings_of(rules).has("s") { try_ends(edit rng, Grammar.new(rules, "s"), 12) }
+  }
+
+  try_ends(edit rng, Grammar.from_text(samples.language), 100)
 }

@@ -1,14 +1,15 @@
 // Checks a reading against the parser's answers to related questions. That needs no model, so it
 // works on a fragment of any length.
 
-import midparse { Graded, Grammar, Reading }
+import midparse { Graded, Grammar, Placement, Reading }
 import ./samples
 
 // Writing the rules and the fragment backward changes neither the size of the shortest example nor
 // whether there are other readings. The parser treats the two edges, and the two kinds of
 // recursion, in quite different ways, so a mistake is unlikely to be its own mirror image.
-pub fn expect_same_in_a_mirror(grammar: Grammar, reading: Reading) {
-  expect backward(grammar).parse(reading.tokens.reversed()) is :accepted(mirror)
+pub fn expect_same_in_a_mirror(grammar: Grammar, reading: Reading, placement: Placement) {
+  expect backward(grammar).parse(reading.tokens.reversed(), mirrored(placement))
+      is :accepted(mirror)
     and (around(mirror), mirror.has_others) == (around(reading), reading.has_others)
 }
 
@@ -16,9 +17,14 @@ fn backward(grammar: Grammar) -> Grammar {
   Grammar.new(samples.backward(grammar.rules), grammar.start)
 }
 
+fn mirrored(placement: Placement) -> Placement {
+  Placement { starts_document: placement.ends_document, ends_document: placement.starts_document }
+}
+
 // Nor does it change what's in every reading, though it may change which reading is returned.
-pub fn expect_same_grades_in_a_mirror(grammar: Grammar, found: Graded) {
-  expect backward(grammar).parse_graded(found.reading.tokens.reversed()) is :accepted(mirror)
+pub fn expect_same_grades_in_a_mirror(grammar: Grammar, found: Graded, placement: Placement) {
+  expect backward(grammar).parse_graded(found.reading.tokens.reversed(), mirrored(placement))
+      is :accepted(mirror)
     and sure_nodes(mirror, is_mirrored: true) == sure_nodes(found, is_mirrored: false)
 }
 
@@ -41,12 +47,12 @@ fn sure_nodes(found: Graded, is_mirrored: Bool) -> Set<Text> {
 }
 
 // A shortest example is still shortest if one of its tokens is moved into the fragment.
-pub fn expect_no_shortcut(grammar: Grammar, reading: Reading) {
+pub fn expect_no_shortcut(grammar: Grammar, reading: Reading, placement: Placement) {
   for longer in [
     reading.prefix.last_items(1) + reading.tokens,
     reading.tokens + reading.suffix.first_items(1),
   ] {
-    expect grammar.parse(longer) is :accepted(other)
+    expect grammar.parse(longer, placement) is :accepted(other)
       and longer.size + around(other) == reading.tokens.size + around(reading)
   }
 }
