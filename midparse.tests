@@ -153,11 +153,13 @@ test "a construct that's in no document may be any size" {
 test "a reading that needs too many tokens to count doesn't get in the way of a short one" {
   // Read as a `long`, each x needs 2^43 tokens on one side of the fragment.
   padding = "s0 ".repeat(1 << 13)
-  long = if each(true, false) { "{padding} long 'x'" } else { "'x' long {padding}" }
+  is_before = each(true, false)
+  long = if is_before { "{padding} long 'x'" } else { "'x' long {padding}" }
   text = "s = short | long  short = | short 'x'  long = | {long}  {doubling(30)}"
   grammar = Grammar.from_text(text, max_tree_size: u32.max_value())
+  placement = each(samples.anywhere, if is_before { samples.at_end } else { samples.at_start })
 
-  expect grammar.parse("x ".repeat(10_000).words().list()) is :accepted(found)
+  expect grammar.parse("x ".repeat(10_000).words().list(), placement) is :accepted(found)
     and found.nodes[0].name == "short"
     and found.prefix.is_empty()
     and found.suffix.is_empty()

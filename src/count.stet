@@ -20,3 +20,9 @@ pub fn Count.plus(self, other: Count) -> Count {
 
   Count { size: @size.plus_capped(other.size) }
 }
+
+pub fn Count.minus(self, other: Count) -> Count {
+  require other <= self
+
+  Count { size: @size - other.size }
+}

@@ -201,7 +201,7 @@ fn Shortest.rank(self) -> (Count, Count, Size) { (@tokens, @tree_size, @rule) }
 
 fn is_shorter(a: Shortest, b: Shortest) -> Bool { a.rank() < b.rank() }
 
-pub fn is_closer(a: (Size, Context), b: (Size, Context)) -> Bool { a.1.tokens < b.1.tokens }
+fn is_closer(a: (Size, Context), b: (Size, Context)) -> Bool { a.1.tokens < b.1.tokens }
 
 // If a rule's symbols all have texts then so has its construct, and likewise for empty texts. So
 // the search has missed nothing that can be finished, and nothing that can be empty.

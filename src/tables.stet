@@ -69,6 +69,10 @@ pub fn Tables.new(take grammar: Numbered, max_tree_size: u32) -> Tables fails Gr
 
 pub fn Tables.body(self, rule: Size) -> [Part] { @grammar.productions[rule].body }
 
+pub fn Tables.context(self, construct: Size) -> Context {
+  @contexts[construct] else panic("only constructs that are in some document get slots")
+}
+
 pub fn Tables.can_be_empty(self, construct: Size) -> Bool {
   claim result == shortest.is_empty(:construct(construct), @texts)
 
