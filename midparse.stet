@@ -82,7 +82,10 @@ pub fn Grammar.new(
   claim if fails :undefined(name) { numbered.is_undefined(old rules, start, name) }
 
   grammar = Numbered.new(rules, start)
-  proof if grammar.is_in_no_document([]) { numbered.is_no_piece(grammar, rules, start, [], 0) }
+  proof if grammar.is_in_no_document([]) {
+    numbered.is_no_piece(grammar, rules, start, [], Placement {})
+  }
+
   tables = Tables.new(grammar, max_tree_size)
   Grammar { rules, start, tables }
 }
@@ -132,7 +135,20 @@ pub fn Grammar.parse(self, tokens: [Str], placement: Placement = Placement {}) -
   match chart.fill(@tables, tokens, placement) {
     :accepted(filled) => :accepted(@read(filled, tokens))
     :rejected(at) => {
-      proof numbered.is_no_piece(@tables.grammar, @rules, @start, tokens, at + 1)
+      proof if at < tokens.size {
+        spec numbers = @tables.grammar.numbers_of(tokens)
+        prove numbers[..at + 1] == @tables.grammar.numbers_of(tokens[..at + 1])
+        numbered.is_no_piece(
+          @tables.grammar,
+          @rules,
+          @start,
+          tokens[..at + 1],
+          placement.without_end(),
+        )
+        numbered.longer_is_never_at(@tables.grammar, numbers, at + 1, placement)
+      }
+
+      proof numbered.is_no_piece(@tables.grammar, @rules, @start, tokens, placement)
       :accepted(filled) = chart.fill(@tables, tokens[..at], placement.without_end()) else {
         panic("the tokens before the first bad one are acceptable")
       }
@@ -218,6 +234,23 @@ pub proof fn pieces_are_accepted(grammar: Grammar, document: List<Str>, from: Si
   require from <= to <= document.size,
     derivation.is_document(grammar.rules, grammar.start, document)
   claim if grammar.parse(document[from..to]) returns outcome { outcome is :accepted(_) }
+
+  prove document[..from] + document[from..to] + document[to..] == document
+}
+
+// Nor is one that's truly said to start or end its document.
+pub proof fn placed_pieces_are_accepted(
+  grammar: Grammar,
+  document: List<Str>,
+  from: Size,
+  to: Size,
+  placement: Placement,
+) {
+  require from <= to <= document.size,
+    derivation.is_document(grammar.rules, grammar.start, document)
+  require from == 0 or not placement.starts_document,
+    to == document.size or not placement.ends_document
+  claim if grammar.parse(document[from..to], placement) returns outcome { outcome is :accepted(_) }
 
   prove document[..from] + document[from..to] + document[to..] == document
 }

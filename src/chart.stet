@@ -93,7 +93,7 @@ pub type Chart {
     waiter.item < @items.size and (waiter.chain_top else 0) < @items.size
   }
 
-  // Each finished position's waiters are sorted, and only those have chains.
+  // Each finished position's waiters are sorted, and only those after the first have chains.
   claim every p in 1..@waiter_starts.size {
     every j in @waiter_starts[p - 1]..@waiter_starts[p] {
       every i in @waiter_starts[p - 1]..j { @waiters[i].construct <= @waiters[j].construct }
@@ -102,6 +102,8 @@ pub type Chart {
   claim every at in @waiter_starts[@waiter_starts.size - 1]..@waiters.size {
     @waiters[at].chain_top is none
   }
+  claim @waiter_starts.size == 1
+    or every at in @waiter_starts[0]..@waiter_starts[1] { @waiters[at].chain_top is none }
 
 // What's needed only while the chart is filled. All but `chart` is about the current position.
 type Filler {
@@ -134,17 +136,25 @@ pub type Filled = accepted(Chart) | rejected(Size)
 pub fn fill(tables: Tables, tokens: [Str], placement: Placement) -> Filled {
   spec numbers = tables.grammar.numbers_of(tokens)
 
-  claim if result is :rejected(at) {
-    at < tokens.size
-      and (not tables.misses_nothing() or tables.grammar.is_in_no_document(numbers[..at + 1]))
+  claim match result {
+    :accepted(chart) => chart.frame.placement == placement
+    :rejected(at) => at < tokens.size or (at == tokens.size and placement.ends_document)
+  }
+
+  claim if result is :rejected(at) and tables.misses_nothing() {
+    if at < tokens.size {
+      tables.grammar.is_never_at(numbers[..at + 1], placement.without_end())
+    } else {
+      tables.grammar.is_never_at(numbers, placement)
+    }
   }
 
   var filler = Filler.new(tables, placement, tokens.size)
   for at, token in tokens {
     invariant filler.end == tokens.size and filler.past.size == at and filler.costly.size == 0
-    invariant closure.is_closed(tables, filler.past, numbers)
+    invariant closure.is_closed(tables, filler.past, numbers, placement.starts_document)
     invariant if at == 0 {
-      filler.position == 0 and filler.chart.items.size == 0
+      filler.is_new()
     } else {
       filler.position == at - 1
         and filler.can_scan(tables, filler.past[at - 1].items, numbers[at - 1])
@@ -152,11 +162,17 @@ pub fn fill(tables: Tables, tokens: [Str], placement: Placement) -> Filled {
 
     filler.next_token = tables.grammar.token_numbers.get(token)
     if at == 0 { filler.begin(tables) } else { filler.step(tables) }
-    prove closure.is_full(tables, filler.past, filler.offered(), numbers)
+    prove closure.is_full(tables, filler.past, filler.offered(), numbers, placement.starts_document)
     prove filler.can_scan(tables, filler.offered(), numbers[at])
     if filler.scanned.is_empty() {
       proof if tables.misses_nothing() {
-        closure.stuck_is_in_no_document(tables, filler.past, filler.offered(), numbers)
+        closure.stuck_is_in_no_document(
+          tables,
+          filler.chart.frame,
+          filler.past,
+          filler.offered(),
+          numbers,
+        )
       }
 
       return :rejected(at)
@@ -164,7 +180,7 @@ pub fn fill(tables: Tables, tokens: [Str], placement: Placement) -> Filled {
 
     spec past = filler.past
     filler.end_position(tables)
-    proof closure.one_more_column(tables, past, filler.past[at], numbers)
+    proof closure.one_more_column(tables, past, filler.past[at], numbers, placement.starts_document)
   }
 
   filler.step(tables)
@@ -174,13 +190,32 @@ pub fn fill(tables: Tables, tokens: [Str], placement: Placement) -> Filled {
     filler.chart.roots.is_empty()
   }
 
-  if placement.ends_document and falls_short { return :rejected(tokens.size) }
+  if placement.ends_document and falls_short {
+    proof if tables.misses_nothing() {
+      if tokens.is_empty() {
+        closure.empty_is_no_document(tables)
+      } else {
+        closure.rootless_is_in_no_document(
+          tables,
+          filler.chart.frame,
+          filler.past,
+          filler.offered(),
+          numbers,
+        )
+      }
+    }
+
+    return :rejected(tokens.size)
+  }
+
   :accepted(take filler.chart)
 }
 
 // Returns the padded chart of a fragment that's acceptable and isn't empty. The fragment's first
 // token comes after position 1.
 pub fn fill_padded(tables: Tables, tokens: [Str], placement: Placement, ban: Ban? = none) -> Chart {
+  claim result.frame.placement == placement
+
   var filler = Filler { ..Filler.new(tables, placement, tokens.size + 2), padding: 1, ban }
   filler.chart.item_starts.push(0)
   if not placement.starts_document { filler.begin_everywhere(tables) }
@@ -208,6 +243,15 @@ fn Filler.placement(self) -> Placement { @chart.frame.placement }
 
 // Adds the first position's items.
 fn Filler.begin(edit self, tables: Tables) {
+  proved require @is_new() and @is_followed_in_full() and @costly.size == 0
+  claim @costly.size == 0 and @has_filed(tables, @chart.items.size)
+  claim if @placement().starts_document {
+    closure.has_predicted(tables, @offered(), tables.grammar.start, 0, @next_token)
+      and @has_followed_all(tables)
+  } else {
+    closure.has_begun_everywhere(tables, @offered())
+  }
+
   if @placement().starts_document {
     @predict(tables, tables.grammar.start)
     @close(tables)
@@ -237,13 +281,10 @@ fn Filler.begin_everywhere(edit self, tables: Tables) {
 // Moves past a token, and adds all the items that follow from it.
 fn Filler.step(edit self, tables: Tables) {
   claim @position == old @position + 1 and @costly.size == 0
-  claim @has_advanced((old self).chart, old @scanned)
+  claim @has_advanced(tables, (old self).chart, old @scanned)
   claim if @position < @end { @has_filed(tables, @chart.items.size) }
-  claim if @is_followed_in_full() {
-    every item in @offered() {
-      closure.has_followed(tables, @past, @offered(), item, @next_token)
-    }
-  }
+  claim if @is_followed_in_full() { @has_followed_all(tables) }
+  claim if @lacks_a_root() { @has_finished_all(tables) }
 
   is_wildcard = @is_before_wildcard()
   @position += 1
@@ -252,7 +293,7 @@ fn Filler.step(edit self, tables: Tables) {
   @finished.clear()
   spec start = self
   for done, previous in replace(edit @scanned, []) {
-    invariant @extends(start) and @has_advanced(start.chart, (old @scanned)[..done])
+    invariant @extends(start) and @has_advanced(tables, start.chart, (old @scanned)[..done])
 
     if is_wildcard {
       @advance(tables, previous, :wildcard(previous), Count(1))
@@ -275,14 +316,22 @@ fn Filler.step(edit self, tables: Tables) {
 
 // Adds all that follows from the current position's items.
 fn Filler.close(edit self, tables: Tables) {
+  proved require if @is_followed_in_full() { @has_predicted(tables) }
+  claim @extends(old self) and @costly.size == 0
+  claim if @position < @end { @has_filed(tables, @chart.items.size) }
+  claim if @is_followed_in_full() { @has_followed_all(tables) }
+  claim if @lacks_a_root() { @has_finished_all(tables) }
+
   var id = @first_item
   loop {
     invariant if @is_followed_in_full() { @has_followed(tables, id) }
+    invariant if @lacks_a_root() { @has_finished(tables, id) }
 
     while id < @chart.items.size {
       invariant @extends(old self) and @first_item <= id <= @chart.items.size
       invariant if @position < @end { @has_filed(tables, id) }
       invariant if @is_followed_in_full() { @has_followed(tables, id) }
+      invariant if @lacks_a_root() { @has_finished(tables, id) }
 
       // At the end, an item counts as complete, however much of its rule is left.
       if @position == @end { @finish(tables, id) } else { @follow(tables, id) }
@@ -303,6 +352,7 @@ fn Filler.is_before_wildcard(self) -> Bool {
 fn Filler.finish(edit self, tables: Tables, id: Size) {
   claim @extends(old self)
   claim if @is_followed_in_full() { @has_completed(tables, (old self).chart.items[id]) }
+  claim if @lacks_a_root() and (old self).has_finished(tables, id) { @has_finished(tables, id + 1) }
 
   item = @chart.items[id]
   if @padding > 0 {
@@ -392,7 +442,7 @@ fn Filler.complete(edit self, tables: Tables, child: Size) {
   for at in from..to {
     invariant @extends(old self)
     invariant every done in from..at {
-      @offered().has((old self).chart.wait(done).target().advanced())
+      @has_kept(tables, (old self).chart.wait(done).target().advanced())
     }
 
     waiter = @chart.waiters[at]
@@ -405,7 +455,7 @@ fn Filler.complete(edit self, tables: Tables, child: Size) {
 
 // Offers the item that's one symbol further on than `previous`.
 fn Filler.advance(edit self, tables: Tables, previous: Size, link: Link, child_cost: Count) {
-  claim @extends(old self) and @offered().has((old self).chart.progress(previous).advanced())
+  claim @extends(old self) and @has_kept(tables, (old self).chart.progress(previous).advanced())
 
   before = @chart.items[previous]
   slot = before.slot + 1
@@ -467,7 +517,7 @@ fn Chart.index_waiters(edit self) {
 // Sets `chain_top` for a position's waiters. An item always comes after the waiter that predicted
 // its rule, so the rest of its chain is already known.
 fn Chart.find_chains(edit self, tables: Tables, position: Size, first_item: Size, ban: Ban?) {
-  proved require position + 2 == @waiter_starts.size
+  proved require position > 0 and position + 2 == @waiter_starts.size
   proved require every at in @waiter_starts[position]..@waiters.size {
     @waiters[at].chain_top is none
   }

@@ -2,10 +2,13 @@
 //
 // A chart is closed if whatever follows from each of its items is in it too. If a closed chart has
 // no item that expects the next token, then no document has the tokens so far followed by that one.
+// If it has no root, then no document ends with its tokens.
 
 part proofs/closure
 
+import ./frame { Frame }
 import ./numbered { Part, Surroundings }
+import ./placement { Placement }
 import ./shortest
 import ./tables { Tables }
 
@@ -57,9 +60,23 @@ pub spec fn has_predicted(
   }
 }
 
-pub spec fn has_completed(items: [Progress], waits: [Wait], construct: Int) -> Bool {
+// At the last position, an item may be left out if the rest of its rule needs tokens.
+pub spec fn has_kept(tables: Tables, items: [Progress], item: Progress, is_last: Bool) -> Bool {
+  items.has(item)
+    or (is_last
+      and 0 <= item.slot < tables.slots.size
+      and not tables.slots[item.slot].margins.after.is_zero())
+}
+
+pub spec fn has_completed(
+  tables: Tables,
+  items: [Progress],
+  waits: [Wait],
+  construct: Int,
+  is_last: Bool,
+) -> Bool {
   every wait in waits {
-    if wait.construct == construct { items.has(wait.target().advanced()) }
+    if wait.construct == construct { has_kept(tables, items, wait.target().advanced(), is_last) }
   }
 }
 
@@ -68,9 +85,10 @@ pub spec fn has_scanned(
   items: [Progress],
   before: [Progress],
   token: Size?,
+  is_last: Bool,
 ) -> Bool {
   every item in before {
-    if expects(tables, item.slot, token) { items.has(item.advanced()) }
+    if expects(tables, item.slot, token) { has_kept(tables, items, item.advanced(), is_last) }
   }
 }
 
@@ -87,17 +105,55 @@ pub spec fn has_followed(
     some(:construct(construct)) => has_predicted(tables, items, construct, past.size, token)
       and (not shortest.is_empty(:construct(construct), tables.texts) or items.has(item.advanced()))
     none => not (0 <= item.origin < past.size)
-      or has_completed(items, past[item.origin].waits, head_of(tables, item.slot))
+      or has_completed(tables, items, past[item.origin].waits, head_of(tables, item.slot), false)
   }
 }
 
 // `items` is all that the position after `past` should have.
-pub spec fn is_full(tables: Tables, past: [Column], items: [Progress], tokens: [Size?]) -> Bool {
+pub spec fn is_full(
+  tables: Tables,
+  past: [Column],
+  items: [Progress],
+  tokens: [Size?],
+  starts_document: Bool,
+) -> Bool {
   if past.size >= tokens.size { return false }
-  if past.size == 0 { return has_begun_everywhere(tables, items) }
+  if past.size == 0 and not starts_document { return has_begun_everywhere(tables, items) }
 
-  has_scanned(tables, items, past[past.size - 1].items, tokens[past.size - 1])
+  has_first_items = if past.size == 0 {
+    has_predicted(tables, items, tables.grammar.start, 0, tokens[0])
+  } else {
+    has_scanned(tables, items, past[past.size - 1].items, tokens[past.size - 1], false)
+  }
+
+  has_first_items
     and every item in items { has_followed(tables, past, items, item, tokens[past.size]) }
+}
+
+// This item, at the last position, isn't a root, and `items` has all that follows from it.
+pub spec fn is_no_root(
+  tables: Tables,
+  frame: Frame,
+  past: [Column],
+  items: [Progress],
+  item: Progress,
+) -> Bool {
+  head = head_of(tables, item.slot)
+  if item.origin == 0 { return not frame.has(head) }
+  0 < item.origin < past.size and has_completed(tables, items, past[item.origin].waits, head, true)
+}
+
+// `items` is all that the last position should have, and none of them is a root.
+pub spec fn has_no_root(
+  tables: Tables,
+  frame: Frame,
+  past: [Column],
+  items: [Progress],
+  tokens: [Size?],
+) -> Bool {
+  0 < past.size == tokens.size
+    and has_scanned(tables, items, past[past.size - 1].items, tokens[past.size - 1], true)
+    and every item in items { is_no_root(tables, frame, past, items, item) }
 }
 
 // Each item that needs a construct is waiting for it.
@@ -110,12 +166,15 @@ pub spec fn has_waits(tables: Tables, column: Column) -> Bool {
 }
 
 // A shortcut only skips a rule that would be complete, and then it goes where completing it would.
+// It never skips one that began at the first position, which could be a root.
 pub spec fn is_safe(tables: Tables, wait: Wait, waits_at_origin: [Wait]) -> Bool {
   wait.top is none
     or wait.top == wait.item
-    or (next_of(tables, wait.item.slot + 1) is none and every outer in waits_at_origin {
-      if outer.construct == head_of(tables, wait.item.slot) { outer.top == wait.top }
-    })
+    or (next_of(tables, wait.item.slot + 1) is none
+      and wait.item.origin > 0
+      and every outer in waits_at_origin {
+        if outer.construct == head_of(tables, wait.item.slot) { outer.top == wait.top }
+      })
 }
 
 pub spec fn has_safe_shortcuts(tables: Tables, columns: [Column], waits: [Wait]) -> Bool {
@@ -126,43 +185,83 @@ pub spec fn has_safe_shortcuts(tables: Tables, columns: [Column], waits: [Wait])
   }
 }
 
-pub spec fn is_closed(tables: Tables, columns: [Column], tokens: [Size?]) -> Bool {
+pub spec fn is_closed(
+  tables: Tables,
+  columns: [Column],
+  tokens: [Size?],
+  starts_document: Bool,
+) -> Bool {
   every at, column in columns {
-    is_full(tables, columns[..at], column.items, tokens)
+    is_full(tables, columns[..at], column.items, tokens, starts_document)
       and has_waits(tables, column)
       and has_safe_shortcuts(tables, columns[..at + 1], column.waits)
   }
 }
 
-pub proof fn one_more_column(tables: Tables, past: [Column], column: Column, tokens: [Size?]) {
-  require is_closed(tables, past, tokens), is_full(tables, past, column.items, tokens)
+pub proof fn one_more_column(
+  tables: Tables,
+  past: [Column],
+  column: Column,
+  tokens: [Size?],
+  starts_document: Bool,
+) {
+  require is_closed(tables, past, tokens, starts_document),
+    is_full(tables, past, column.items, tokens, starts_document)
   require has_waits(tables, column), has_safe_shortcuts(tables, past + [column], column.waits)
-  claim is_closed(tables, past + [column], tokens)
+  claim is_closed(tables, past + [column], tokens, starts_document)
 }
 
 // No document has the tokens up to and including the one at which a closed chart got stuck.
 pub proof fn stuck_is_in_no_document(
   tables: Tables,
+  frame: Frame,
   past: [Column],
   last: [Progress],
   tokens: [Size?],
 ) {
-  spec so_far = tokens[..past.size + 1]
-
   require tables.misses_nothing(),
-    is_closed(tables, past, tokens),
-    is_full(tables, past, last, tokens)
+    is_closed(tables, past, tokens, frame.placement.starts_document),
+    is_full(tables, past, last, tokens, frame.placement.starts_document)
   require every item in last { not expects(tables, item.slot, tokens[past.size]) }
 
-  claim tables.grammar.is_in_no_document(so_far)
+  claim tables.grammar.is_never_at(tokens[..past.size + 1], frame.placement.without_end())
+
+  has_no_surroundings(Stuck { tables, frame, past, last, tokens })
+}
+
+// No document ends with the tokens of a closed chart that has no root.
+pub proof fn rootless_is_in_no_document(
+  tables: Tables,
+  frame: Frame,
+  past: [Column],
+  last: [Progress],
+  tokens: [Size?],
+) {
+  require tables.misses_nothing(), frame.misses_nothing(tables), frame.placement.ends_document
+  require is_closed(tables, past, tokens, frame.placement.starts_document),
+    has_no_root(tables, frame, past, last, tokens)
+
+  claim tables.grammar.is_never_at(tokens, frame.placement)
+
+  has_no_surroundings(Stuck { tables, frame, past, last, tokens })
+}
+
+// No document is empty unless the start symbol is known to be.
+pub proof fn empty_is_no_document(tables: Tables) {
+  require tables.misses_nothing(),
+    not shortest.is_empty(:construct(tables.grammar.start), tables.texts)
+  claim tables.grammar.is_never_at([], Placement { starts_document: true, ends_document: true })
 
   prove every around: Surroundings {
-    not tables.grammar.derives(
-      [:construct(tables.grammar.start)],
-      around.steps,
-      around.prefix + so_far + around.suffix,
-    )
+    not tables.grammar.derives([:construct(tables.grammar.start)], around.steps, [])
   } by {
-    cannot_start(Stuck { tables, past, last, tokens }, around.prefix, around.suffix, around.steps)
+    if tables.grammar.derives([:construct(tables.grammar.start)], around.steps, []) {
+      shortest.vanished_are_empty(
+        tables.grammar,
+        tables.texts,
+        [:construct(tables.grammar.start)],
+        around.steps,
+      )
+    }
   }
 }

@@ -5,6 +5,8 @@
 // where a fragment is doesn't pay for it. It's the search in `shortest_contexts`, but over the
 // slots, whose margins are already known. That makes it cost about as much as beginning a chart.
 
+part proofs/frame
+
 import ./count { Count }
 import ./placement { Placement }
 import ./shortest { Context }
@@ -14,6 +16,9 @@ import ./tables { Tables }
 pub type Frame { pub readonly placement: Placement, contexts: List<Context?> }
 
 pub fn Frame.new(tables: Tables, placement: Placement) -> Frame {
+  claim result.placement == placement
+  claim if tables.misses_nothing() and not placement.is_anywhere() { result.misses_nothing(tables) }
+
   contexts: List<Context?> = if placement.is_anywhere() {
     []
   } else {
@@ -25,6 +30,8 @@ pub fn Frame.new(tables: Tables, placement: Placement) -> Frame {
 
 // Returns the construct's shortest context that has no tokens beyond the document's start or end.
 pub fn Frame.context(self, tables: Tables, construct: Size) -> Context? {
+  claim @placement.is_anywhere() or (result is not none) == @has(construct)
+
   if @placement.is_anywhere() { tables.contexts[construct] } else { @contexts[construct] }
 }
 
@@ -36,6 +43,11 @@ data Candidate { construct: Size, context: Context, excess: Count }
 type Search { found: List<Context?>, ready: List<Candidate>, costly: Heap<Candidate> = Heap() }
 
 fn find_contexts(tables: Tables, placement: Placement) -> List<Context?> {
+  claim shortest.is_reached(tables.grammar.start, result)
+  claim every head in 0..result.size {
+    if result[head] is not none { has_searched(tables, placement, head, result, []) }
+  }
+
   context = Context { parent: none, tokens: Count(0) }
   var search = Search {
     found: List.filled(tables.texts.size, none),
@@ -43,9 +55,22 @@ fn find_contexts(tables: Tables, placement: Placement) -> List<Context?> {
   }
 
   while (search.ready.pop() else search.costly.pop(is_closer)) is some(outer) {
+    invariant is_sought(tables.grammar.start, search.found, search.candidates())
+    invariant every head in 0..search.found.size {
+      if search.found[head] is not none {
+        has_searched(tables, placement, head, search.found, search.candidates())
+      }
+    }
+
     if search.found[outer.construct] is not none { continue }
     search.found[outer.construct] = outer.context
-    for first in tables.first_slots[outer.construct] {
+    spec before = search
+    for done, first in tables.first_slots[outer.construct] {
+      invariant search.extends(before)
+      invariant every earlier in tables.first_slots[outer.construct][..done] {
+        has_looked_inside(tables, placement, earlier, search.found, search.candidates())
+      }
+
       search.look_inside(tables, placement, outer, first)
     }
   }
@@ -61,12 +86,17 @@ fn Search.look_inside(
   outer: Candidate,
   first: Size,
 ) {
-  var number = first
-  while tables.slots[number].next is some(next) {
+  claim @extends(old self) and has_looked_inside(tables, placement, first, @found, @candidates())
+
+  for number in first..first + tables.body(tables.slots[first].place.rule).size {
+    invariant @extends(old self)
+    invariant every done in first..number {
+      has_looked_at(tables, placement, done, @found, @candidates())
+    }
+
     slot = tables.slots[number]
-    number += 1
-    :construct(inner) = next else continue
-    (before, after) = (slot.margins.before, tables.slots[number].margins.after)
+    some(:construct(inner)) = slot.next else continue
+    (before, after) = (slot.margins.before, tables.slots[number + 1].margins.after)
     if not placement.allows(not before.is_zero(), not after.is_zero()) { continue }
     if @found[inner] is not none { continue }
 
@@ -78,3 +108,26 @@ fn Search.look_inside(
 }
 
 fn is_closer(a: Candidate, b: Candidate) -> Bool { a.excess < b.excess }
+
+// The construct has a context here. This says nothing of a fragment that could be anywhere.
+pub spec fn Frame.has(self, construct: Int) -> Bool {
+  0 <= construct < @contexts.size and @contexts[construct] is not none
+}
+
+// The start symbol has a context, and so has whatever fits inside a construct that has one.
+pub spec fn Frame.misses_nothing(self, tables: Tables) -> Bool {
+  @has(tables.grammar.start) and every number, slot in tables.slots {
+    if @has(slot.head)
+        and fits(tables, @placement, number)
+        and slot.next is some(:construct(inner)) {
+      @has(inner)
+    }
+  }
+}
+
+// The rest of the rule, around the symbol after this slot, needs no tokens where there can be none.
+pub spec fn fits(tables: Tables, placement: Placement, number: Int) -> Bool {
+  0 <= number < tables.slots.size - 1
+    and (tables.slots[number].margins.before.is_zero() or not placement.starts_document)
+    and (tables.slots[number + 1].margins.after.is_zero() or not placement.ends_document)
+}

@@ -186,44 +186,65 @@ pub spec fn Numbered.derives(self, parts: [Part], steps: [Size], tokens: [Size?]
 }
 
 pub spec fn Numbered.is_in_no_document(self, tokens: [Size?]) -> Bool {
-  every around: Surroundings {
-    not @derives([:construct(@start)], around.steps, around.prefix + tokens + around.suffix)
-  }
+  @is_never_at(tokens, Placement {})
+}
+
+// No document has these tokens in this place.
+pub spec fn Numbered.is_never_at(self, tokens: [Size?], placement: Placement) -> Bool {
+  every around: Surroundings { not @has_around(tokens, around, placement) }
+}
+
+pub spec fn Numbered.has_around(
+  self,
+  tokens: [Size?],
+  around: Surroundings,
+  placement: Placement,
+) -> Bool {
+  placement.leaves_room(around.prefix.size, around.suffix.size)
+    and @derives([:construct(@start)], around.steps, around.prefix + tokens + around.suffix)
 }
 
 pub spec data Surroundings { prefix: List<Size?>, suffix: List<Size?>, steps: List<Size> }
 
-// Numbering a grammar loses none of its documents. So if no numbered document has the first `count`
-// tokens, no document has them, or has all the tokens.
+// If no text can follow the first `count` tokens, then the rest of them can't.
+pub proof fn longer_is_never_at(
+  grammar: Numbered,
+  tokens: [Size?],
+  count: Int,
+  placement: Placement,
+) {
+  require 0 <= count <= tokens.size, grammar.is_never_at(tokens[..count], placement.without_end())
+  claim grammar.is_never_at(tokens, placement)
+
+  prove every around: Surroundings { not grammar.has_around(tokens, around, placement) } by {
+    longer = Surroundings { ..around, suffix: tokens[count..] + around.suffix }
+    prove not grammar.has_around(tokens[..count], longer, placement.without_end())
+    prove around.prefix + tokens + around.suffix == longer.prefix + tokens[..count] + longer.suffix
+  }
+}
+
+// Numbering a grammar loses none of its documents. So if no numbered document has the tokens in
+// this place, no document does.
 pub proof fn is_no_piece(
   grammar: Numbered,
   rules: [Rule],
   start: Text,
   tokens: [Text],
-  count: Int,
+  placement: Placement,
 ) {
-  require grammar.stands_for(rules, start), 0 <= count <= tokens.size
-  require grammar.is_in_no_document(grammar.numbers_of(tokens)[..count])
-  claim not derivation.is_piece(rules, start, tokens[..count], Placement {})
-    and not derivation.is_piece(rules, start, tokens, Placement {})
+  require grammar.stands_for(rules, start),
+    grammar.is_never_at(grammar.numbers_of(tokens), placement)
+  claim not derivation.is_piece(rules, start, tokens, placement)
 
   prove every prefix: List<Text> {
     every suffix: List<Text> {
       every steps: List<Size> {
-        not derivation.derives(rules, [:construct(start)], steps, prefix + tokens[..count] + suffix)
-          and not derivation.derives(rules, [:construct(start)], steps, prefix + tokens + suffix)
+        if placement.leaves_room(prefix.size, suffix.size) {
+          not derivation.derives(rules, [:construct(start)], steps, prefix + tokens + suffix)
+        }
       }
     }
   } by {
-    has_no_derivation(grammar, rules, start, steps, prefix, tokens[..count], suffix)
-    has_no_derivation(
-      grammar,
-      rules,
-      start,
-      steps,
-      prefix,
-      tokens[..count],
-      tokens[count..] + suffix,
-    )
+    has_no_derivation(grammar, rules, start, steps, prefix, tokens, suffix, placement)
   }
 }

@@ -161,12 +161,27 @@ pub fn can_finish(body: [Part], texts: [Shortest?]) -> Bool {
 
 // Returns the margins at each place in a rule's body, including its end.
 pub fn margins_of(body: [Part], texts: [Shortest?]) -> List<Margins> {
+  claim result.size == body.size + 1
+  claim every dot, each in result { each.are_at(body, dot, texts) }
+
   var margins = List.filled(body.size + 1, Margins { before: Count(0), after: Count(0) })
   for dot, part in body {
+    invariant every done in 0..dot + 1 {
+      margins[done].before.is_zero() == are_empty(body[..done], texts)
+    }
+
     margins[dot + 1].before = margins[dot].before.plus(fewest_tokens(part, texts))
   }
 
   for dot, part in reverse body {
+    invariant every done in 0..body.size + 1 {
+      margins[done].before.is_zero() == are_empty(body[..done], texts)
+    }
+
+    invariant every done in dot..body.size + 1 {
+      margins[done].after.is_zero() == are_empty(body[done..], texts)
+    }
+
     margins[dot].after = margins[dot + 1].after.plus(fewest_tokens(part, texts))
   }
 
@@ -228,6 +243,13 @@ pub spec fn are_known(parts: [Part], texts: [Shortest?]) -> Bool {
 
 pub spec fn are_empty(parts: [Part], texts: [Shortest?]) -> Bool {
   every part in parts { is_empty(part, texts) }
+}
+
+// A margin is zero just if the symbols on that side of the dot can all be empty.
+pub spec fn Margins.are_at(self, body: [Part], dot: Int, texts: [Shortest?]) -> Bool {
+  0 <= dot <= body.size
+    and @before.is_zero() == are_empty(body[..dot], texts)
+    and @after.is_zero() == are_empty(body[dot..], texts)
 }
 
 pub spec fn is_reached(construct: Size, contexts: [Context?]) -> Bool {

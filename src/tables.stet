@@ -41,6 +41,9 @@ pub fn Tables.new(take grammar: Numbered, max_tree_size: u32) -> Tables fails Gr
   for rule, production in grammar.productions {
     invariant every number in 0..slots.size { is_laid_out(grammar, texts, contexts, slots, number) }
     invariant can_begin(grammar, texts, contexts, slots, first_slots, rule)
+    invariant every number in 0..slots.size {
+      is_in_its_rule(grammar, texts, slots, first_slots, number)
+    }
 
     head = production.head
     if contexts[head] is none or not shortest.can_finish(production.body, texts) { continue }
@@ -55,6 +58,7 @@ pub fn Tables.new(take grammar: Numbered, max_tree_size: u32) -> Tables fails Gr
           and slots[number].place.dot == number - before.size
           and slots[number].head == head
           and slots[number].next == production.body.get(number - before.size)
+          and slots[number].margins == margins[number - before.size]
       }
 
       place = Place { rule, dot }
@@ -93,6 +97,9 @@ pub spec fn Tables.misses_nothing(self) -> Bool {
     and (every number in 0..@slots.size {
       is_laid_out(@grammar, @texts, @contexts, @slots, number)
     })
+    and (every number in 0..@slots.size {
+      is_in_its_rule(@grammar, @texts, @slots, @first_slots, number)
+    })
     and can_begin(@grammar, @texts, @contexts, @slots, @first_slots, @grammar.productions.size)
 }
 
@@ -114,6 +121,22 @@ pub spec fn is_laid_out(
       or slots.get(number + 1) is some(after)
         and after.place.rule == slot.place.rule
         and after.place.dot == slot.place.dot + 1)
+}
+
+// The slot's margins are those of its place, and its rule's first slot is listed.
+pub spec fn is_in_its_rule(
+  grammar: Numbered,
+  texts: [Shortest?],
+  slots: [Slot],
+  first_slots: [List<Size>],
+  number: Int,
+) -> Bool {
+  slot = slots.get(number) else return false
+  production = grammar.productions.get(slot.place.rule) else return false
+  listed = first_slots.get(slot.head) else return false
+  slot.margins.are_at(production.body, slot.place.dot, texts)
+    and slots.get(number - slot.place.dot)?.place.rule == slot.place.rule
+    and any first in listed { first == number - slot.place.dot }
 }
 
 // Each of the first `count` rules that some document uses has its first slot listed.

@@ -49,7 +49,7 @@ spec fn Chart.is_safe(self, tables: Tables, at: Int) -> Bool {
   waiter.chain_top is none
     or waiter.chain_top == waiter.item
     or (closure.next_of(tables, item.slot + 1) is none
-      and 0 <= item.origin < @waiter_starts.size - 1
+      and 0 < item.origin < @waiter_starts.size - 1
       and every outer in @waiter_starts[item.origin]..@waiter_starts[item.origin + 1] {
         if @waiters[outer].construct == closure.head_of(tables, item.slot) {
           @waiters[outer].chain_top == waiter.chain_top
@@ -90,18 +90,27 @@ spec fn Filler.offered(self) -> [Progress] {
   (@chart.items[@first_item..] + @costly.items()).map(item => item.progress())
 }
 
-// No item has been lost.
+// No item or root has been lost.
 spec fn Filler.extends(self, before: Filler) -> Bool {
   @chart.items.size >= before.chart.items.size
+    and @chart.roots.size >= before.chart.roots.size
     and (every id, item in before.chart.items {
       @chart.items[id].slot == item.slot and @chart.items[id].origin == item.origin
     })
     and every item in before.offered() { @offered().has(item) }
 }
 
-spec fn Filler.has_advanced(self, before: Chart, ids: [Size]) -> Bool {
+spec fn Filler.is_new(self) -> Bool {
+  @position == 0 and @chart.items.size == 0 and every last in @predicted_at { last < 0 }
+}
+
+spec fn Filler.has_kept(self, tables: Tables, item: Progress) -> Bool {
+  closure.has_kept(tables, @offered(), item, @position == @end)
+}
+
+spec fn Filler.has_advanced(self, tables: Tables, before: Chart, ids: [Size]) -> Bool {
   every id in ids {
-    id >= before.items.size or @offered().has(before.progress(id).advanced())
+    id >= before.items.size or @has_kept(tables, before.progress(id).advanced())
   }
 }
 
@@ -138,13 +147,21 @@ spec fn Filler.has_followed(self, tables: Tables, done: Int) -> Bool {
   }
 }
 
+spec fn Filler.has_followed_all(self, tables: Tables) -> Bool {
+  every item in @offered() {
+    closure.has_followed(tables, @past, @offered(), item, @next_token)
+  }
+}
+
 // Everything that waited for this finished item has been offered one symbol further on.
 spec fn Filler.has_completed(self, tables: Tables, item: Item) -> Bool {
   item.origin < @past.size
     and closure.has_completed(
+      tables,
       @offered(),
       @past[item.origin].waits,
       closure.head_of(tables, item.slot),
+      @position == @end,
     )
 }
 
@@ -152,4 +169,26 @@ spec fn Filler.has_completed(self, tables: Tables, item: Item) -> Bool {
 // position.
 spec fn Filler.is_followed_in_full(self) -> Bool {
   @padding == 0 and @position < @end and @position == @past.size
+}
+
+// This is the last position of a chart without padding, where the document ends, and there's no
+// root so far.
+spec fn Filler.lacks_a_root(self) -> Bool {
+  @padding == 0
+    and @position == @end == @past.size
+    and @chart.frame.placement.ends_document
+    and @chart.roots.size == 0
+}
+
+// The last position's items before `done` have been completed, or can't be roots.
+spec fn Filler.has_finished(self, tables: Tables, done: Int) -> Bool {
+  done <= @chart.items.size and every id in @first_item..done {
+    closure.is_no_root(tables, @chart.frame, @past, @offered(), @chart.items[id].progress())
+  }
+}
+
+spec fn Filler.has_finished_all(self, tables: Tables) -> Bool {
+  every item in @offered() {
+    closure.is_no_root(tables, @chart.frame, @past, @offered(), item)
+  }
 }

@@ -10,13 +10,18 @@ proof fn has_no_derivation(
   prefix: [Text],
   tokens: [Text],
   suffix: [Text],
+  placement: Placement,
 ) {
   spec document = prefix + tokens + suffix
 
-  require grammar.stands_for(rules, start), grammar.is_in_no_document(grammar.numbers_of(tokens))
+  require grammar.stands_for(rules, start),
+    grammar.is_never_at(grammar.numbers_of(tokens), placement)
 
-  claim not derivation.derives(rules, [:construct(start)], steps, document)
+  claim if placement.leaves_room(prefix.size, suffix.size) {
+    not derivation.derives(rules, [:construct(start)], steps, document)
+  }
 
+  if not placement.leaves_room(prefix.size, suffix.size) { return }
   if not derivation.derives(rules, [:construct(start)], steps, document) { return }
   keeps_derivations(
     grammar,

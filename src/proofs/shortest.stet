@@ -77,6 +77,22 @@ pub proof fn derived_are_known(
   }
 }
 
+// Whatever a derivation turns into no tokens is known to be empty.
+pub proof fn vanished_are_empty(
+  grammar: Numbered,
+  texts: [Shortest?],
+  parts: [Part],
+  steps: [Size],
+) {
+  require every production in grammar.productions { is_settled(production, texts) }
+  require grammar.derives(parts, steps, [])
+  decreases steps.size
+  claim are_empty(parts, texts)
+
+  if parts.size == 0 { return }
+  vanished_are_empty(grammar, texts, grammar.productions[steps[0]].body + parts[1..], steps[1..])
+}
+
 proof fn has_no_documents(grammar: Numbered, texts: [Shortest?]) {
   require every production in grammar.productions { is_settled(production, texts) }
   require not is_known(:construct(grammar.start), texts)
