@@ -89,7 +89,6 @@ fn Search.look_inside(
   claim @extends(old self) and has_looked_inside(tables, placement, first, @found, @candidates())
 
   for number in first..first + tables.body(tables.slots[first].place.rule).size {
-    invariant @extends(old self)
     invariant every done in first..number {
       has_looked_at(tables, placement, done, @found, @candidates())
     }

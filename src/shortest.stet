@@ -174,10 +174,6 @@ pub fn margins_of(body: [Part], texts: [Shortest?]) -> List<Margins> {
   }
 
   for dot, part in reverse body {
-    invariant every done in 0..body.size + 1 {
-      margins[done].before.is_zero() == are_empty(body[..done], texts)
-    }
-
     invariant every done in dot..body.size + 1 {
       margins[done].after.is_zero() == are_empty(body[done..], texts)
     }

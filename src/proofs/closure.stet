@@ -235,8 +235,6 @@ proof fn scanning_last(stuck: Stuck, item: Progress) {
 
   claim stuck.covers_at_end(item.advanced())
 
-  steps_over(stuck.tables, item.slot)
-  has_margins(stuck.tables, item.slot + 1)
   prove stuck.items(position).has(item)
 }
 
@@ -258,7 +256,6 @@ proof fn cannot_end(stuck: Stuck, item: Progress, outer: [Progress]) {
     return
   }
 
-  steps_over(tables, outer[0].slot)
   completing_last(stuck, item, outer[0])
   cannot_end(stuck, outer[0].advanced(), outer[1..])
 }
@@ -294,9 +291,6 @@ proof fn has_context(stuck: Stuck, item: Progress, outer: [Progress]) {
   if outer.size == 0 { return }
   has_context(stuck, outer[0], outer[1..])
   steps_over(tables, outer[0].slot)
-  has_margins(tables, outer[0].slot)
-  has_margins(tables, outer[0].slot + 1)
-  prove frame.fits(tables, stuck.frame.placement, outer[0].slot)
 }
 
 proof fn has_margins(tables: Tables, slot: Int) {
