@@ -314,8 +314,9 @@ fn Filler.step(edit self, tables: Tables) {
   @close(tables)
 }
 
-// Adds all that follows from the current position's items.
-fn Filler.close(edit self, tables: Tables) {
+// Adds all that follows from the current position's items. It's inline, since a call would add 1%
+// to every parse.
+inline fn Filler.close(edit self, tables: Tables) {
   proved require if @is_followed_in_full() { @has_predicted(tables) }
   claim @extends(old self) and @costly.size == 0
   claim if @position < @end { @has_filed(tables, @chart.items.size) }
