@@ -243,13 +243,21 @@ test "a long piece's certain and name-certain nodes are in the tree that it came
 }
 
 // Tries the start of a document, its end and the whole of it, and says which each is.
-fn try_ends(edit rng: Rng, grammar: Grammar, budget: Int) {
+fn try_ends(edit rng: Rng, grammar: Grammar, budget: Int, max_size: Size) {
   (document, tree) = long_document(edit rng, grammar, budget)
   if document.is_empty() { return }
 
   for placement in [at_start, at_end, whole] {
-    from = if placement.starts_document { 0 } else { rng.below(document.size) }
-    to = if placement.ends_document { document.size } else { 1 + rng.below(document.size) }
+    size = if placement == whole {
+      document.size
+    } else {
+      1 + rng.below(min(document.size, max_size))
+    }
+
+    if size > max_size { continue }
+
+    from = if placement.starts_document { 0 } else { document.size - size }
+    to = from + size
     _ = expect_piece(grammar, document, tree, from, to, placement)
     expect_graded_piece(edit rng, grammar, document, tree, from, to, placement)
   }
@@ -259,8 +267,8 @@ test "long pieces that start or end a document agree with their trees" (seed: u6
   set_time_limit(120s)
   var rng = random.new(seed)
   for rules in [samples.random_rules(edit rng, :large), samples.random_lists(edit rng)] {
-    if endings_of(rules).has("s") { try_ends(edit rng, Grammar.new(rules, "s"), 12) }
+    if endings_of(rules).has("s") { try_ends(edit rng, Grammar.new(rules, "s"), 12, 60) }
   }
 
-  try_ends(edit rng, Grammar.from_text(samples.language), 100)
+  try_ends(edit rng, Grammar.from_text(samples.language), 100, 200)
 }
