@@ -1,5 +1,5 @@
 # midparse
-Parses a piece of a document whose beginning and end are missing, such as a search result, a diff hunk or a selection. Given a context-free grammar and the fragment's tokens, it returns a reading with an example prefix and suffix, or the first token that no surroundings could explain. It can also say which parts of the reading hold whatever surrounds the fragment, and what else the rest could be.
+Parses a piece of a document whose beginning and end are missing, such as a search result, a diff hunk or a selection. Given a context-free grammar and the fragment's tokens, it returns a reading with an example prefix and suffix, or the first token that no surroundings could explain. It can also say which parts of the reading hold whatever surrounds the fragment, and what else the rest could be. A caller who knows that the fragment starts or ends its document can say so.
 
 Add it to a program with `stet add PATH/TO/THIS/FOLDER local/midparse`.
 
@@ -47,7 +47,7 @@ The package has no lexer. Pass each token's kind, as the grammar spells it, and 
 | `has_others` | Whether the fragment could have another tree, in this document or any other. That's common at the edges, since `n` could be all of a sum or just its start. |
 | `prefix`, `tokens`, `suffix` | An example document, in three parts. |
 
-A Rejection has `at`, the index of the first bad token, and `before`, a reading of the tokens before it.
+A Rejection has `at`, the index of the first bad token, and `before`, a reading of the tokens before it. If the fragment is said to end its document, `at` can also be its size, as described below.
 
 It uses Earley's algorithm. With a grammar like JSON's, time and memory grow in step with the fragment, and a million tokens take 0.3 to 2 seconds and 0.5 to 1.6 GB, depending on how deeply they nest. A long right-recursive list takes quadratic time and memory if its rule can go on after the recursion, even with a construct that's always empty: with `list = "a" | "a" list end`, 4,000 tokens take 3 seconds and 0.9 GB. A chain of `else if` does too, in a grammar with a dangling `else`. At worst, as with `e = e "+" e | "n"`, time is cubic and memory is quadratic: 1,000 tokens take 0.3 seconds, and 4,000 take 21.
 
@@ -93,31 +93,63 @@ Two nodes match if they have the same name, cover the same tokens and are open o
 
 Only the package can make or change a Graded. It holds a copy of its grammar, which its rivals share. A GradedRejection has `at` and `before`, which is graded as a fragment in its own right.
 
-`parse_graded` takes about 2 to 6 times as long as `parse`, and `rival` 1 to 2 times, so a million tokens of JSON are graded in 3 to 6 seconds and 0.7 to 1.5 GB. Two kinds of grammar cost more. With 20,000 rules, grading two tokens takes 6 ms, which is 20 to 40 times a parse. An ambiguous list inside a chain of 100 rules such as `a = b` and `b = c` takes about 30 times a parse. A rival's example has no limit either, and can fill memory where the reading's own is short.
+`parse_graded` takes about 2 to 6 times as long as `parse`, and `rival` 1 to 2 times, so a million tokens of JSON are graded in 3 to 6 seconds and 0.7 to 1.5 GB. Two kinds of grammar cost more. With 20,000 rules, grading two tokens takes about 6 ms, which is 20 to 40 times a parse, or far more if few of those rules can start the document and the fragment is said to. An ambiguous list inside a chain of 100 rules such as `a = b` and `b = c` takes about 30 times a parse. A rival's example has no limit either, and can fill memory where the reading's own is short.
+
+## At the start or the end of a document
+A hunk may be at the top or the bottom of its file. To say so, give `parse` or `parse_graded` a Placement, with `starts_document`, `ends_document` or both. A fragment that does both is a whole document. With the grammar above, and `import local/midparse { Grammar, Placement }`:
+
+```stet
+tokens = ["n", "+", "n"]
+for placement in [Placement { starts_document: true }, Placement { ends_document: true }] {
+  :accepted(graded) = grammar.parse_graded(tokens, placement) else continue
+  Console.print("{graded}")
+}
+
+cut_short = ["(", "n", "+"]
+whole = Placement { starts_document: true, ends_document: true }
+if grammar.parse(cut_short, whole) is :rejected(rejection) {
+  match cut_short.get(rejection.at) {
+    some(token) => Console.print("{token} can't be there")
+    none => Console.print("it stops too soon, and needs {rejection.before.suffix.join(" ")}")
+  }
+}
+```
+```text
+sum(sum(term("n")) "+" term("n"))
+sum?(sum?(term("n")) "+" term("n"))
+it stops too soon, and needs n )
+```
+At the start, both sums are certain. At the end they're guessed, since another `n +` could come first.
+
+Only the documents that have the fragment in that place count, for the shortest example, `has_others`, grades and rivals. At the start, the prefix is empty and no node is open on the left, and likewise at the end. The root is still the smallest construct that holds the fragment. An empty fragment has a shortest document as its suffix if it starts the document, and otherwise as its prefix.
+
+**A rejection's `at` isn't always the index of a token.** If more text would explain every token, but the document is said to end there, then `at` is the fragment's size. A rejection's `before` starts the document if the fragment does, but is never held to end it, so its suffix shows how the text could have gone on.
+
+Saying where a fragment is costs about as much as not saying. For a few tokens under tens of thousands of rules, it can cost twice as much.
 
 ## What's proved, and what's tested
-The proofs cover every grammar and fragment, but only calls that return. Nothing proves that a call ends, or that it doesn't panic. They rest on the definitions of a valid document (src/derivation.stet) and of a parse tree (src/parses.stet), which use the grammar's `rules` as they were given.
+The proofs cover every grammar, fragment and placement, but only calls that return. Nothing proves that a call ends, or that it doesn't panic. They rest on the definitions of a valid document (src/derivation.stet) and of a parse tree (src/parses.stet), which use the grammar's `rules` as they were given.
 
 **Proved,** with no check at run time:
-- No contiguous piece of a valid document is rejected.
-- On rejection, no document has the tokens up to and including the reported one.
+- No contiguous piece of a valid document is rejected, unless it's said to start or end the document and doesn't.
+- On rejection, no document has the tokens up to and including the reported one, or starts with them if the fragment was said to. The end is reported in place of a token only if the fragment was said to end the document, and no document has it in that place.
 - `Grammar.new` says that a name is undefined, or that a grammar has no documents, only if that's so.
 - `parse_graded` returns the reading or the rejection that `parse` does, and just the nodes that cover some tokens have grades.
 - Given the grades, `certain_subtrees()` lists the nodes that it should, in order.
-- `rival` returns a reading just for a guessed or a name-certain node. That has the same tokens, and says that other readings exist.
+- `rival` returns a reading just for a guessed or a name-certain node. That has the same tokens and placement, and says that other readings exist.
 
 **Checked on every call,** by a checker that's proved against the definition of a valid document. It's also proved that `parse`, `parse_graded` and `rival` return nothing that hasn't passed it. If the parser had a bug here, it would panic.
-- The prefix, the fragment and the suffix form a valid document. So only pieces of valid documents are accepted.
-- On rejection, the tokens before the reported one are an acceptable fragment, with such an example. So the reported token is the first that can't be explained.
+- The prefix, the fragment and the suffix form a valid document. The prefix is empty if the fragment starts the document, and the suffix is if it ends it. So a fragment is accepted only if some valid document has it where the caller said.
+- On rejection, the tokens before the reported one are an acceptable fragment, with such an example, though that may have a suffix. So the reported token is the first that can't be explained.
 
 A second check, which is proved too, makes sure that a guessed node's rival has no matching node, and that a name-certain one's has none with its rule.
 
 **Proved of every reading,** including a rejection's and a rival, from the derivation that passed that check:
-- Its nodes form one tree, which is the fragment's part of a parse of the example. The root is the smallest construct in that parse that holds the fragment, and a node is open just where its construct has tokens beyond the fragment.
+- Its nodes form one tree, which is the fragment's part of a parse of the example. The root is the smallest construct in that parse that holds the fragment, and a node is open just where its construct has tokens beyond the fragment. So none is open at the document's start or end.
 - Every index is in range. Each node's missing symbols and children spell out its rule, and its children cover its tokens in order.
 - `complete_subtrees()` lists the largest complete nodes, from left to right. `open_left()` and `open_right()` list the nodes that are open on that side, with parents before their children.
 
-**Only tested,** against slow models, on random grammars and fragments:
+**Only tested,** against slow models, on random grammars and fragments, in each placement:
 - `parse` does return, so the check above never fails.
 - No example is shorter than the one that's given.
 - `has_others` is true exactly when there's another reading.
@@ -126,6 +158,6 @@ A second check, which is proved too, makes sure that a guessed node's rival has 
 - A grammar is refused if it has an undefined name, no documents or a construct that's over `max_tree_size`, and is otherwise accepted.
 - A grammar's text is read as the rules that it was written from, and a reading prints as its tree, with its grades if it has them.
 
-Those grammars have up to 12 constructs, 8 tokens and 7 symbols in a rule, and the fragments have up to 14 tokens. Pieces of up to 200 tokens are cut from generated trees, and a piece that's said to have no other readings has to agree with its tree. No model checks that such a long piece has the shortest example, or the others that it's said to have. But both answers have to be the same when the grammar and the piece are written backward, and the example has to stay the same size when one of its tokens is moved into the piece. A long piece's certain and name-certain nodes have to be in the tree that it was cut from, and have to be the same backward.
+Those grammars have up to 12 constructs, 8 tokens and 7 symbols in a rule, and the fragments have up to 14 tokens. Pieces of up to 200 tokens are cut from generated trees, and a piece that's said to have no other readings has to agree with its tree. No model checks that such a long piece has the shortest example, or the others that it's said to have. But both answers have to be the same when the grammar and the piece are written backward, and the example has to stay the same size when one of its tokens is moved into the piece. A long piece's certain and name-certain nodes have to be in the tree that it was cut from, and have to be the same backward. The starts, the ends and the whole of such documents are checked in the same ways.
 
-The errors for a grammar's text are tested by examples. test/large.stet tries fragments that are 400,000 tokens long or 200,000 levels deep, and test/large_graded.stet grades ones of half that size.
+The errors for a grammar's text are tested by examples. test/large.stet tries fragments that are 400,000 tokens long or 200,000 levels deep, and test/large_graded.stet grades ones of half that size, some at a document's start or end.
