@@ -128,30 +128,30 @@ Only the documents that have the fragment in that place count, for the shortest 
 Saying where a fragment is costs about as much as not saying. For a few tokens under tens of thousands of rules, it can cost twice as much.
 
 ## What's proved, and what's tested
-The proofs cover every grammar, fragment and placement, but only calls that return. Nothing proves that a call ends, or that it doesn't panic. They rest on the definitions of a valid document (src/derivation.stet) and of a parse tree (src/parses.stet), which use the grammar's `rules` as they were given.
+The proofs cover every grammar, fragment and placement, but only calls that return. Nothing proves that a call ends, or that it doesn't panic. They rest on the definitions of a valid document (src/derivation.stet) and of a parse tree (src/parses.stet), which use the grammar's `rules` as they were given. Below, a document counts only if it has the fragment where the caller said.
 
 **Proved,** with no check at run time:
-- No contiguous piece of a valid document is rejected, unless it's said to start or end the document and doesn't.
-- On rejection, no document has the tokens up to and including the reported one, or starts with them if the fragment was said to. The end is reported in place of a token only if the fragment was said to end the document, and no document has it in that place.
+- No contiguous piece of a valid document is rejected.
+- A rejection never comes too early: no text could explain the tokens up to and including the reported one, even if the document went on. The end is reported in place of a token only if the fragment was said to end the document, and can't.
 - `Grammar.new` says that a name is undefined, or that a grammar has no documents, only if that's so.
-- `parse_graded` returns the reading or the rejection that `parse` does, and just the nodes that cover some tokens have grades.
-- Given the grades, `certain_subtrees()` lists the nodes that it should, in order.
-- `rival` returns a reading just for a guessed or a name-certain node. That has the same tokens and placement, and says that other readings exist.
+- `parse_graded` returns the same reading or rejection as `parse`. A node has a grade exactly when it covers some tokens.
+- `certain_subtrees()` agrees with the grades, and is in order. That the grades are right is only tested.
+- `rival` returns a reading for each guessed or name-certain node, and for no other. That reading has the same tokens and placement, and says that other readings exist.
 
-**Checked on every call,** by a checker that's proved against the definition of a valid document. It's also proved that `parse`, `parse_graded` and `rival` return nothing that hasn't passed it. If the parser had a bug here, it would panic.
-- The prefix, the fragment and the suffix form a valid document. The prefix is empty if the fragment starts the document, and the suffix is if it ends it. So a fragment is accepted only if some valid document has it where the caller said.
-- On rejection, the tokens before the reported one are an acceptable fragment, with such an example, though that may have a suffix. So the reported token is the first that can't be explained.
+**Checked on every call.** The checks are proved right, and it's proved that `parse`, `parse_graded` and `rival` return nothing that hasn't passed them. If the parser had a bug here, it would panic.
+- The prefix, the fragment and the suffix form a valid document. The prefix is empty if the fragment starts the document, and the suffix is empty if it ends it. So a fragment is accepted only if some valid document has it.
+- A rejection never comes too late: the tokens before the reported one have such an example too. It may have a suffix, even if the fragment was said to end the document.
+- A guessed node's rival has no matching node, and a name-certain node's rival has none with its rule.
 
-A second check, which is proved too, makes sure that a guessed node's rival has no matching node, and that a name-certain one's has none with its rule.
-
-**Proved of every reading,** including a rejection's and a rival, from the derivation that passed that check:
-- Its nodes form one tree, which is the fragment's part of a parse of the example. The root is the smallest construct in that parse that holds the fragment, and a node is open just where its construct has tokens beyond the fragment. So none is open at the document's start or end.
+**Proved of every reading** that passes those checks, including a rejection's and a rival:
+- Unless the fragment is empty, the nodes form one tree, which is the fragment's part of a parse of the example. The root is the smallest construct in that parse that holds the fragment.
+- A node is open on a side exactly when its construct has tokens beyond that edge of the fragment. So none is open at the document's start or end.
 - Every index is in range. Each node's missing symbols and children spell out its rule, and its children cover its tokens in order.
 - `complete_subtrees()` lists the largest complete nodes, from left to right. `open_left()` and `open_right()` list the nodes that are open on that side, with parents before their children.
 
 **Only tested,** against slow models, on random grammars and fragments, in each placement:
-- `parse` does return, so the check above never fails.
-- No example is shorter than the one that's given.
+- `parse` does return, so the checks above never fail.
+- `parse` gives an example with the fewest tokens.
 - `has_others` is true exactly when there's another reading.
 - The grades are right. In particular, it's only tested that a certain or name-certain node is in every reading.
 - `rival` does return, and no reading that qualifies needs fewer tokens.
