@@ -1,0 +1,46 @@
+#!/bin/sh
+# Releases programs that import this package, from a project outside it. A caller's release proves
+# some of the package's claims again, and can fail where the package's own proofs pass.
+set -eu
+
+package=$PWD
+work=$(mktemp -d)
+trap 'rm -rf "$work"' EXIT
+
+stet new "$work/caller" tool empty >/dev/null
+cd "$work/caller"
+stet add "$package" local/midparse
+
+# Prints README.md's nth block in a language.
+readme_block() {
+  awk -v opening="\`\`\`$1" -v wanted="$2" '
+    $0 == "```" { is_inside = 0 }
+    is_inside { print }
+    $0 == opening && ++count == wanted { is_inside = 1 }
+  ' "$package/README.md"
+}
+
+# Releases src/main.stet, and compares what it prints with README.md's nth output.
+expect_output() {
+  stet release
+  out/main >"$work/printed"
+  readme_block text "$1" | diff - "$work/printed"
+}
+
+# Makes a program of the nth example, with the first one's grammar and these imported names.
+write_example() {
+  {
+    readme_block stet 1 | sed -e "s/{ Grammar }/{ $2 }/" -e '/^  match /,$d'
+    readme_block stet "$1" | sed 's/^./  &/'
+    echo "}"
+  } >src/main.stet
+}
+
+readme_block stet 1 >src/main.stet
+expect_output 1
+
+write_example 2 "Grammar"
+expect_output 2
+
+write_example 3 "Grammar, Placement"
+expect_output 3
