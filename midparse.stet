@@ -295,7 +295,7 @@ pub spec fn Grammar.has_piece_at(self, tokens: [Str], placement: Placement) -> B
 
 // The reading is of these tokens, and its prefix and suffix make them a valid document.
 pub spec fn Grammar.surrounds(self, found: Reading, tokens: [Str]) -> Bool {
-  found.tokens == tokens.map(token => Text(token))
+  found.tokens == tokens
     and derivation.is_document(@rules, @start, found.prefix + found.tokens + found.suffix)
 }
 
