@@ -34,6 +34,8 @@ Any context-free grammar will do, even one that's ambiguous, left-recursive or c
 
 Both refuse a grammar that uses an undefined name or has no documents. They also refuse one in which a construct's shortest text has a tree of over a million nodes, since examples are made of those. A construct that's in no document can be any size. The argument `max_tree_size` changes that limit. It's for each construct, and doesn't limit a whole example.
 
+Make a Grammar once, when the program runs. It can't be a `const`, since it counts the graded readings that share it, but its text or its rules can.
+
 The package has no lexer. Pass each token's kind, as the grammar spells it, and use the indexes in the answer to find your own tokens.
 
 ## Readings
@@ -91,7 +93,7 @@ Two nodes match if they have the same name, cover the same tokens and are open o
 | `certain_subtrees()` | The largest complete nodes that are certain and have no guessed or name-certain node inside, from left to right, as indexes into `reading.nodes`. |
 | `rival(id)` | That node's rival, which is a Graded too. Of the readings that qualify, it's one that needs the fewest tokens around it. It prints as the same tree if its rule differs only in the symbols that are cut off. |
 
-Only the package can make or change a Graded. It holds a copy of its grammar, which its rivals share. A GradedRejection has `at` and `before`, which is graded as a fragment in its own right.
+Only the package can make or change a Graded. It shares its grammar's memory, so keeping one costs only its fragment and its example, and it still gives its rivals after you've let go of the Grammar. A GradedRejection has `at` and `before`, which is graded as a fragment in its own right.
 
 `parse_graded` takes about 2 to 6 times as long as `parse`, and `rival` 1 to 2 times, so a million tokens of JSON are graded in 3 to 6 seconds and 0.7 to 1.5 GB. Two kinds of grammar cost more. With 20,000 rules, grading two tokens takes about 6 ms, which is 20 to 40 times a parse, or far more if few of those rules can start the document and the fragment is said to. An ambiguous list inside a chain of 100 rules such as `a = b` and `b = c` takes about 30 times a parse. A rival's example has no limit either, and can fill memory where the reading's own is short.
 
@@ -160,4 +162,4 @@ The proofs cover every grammar, fragment and placement, but only calls that retu
 
 Those grammars have up to 12 constructs, 8 tokens and 7 symbols in a rule, and the fragments have up to 14 tokens. Pieces of up to 200 tokens are cut from generated trees, and a piece that's said to have no other readings has to agree with its tree. No model checks that such a long piece has the shortest example, or the others that it's said to have. But both answers have to be the same when the grammar and the piece are written backward, and the example has to stay the same size when one of its tokens is moved into the piece. A long piece's certain and name-certain nodes have to be in the tree that it was cut from, and have to be the same backward. The starts, the ends and the whole of such documents are checked in the same ways.
 
-The errors for a grammar's text are tested by examples. test/large.stet tries fragments that are 400,000 tokens long or 200,000 levels deep, and test/large_graded.stet grades ones of half that size, some at a document's start or end. test/released_callers.sh releases this page's examples from another project, and a program that makes every call.
+The errors for a grammar's text are tested by examples. test/large.stet tries fragments that are 400,000 tokens long or 200,000 levels deep, and test/large_graded.stet grades ones of half that size, some at a document's start or end. test/kept_readings.stet measures the memory of answers that are kept. test/released_callers.sh releases this page's examples from another project, and a program that makes every call.

@@ -34,7 +34,16 @@ pub type NotationError = scan.ParseError
 pub const default_max_tree_size: u32 = 1_000_000
 
 // A grammar that's ready to parse with. Make it once, and use it for many fragments.
-pub type Grammar { pub readonly rules: List<Rule>, pub readonly start: Text, tables: Tables }
+pub type Grammar {
+  pub readonly rules: List<Rule>,
+  pub readonly start: Text,
+  parser: Frozen<Parser>,
+}
+  claim @parser.rules == @rules and @parser.start == @start
+
+// All that it takes to find a reading and check it. A grammar shares this with its graded readings,
+// which may outlive it. The grammar has `rules` too, since `==` and `+` don't work on a Frozen.
+type Parser { rules: List<Rule>, start: Text, tables: Tables }
   claim @tables.grammar.stands_for(@rules, @start) and @tables.misses_nothing()
 
 pub type Outcome = accepted(Reading) | rejected(Rejection)
@@ -51,11 +60,11 @@ pub type Graded {
   pub readonly grades: List<Grade?>,
   source: Frozen<Source>,
 }
-  claim @source.grammar.allows(@reading) and grades.are_for(@grades, @reading.nodes)
+  claim @source.parser.allows(@reading) and grades.are_for(@grades, @reading.nodes)
   claim @reading.is_at(@source.placement)
 
 // What all the graded readings of one fragment share.
-type Source { grammar: Grammar, placement: Placement, unavoidable: Unavoidable }
+type Source { parser: Frozen<Parser>, placement: Placement, unavoidable: Unavoidable }
 
 pub type GradedOutcome = accepted(Graded) | rejected(GradedRejection)
 
@@ -87,7 +96,7 @@ pub fn Grammar.new(
   }
 
   tables = Tables.new(grammar, max_tree_size)
-  Grammar { rules, start, tables }
+  Grammar { rules, start, parser: Frozen.of(Parser { rules, start, tables }) }
 }
 
 // Reads a grammar as `read_rules` does. The first construct that it defines is the start symbol.
@@ -132,28 +141,29 @@ pub fn Grammar.parse(self, tokens: [Str], placement: Placement = Placement {}) -
   // Its indexes are in range, and each node lines up with its rule and with the tokens.
   claim shape.is_well_formed(result.reading(), @rules) and result.reading().has_parents_first()
 
-  match chart.fill(@tables, tokens, placement) {
-    :accepted(filled) => :accepted(@read(filled, tokens))
+  tables = @parser.tables
+  match chart.fill(tables, tokens, placement) {
+    :accepted(filled) => :accepted(@parser.read_chart(filled, tokens))
     :rejected(at) => {
       proof if at < tokens.size {
-        spec numbers = @tables.grammar.numbers_of(tokens)
-        prove numbers[..at + 1] == @tables.grammar.numbers_of(tokens[..at + 1])
+        spec numbers = tables.grammar.numbers_of(tokens)
+        prove numbers[..at + 1] == tables.grammar.numbers_of(tokens[..at + 1])
         numbered.is_no_piece(
-          @tables.grammar,
+          tables.grammar,
           @rules,
           @start,
           tokens[..at + 1],
           placement.without_end(),
         )
-        numbered.longer_is_never_at(@tables.grammar, numbers, at + 1, placement)
+        numbered.longer_is_never_at(tables.grammar, numbers, at + 1, placement)
       }
 
-      proof numbered.is_no_piece(@tables.grammar, @rules, @start, tokens, placement)
-      :accepted(filled) = chart.fill(@tables, tokens[..at], placement.without_end()) else {
+      proof numbered.is_no_piece(tables.grammar, @rules, @start, tokens, placement)
+      :accepted(filled) = chart.fill(tables, tokens[..at], placement.without_end()) else {
         panic("the tokens before the first bad one are acceptable")
       }
 
-      :rejected(Rejection { at, before: @read(filled, tokens[..at]) })
+      :rejected(Rejection { at, before: @parser.read_chart(filled, tokens[..at]) })
     }
   }
 }
@@ -199,7 +209,7 @@ pub fn Graded.rival(self, id: Size) -> Graded? {
   // The rival is a reading of the same tokens, in the same place and by the same grammar, and it
   // lacks the node.
   claim if result is some(rival) {
-    rival.is_from(@source.grammar)
+    rival.is_by(@source.parser)
       and rival.placement() == @placement()
       and rival.reading.is_at(@placement())
       and rival.reading.tokens == @reading.tokens
@@ -213,12 +223,12 @@ pub fn Graded.rival(self, id: Size) -> Graded? {
   grade = try @grades[id]
   if grade == :certain { return none }
 
-  grammar = @source.grammar
+  parser = @source.parser
   node = @reading.nodes[id]
   rule: Size? = if grade == :name_certain { node.rule } else { none }
-  ban = Ban { stretch: Stretch.of(grammar.tables, node), rule }
-  padded = chart.fill_padded(grammar.tables, @reading.tokens, @source.placement, ban)
-  found = grammar.read(padded, @reading.tokens)
+  ban = Ban { stretch: Stretch.of(parser.tables, node), rule }
+  padded = chart.fill_padded(parser.tables, @reading.tokens, @source.placement, ban)
+  found = parser.read_chart(padded, @reading.tokens)
   if not grades.shows_why(found.nodes, node, grade) { panic("a rival lacks the banned node") }
   Graded.of(Reading { ..found, has_others: true }, @source)
 }
@@ -271,20 +281,13 @@ pub spec fn GradedOutcome.graded(self) -> Graded {
 }
 
 // The reading is true of this grammar, and so are its rivals.
-pub spec fn Graded.is_from(self, grammar: Grammar) -> Bool {
-  identical(@source.grammar, grammar) and grammar.allows(@reading)
-}
+pub spec fn Graded.is_from(self, grammar: Grammar) -> Bool { @is_by(grammar.parser) }
 
 // Where the fragment is taken to be, for its grades and its rivals.
 pub spec fn Graded.placement(self) -> Placement { @source.placement }
 
 // The reading's example is a valid document, and its tree is true of that document.
-pub spec fn Grammar.allows(self, found: Reading) -> Bool {
-  derivation.is_document(@rules, @start, found.prefix + found.tokens + found.suffix)
-    and @is_true_of_example(found)
-    and shape.is_well_formed(found, @rules)
-    and found.has_parents_first()
-}
+pub spec fn Grammar.allows(self, found: Reading) -> Bool { @parser.allows(found) }
 
 // Some valid document has these tokens in a row.
 pub spec fn Grammar.has_piece(self, tokens: [Str]) -> Bool { @has_piece_at(tokens, Placement {}) }
@@ -295,17 +298,36 @@ pub spec fn Grammar.has_piece_at(self, tokens: [Str], placement: Placement) -> B
 
 // The reading is of these tokens, and its prefix and suffix make them a valid document.
 pub spec fn Grammar.surrounds(self, found: Reading, tokens: [Str]) -> Bool {
-  found.tokens == tokens
-    and derivation.is_document(@rules, @start, found.prefix + found.tokens + found.suffix)
+  @parser.surrounds(found, tokens)
 }
 
 // The reading's nodes form one tree, which is what its tokens see of some parse of its example.
 pub spec fn Grammar.is_true_of_example(self, found: Reading) -> Bool {
+  @parser.is_true_of_example(found)
+}
+
+spec fn Graded.is_by(self, parser: Parser) -> Bool {
+  identical(@source.parser.value, parser) and parser.allows(@reading)
+}
+
+spec fn Parser.allows(self, found: Reading) -> Bool {
+  derivation.is_document(@rules, @start, found.prefix + found.tokens + found.suffix)
+    and @is_true_of_example(found)
+    and shape.is_well_formed(found, @rules)
+    and found.has_parents_first()
+}
+
+spec fn Parser.surrounds(self, found: Reading, tokens: [Str]) -> Bool {
+  found.tokens == tokens
+    and derivation.is_document(@rules, @start, found.prefix + found.tokens + found.suffix)
+}
+
+spec fn Parser.is_true_of_example(self, found: Reading) -> Bool {
   if found.tokens.is_empty() { return found.nodes.is_empty() }
   reading.is_one_tree(found.nodes) and parses.is_from_a_parse(found, @rules, @start)
 }
 
-fn Grammar.read(self, filled: chart.Chart, fragment: [Str]) -> Reading {
+fn Parser.read_chart(self, filled: chart.Chart, fragment: [Str]) -> Reading {
   claim @surrounds(result, fragment) and @is_true_of_example(result)
   claim shape.is_well_formed(result, @rules) and result.is_at(filled.frame.placement)
 
@@ -341,15 +363,15 @@ fn Grammar.grade(self, take found: Reading, placement: Placement) -> Graded {
   proved require @allows(found) and found.is_at(placement)
   claim result.is_from(self) and result.reading == old found and result.placement() == placement
 
-  unavoidable = spines.find_unavoidable(@tables, found.tokens, placement)
-  Graded.of(found, Frozen.of(Source { grammar: self, placement, unavoidable }))
+  unavoidable = spines.find_unavoidable(@parser.tables, found.tokens, placement)
+  Graded.of(found, Frozen.of(Source { parser: @parser, placement, unavoidable }))
 }
 
 fn Graded.of(take found: Reading, take source: Frozen<Source>) -> Graded {
-  proved require source.grammar.allows(found) and found.is_at(source.placement)
-  claim result.is_from((old source).grammar) and result.reading == old found
+  proved require source.parser.allows(found) and found.is_at(source.placement)
+  claim result.is_by((old source).parser) and result.reading == old found
   claim result.placement() == (old source).placement
 
-  all = found.nodes.map(node => grades.grade_of(node, source.grammar.tables, source.unavoidable))
+  all = found.nodes.map(node => grades.grade_of(node, source.parser.tables, source.unavoidable))
   Graded { reading: found, grades: all, source }
 }

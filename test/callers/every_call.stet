@@ -35,6 +35,10 @@ fn rival_of_root(found: Graded) -> Graded? {
     rival.reading.tokens == found.reading.tokens and rival.placement() == found.placement()
   }
 
+  claim every grammar: Grammar {
+    if result is some(rival) and found.is_from(grammar) { rival.is_from(grammar) }
+  }
+
   if found.reading.nodes.is_empty() { none } else { found.rival(0) }
 }
 
