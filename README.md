@@ -162,4 +162,4 @@ The proofs cover every grammar, fragment and placement, but only calls that retu
 
 Those grammars have up to 12 constructs, 8 tokens and 7 symbols in a rule, and the fragments have up to 14 tokens. Pieces of up to 200 tokens are cut from generated trees, and a piece that's said to have no other readings has to agree with its tree. No model checks that such a long piece has the shortest example, or the others that it's said to have. But both answers have to be the same when the grammar and the piece are written backward, and the example has to stay the same size when one of its tokens is moved into the piece. A long piece's certain and name-certain nodes have to be in the tree that it was cut from, and have to be the same backward. The starts, the ends and the whole of such documents are checked in the same ways.
 
-The errors for a grammar's text are tested by examples. test/large.stet tries fragments that are 400,000 tokens long or 200,000 levels deep, and test/large_graded.stet grades ones of half that size, some at a document's start or end. test/kept_readings.stet measures the memory of answers that are kept. test/released_callers.sh releases this page's examples from another project, and a program that makes every call.
+The errors for a grammar's text are tested by examples. test/large.stet tries fragments that are 400,000 tokens long or 200,000 levels deep, and test/large_graded.stet grades ones of half that size, some at a document's start or end. test/kept_readings.stet measures the memory of answers that are kept. test/printing_in_javascript.sh times the printing of long readings in a JavaScript build. test/released_callers.sh releases this page's examples from another project, and a program that makes every call.

@@ -98,18 +98,27 @@ Reading is Shown {
 // `mark_of` is given each node's index, and says what goes after its name.
 pub fn outline(found: Reading, mark_of: fn(Size) -> Text) -> Text {
   var out = "", pending = found.root_as_list().map(root => Piece.child(root))
+
+  // What goes before the next word. Looking at the end of `out` would copy it all in JavaScript.
+  var gap: Str = ""
   while pending.pop() is some(piece) {
     match piece {
-      :child(:token(at)) => add_word(edit out, "{Symbol.token(found.tokens[at])}")
+      :child(:token(at)) => {
+        out.add("{gap}{Symbol.token(found.tokens[at])}")
+        gap = " "
+      }
       :child(:node(id)) => {
-        add_word(edit out, "{found.nodes[id].name}{mark_of(id)}(")
-        if found.nodes[id].is_open_left { add_word(edit out, "...") }
+        node = found.nodes[id]
+        out.add("{gap}{node.name}{mark_of(id)}(")
+        if node.is_open_left { out.add("...") }
+        gap = if node.is_open_left { " " } else { "" }
         pending.push(:end_of(id))
-        for child in reverse found.nodes[id].children { pending.push(:child(child)) }
+        for child in reverse node.children { pending.push(:child(child)) }
       }
       :end_of(id) => {
-        if found.nodes[id].is_open_right { add_word(edit out, "...") }
+        if found.nodes[id].is_open_right { out.add("{gap}...") }
         out.add(")")
+        gap = " "
       }
     }
   }
@@ -118,11 +127,6 @@ pub fn outline(found: Reading, mark_of: fn(Size) -> Text) -> Text {
 }
 
 type Piece = child(Child) | end_of(Size)
-
-fn add_word(edit out: Text, word: Str) {
-  if not out.is_empty() and not out.ends_with("(") { out.add(" ") }
-  out.add(word)
-}
 
 fn Reading.root_as_list(self) -> List<Child> {
   if @nodes.is_empty() { [] } else { [:node(0)] }
