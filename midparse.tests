@@ -52,16 +52,16 @@ test "the root is the smallest construct that holds the fragment" {
 }
 
 test "an empty construct at the edge belongs to a parent that's complete on that side" {
-  expect outline(`s = e "a" e "b" e  e = f f  f =`, "a b")
+  expect outline("s = e 'a' e 'b' e\ne = f f\nf =", "a b")
     == `s(e(f() f()) "a" e(f() f()) "b" e(f() f()))`
-  expect outline(`s = "x" e "a" e "y"  e =`, "a") == `s(... "a" ...)`
-  expect outline(`s = e t e  t = "x" "a"  e =`, "a") == `t(... "a")`
+  expect outline("s = 'x' e 'a' e 'y'\ne =", "a") == `s(... "a" ...)`
+  expect outline("s = e t e\nt = 'x' 'a'\ne =", "a") == `t(... "a")`
 }
 
 fn has_others(grammar: Str, fragment: Str) -> Bool { read(grammar, fragment).has_others }
 
 test "an ambiguous grammar gives other readings only where it's ambiguous" {
-  grammar = `s = "(" e ")"  e = e "-" e | "n"`
+  grammar = "s = '(' e ')'\ne = e '-' e | 'n'"
   expect not has_others(grammar, "( n - n )")
   expect has_others(grammar, "( n - n - n )")
 }
@@ -74,20 +74,20 @@ test "other surroundings count only if they change the reading" {
 }
 
 test "a cycle or an empty construct can give other readings" {
-  expect has_others(`s = "(" t ")"  t = t | "a"`, "( a )")
-  expect has_others(`s = "a" e "b"  e = f | g  f =  g =`, "a b")
+  expect has_others("s = '(' t ')'\nt = t | 'a'", "( a )")
+  expect has_others("s = 'a' e 'b'\ne = f | g\nf =\ng =", "a b")
   expect has_others(`s = "a" | "a"`, "a")
 
   // The "-" could be just outside the fragment, unless it could never be finished.
-  expect has_others(`s = sign "n"  sign = | "-"`, "n")
-  expect has_others(`s = "n" sign  sign = minus  minus = | "-"`, "n")
-  expect not has_others(`s = sign "n"  sign = | "-" t  t = t`, "n")
-  expect not has_others(`s = sign "n"  sign = | minus t  minus = "-"  t = t`, "n")
-  expect not has_others(`s = "(" sign "n"  sign = | "-"`, "( n")
+  expect has_others("s = sign 'n'\nsign = | '-'", "n")
+  expect has_others("s = 'n' sign\nsign = minus\nminus = | '-'", "n")
+  expect not has_others("s = sign 'n'\nsign = | '-' t\nt = t", "n")
+  expect not has_others("s = sign 'n'\nsign = | minus t\nminus = '-'\nt = t", "n")
+  expect not has_others("s = '(' sign 'n'\nsign = | '-'", "( n")
 }
 
 test "a choice in the middle of a right-recursive list isn't lost" {
-  grammar = `s = "(" list ")"  list = "a" rest | "b" rest | "b" "b" rest  rest = | list`
+  grammar = "s = '(' list ')'\nlist = 'a' rest | 'b' rest | 'b' 'b' rest\nrest = | list"
   expect not has_others(grammar, "( a a b a a )")
   expect has_others(grammar, "( a a b b a a )")
   expect outline(grammar, "a b a") == `list("a" rest(list("b" rest(list("a" rest())))))`
@@ -130,7 +130,7 @@ test "nothing comes before the start of a document, or after its end" {
 }
 
 test "a rule that's in no document explains nothing" {
-  grammar = `s = "a" | "b" t | v t  t = "c" t  u = "d"  v = "e"`
+  grammar = "s = 'a' | 'b' t | v t\nt = 'c' t\nu = 'd'\nv = 'e'"
   expect rejected_at(grammar, each("b", "c", "d", "e")) == 0
 }
 
@@ -145,8 +145,8 @@ test "a grammar whose shortest document would fill memory is refused" {
 
 test "a construct that's in no document may be any size" {
   // The start symbol doesn't reach it, or does only by a rule that can never be finished.
-  rules = each(`s = "x"`, `s = "x" | s0 t  t = t`)
-  grammar = "{rules} {doubling(80)}"
+  rules = each(`s = "x"`, "s = 'x' | s0 t\nt = t")
+  grammar = "{rules}\n{doubling(80)}"
   expect outline(grammar, "x") == `s("x")` and rejected_at(grammar, "a") == 0
 }
 
@@ -155,7 +155,7 @@ test "a reading that needs too many tokens to count doesn't get in the way of a 
   padding = "s0 ".repeat(1 << 13)
   is_before = each(true, false)
   long = if is_before { "{padding} long 'x'" } else { "'x' long {padding}" }
-  text = "s = short | long  short = | short 'x'  long = | {long}  {doubling(30)}"
+  text = "s = short | long\nshort = | short 'x'\nlong = | {long}\n{doubling(30)}"
   grammar = Grammar.from_text(text, max_tree_size: u32.max_value())
   placement = each(samples.anywhere, if is_before { samples.at_end } else { samples.at_start })
 

@@ -1,7 +1,7 @@
 import ./notation
 
 fn check(steps: List<Size>, text: Str) -> Bool {
-  rules = notation.read_rules(`s = "(" s ")" t | "x"  t = | "x"`) catch _ { panic("bad rules") }
+  rules = notation.read_rules("s = '(' s ')' t | 'x'\nt = | 'x'") catch _ { panic("bad rules") }
   is_derivation(rules, "s", steps, text.words().map(word => Text(word)))
 }
 

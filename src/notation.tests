@@ -5,7 +5,8 @@ test "each alternative is a rule, and a definition runs until the next one" {
     # Lists
     list = "[" items "]"  # of anything
          | "[" "]"
-    items = | items item-2 item-2
+    items = | items item-2
+    item-2
       = 'x'
     """
 

@@ -39,13 +39,13 @@ fn too_large(grammar: Numbered, max_tree_size: u32) -> Text? {
 }
 
 test "a shortest tree may be as large as the limit and no larger, even if it has no tokens" {
-  grammar = grammar_of("s = a a  a = b b  b =")
+  grammar = grammar_of("s = a a\na = b b\nb =")
   expect shortest_texts(grammar)[0] == Shortest { rule: 0, tokens: Count(0), tree_size: Count(7) }
   expect too_large(grammar, 7) is none and too_large(grammar, 6) == "s"
 }
 
 test "among texts that are equally short, the limit applies to the one with the smallest tree" {
-  grammar = grammar_of(`s = e e "a" | "a"  e =`)
+  grammar = grammar_of("s = e e 'a' | 'a'\ne =")
   expect shortest_texts(grammar)[0] == Shortest { rule: 1, tokens: Count(1), tree_size: Count(2) }
   expect too_large(grammar, 2) is none
 }

@@ -22,21 +22,21 @@ test unavoidable {
   `s = "a" "b"`, "a b"                           => "s#0 1..3"
   `s = "a" "b" "c"`, "b"                         => "s#0 0..3"
   `s = "a" "b" | "c" "b"`, "b"                   => "s 0..2"
-  `s = "a" e  e = | "b"`, "a"                    => ""
+  "s = 'a' e\ne = | 'b'", "a"                    => ""
   `s = "a" "b" "a" "c" "a" "d"`, "a"             => ""
   `s = "x" "a" "b" "a" "c"`, "a"                 => "s#0 0..3"
-  `s = "(" t ")"  t = u | "x"  u = t`, "( x )"   => "s#0 1..4, t#2 2..3"
-  `s = "(" t ")"  t = u | "x"  u = "x"`, "( x )" => "s#0 1..4, t 2..3"
+  "s = '(' t ')'\nt = u | 'x'\nu = t", "( x )"   => "s#0 1..4, t#2 2..3"
+  "s = '(' t ')'\nt = u | 'x'\nu = 'x'", "( x )" => "s#0 1..4, t 2..3"
 }
 
 test "the constructs that a chain leaves out are found" {
-  expect unavoidable(`s = "[" l "]"  l = "x" | "x" m  m = l`, "[ x x x ]")
+  expect unavoidable("s = '[' l ']'\nl = 'x' | 'x' m\nm = l", "[ x x x ]")
     == "l#1 4..5, l#2 2..5, l#2 3..5, m#3 3..5, m#3 4..5, s#0 1..6"
 }
 
 test "a chain that ends at several positions is certain only below where they part" {
   expect unavoidable(
-    `s = "[" l r  l = u | "x" l  u = v  v = "y" | "y" "z"  r = "z" "]" | "]"`,
+    "s = '[' l r\nl = u | 'x' l\nu = v\nv = 'y' | 'y' 'z'\nr = 'z' ']' | ']'",
     "[ x x y z ]",
   ) == "s#0 1..7"
 }
@@ -63,6 +63,6 @@ test "banning what's said to be in every reading leaves none" (seed: u64) {
 }
 
 test "a chain that a later position has taken is still found, where it has only one origin" {
-  expect unavoidable(`s = "[" h "]"  h = d  d = c  c = h "x" | "y"`, "[ y x ]")
+  expect unavoidable("s = '[' h ']'\nh = d\nd = c\nc = h 'x' | 'y'", "[ y x ]")
     == "c#3 2..4, c#4 2..3, d#2 2..3, d#2 2..4, h#1 2..3, h#1 2..4, s#0 1..5"
 }

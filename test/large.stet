@@ -39,10 +39,10 @@ fn main() {
   check("only closings", grammar, "] ".repeat(n), (n + 1, 0), true)
   check("ambiguous", Grammar.from_text(`e = e "+" e | "n"`), "+ n ".repeat(300) + "+", (1, 1), true)
 
-  chain = List.filled_by(n, k => "s{k} = \"(\" s{k + 1} \")\"").join("\n") + " s{n} = 'x'"
+  chain = List.filled_by(n, k => "s{k} = \"(\" s{k + 1} \")\"").join("\n") + "\ns{n} = 'x'"
   check("many rules", Grammar.from_text(chain), "( x )", (n - 1, n - 1), false)
 
-  words = "s = s word | word  word = " + List.filled_by(20_000, k => "'w{k}'").join(" | ")
+  words = "s = s word | word\nword = " + List.filled_by(20_000, k => "'w{k}'").join(" | ")
   check("many words", Grammar.from_text(words), "w7 w19999 ".repeat(2_000), (0, 0), true)
 
   :rejected(rejection) = grammar.parse(("n , ".repeat(n) + "n )").words().list())

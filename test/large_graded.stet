@@ -12,7 +12,7 @@ const json = """
   items   = value | items "," value
   """
 
-const right_list = `s = "[" l "]"  l = "x" | "x" "," l`
+const right_list = "s = '[' l ']'\nl = 'x' | 'x' ',' l"
 
 data WrongAnswer { title: Text }
 data TooSlow { title: Text }
@@ -82,20 +82,20 @@ fn main() {
   })
 
   // The right-recursive list can end at any token, so the readings have n^2 / 2 different nodes.
-  two_lists = `t = "[" s "]"  s = l | s "x"  l = "x" | "x" l`
+  two_lists = "t = '[' s ']'\ns = l | s 'x'\nl = 'x' | 'x' l"
   check("two lists", two_lists, "[ " + "x ".repeat(n) + "]", found => {
     count(found, :certain) == 1
       and count(found, :name_certain) == 1
       and around_rival(found, n / 2) == 0
   })
 
-  dead_end = `s = l "a" | m "b"  l = "x" | "x" l  m = "x" | "x" m`
+  dead_end = "s = l 'a' | m 'b'\nl = 'x' | 'x' l\nm = 'x' | 'x' m"
   check("a list in no reading", dead_end, "x ".repeat(n) + "a", found => {
     subtrees(found) == ["l 0..{n}"]
   })
 
   units = List.filled_by(n, k => "s{k} = s{k + 1}").join("\n")
-  check("many rules", "t = '(' s0 ')'  {units}  s{n} = 'x'", "( x )", found => {
+  check("many rules", "t = '(' s0 ')'\n{units}\ns{n} = 'x'", "( x )", found => {
     subtrees(found) == ["t 0..3"]
   })
 
@@ -131,7 +131,7 @@ fn check_placements(n: Size) {
   })
 
   // An e would take cubic time, but no document starts with one.
-  ruled_out = `s = l | "(" e  l = "x" | l "x"  e = "x" | e e`
+  ruled_out = "s = l | '(' e\nl = 'x' | l 'x'\ne = 'x' | e e"
   check_at("ambiguous elsewhere", ruled_out, "x ".repeat(n), at_start, found => {
     subtrees(found) == ["l 0..{n}"]
   })

@@ -10,9 +10,9 @@ const blocks = """
   """
 
 const ambiguous = `e = e "+" e | "n" | "(" e ")"`
-const twice = `s = "(" t ")"  t = "x" | "x"`
-const cyclic = `s = "(" t ")"  t = u | "x"  u = t`
-const right_list = `s = "[" l "]"  l = "x" | "x" "," l`
+const twice = "s = '(' t ')'\nt = 'x' | 'x'"
+const cyclic = "s = '(' t ')'\nt = u | 'x'\nu = t"
+const right_list = "s = '[' l ']'\nl = 'x' | 'x' ',' l"
 
 fn graded(grammar: Str, fragment: Str, placement: Placement = anywhere) -> Graded {
   :accepted(found) = Grammar.from_text(grammar).parse_graded(fragment.words().list(), placement)
@@ -59,13 +59,13 @@ test "a list that could go on is guessed until it's closed" {
 }
 
 test "a node doesn't match one that's open on another side" {
-  expect outline(`s = sign "n"  sign = | "-"`, "n") == `s?(sign() "n")`
-  expect outline(`s = "n" unit  unit = | "m"`, "n") == `s?("n" unit())`
+  expect outline("s = sign 'n'\nsign = | '-'", "n") == `s?(sign() "n")`
+  expect outline("s = 'n' unit\nunit = | 'm'", "n") == `s?("n" unit())`
 }
 
 test "a construct above another reading's root doesn't match" {
-  expect outline(`s = "a" | t  t = "a" "b" | "a"`, "a") == `s?("a")`
-  expect outline(`s = "a" | t  t = "a"`, "a") == `s?("a")`
+  expect outline("s = 'a' | t\nt = 'a' 'b' | 'a'", "a") == `s?("a")`
+  expect outline("s = 'a' | t\nt = 'a'", "a") == `s?("a")`
 }
 
 test "the tokens before a rejected one are graded as a fragment in their own right" {
@@ -100,7 +100,7 @@ test certain_subtrees {
   cyclic, "( x )"                      => "s 0..3"
   right_list, "x , x , x"              => ""
   right_list, "x , x , x ]"            => "l 0..5"
-  `s = "a" e "b" "c"  e =`, "a b"      => ""
+  "s = 'a' e 'b' 'c'\ne =", "a b"      => ""
 }
 
 fn rival_of(found: Graded, id: Size) -> Graded { found.rival(id) else panic("it has no rival") }
@@ -152,13 +152,13 @@ test "a rival can be another parse of the same document" {
 }
 
 test "a rival may need tokens where the shortest text has none" {
-  found = graded(`s = sign "n"  sign = | "-" "-" "-" | "+" "+"`, "n")
+  found = graded("s = sign 'n'\nsign = | '-' '-' '-' | '+' '+'", "n")
   expect "{rival_of(found, 0)}" == `s?(... "n")` and around(rival_of(found, 0)) == ("+ +", "")
 }
 
 test "a node in the middle of a right-recursive list has a rival" {
   found =
-    graded(`s = "[" l "]"  l = "x" | "x" l | "y" l | "y" "z" "x" l | "z" l`, "[ x x y z x x ]")
+    graded("s = '[' l ']'\nl = 'x' | 'x' l | 'y' l | 'y' 'z' 'x' l | 'z' l", "[ x x y z x x ]")
   for id, node in found.reading.nodes {
     is_guessed = node.start == 4 or node.start == 5
     expect (found.grades[id] == :guessed) == is_guessed
@@ -200,7 +200,7 @@ test "a string at the end of a document can't be a member's name" {
 }
 
 test "one grammar serves each place in turn, and a rival's rivals keep to the place" {
-  grammar = Grammar.from_text(`file = "let" "us" body | body "."  body = "x" | body "x"`)
+  grammar = Grammar.from_text("file = 'let' 'us' body | body '.'\nbody = 'x' | body 'x'")
   expect grammar.parse_graded(["x", "x"], at_start) is :accepted(first)
     and "{first}" == `body(body("x") "x")`
     and around(first) == ("", ".")

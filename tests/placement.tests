@@ -34,10 +34,10 @@ test "a fragment that only stops too soon is rejected at its end, with what coul
   expect rejection.at == 3 and around(rejection.before) == ("", "n )")
 
   // Each rule that's in the fragment is finished, but nothing above them can be.
-  expect rejected(`s = t "."  t = "a" "b"`, "a b", each(at_end, whole)).at == 2
+  expect rejected("s = t '.'\nt = 'a' 'b'", "a b", each(at_end, whole)).at == 2
 
   // A t can start a document, and it can end one, but it can't be one.
-  expect rejected(`s = t "." | "." t  t = "a"`, "a", whole).at == 1
+  expect rejected("s = t '.' | '.' t\nt = 'a'", "a", whole).at == 1
 }
 
 test "the tokens before a bad one needn't end the document" {
@@ -55,17 +55,17 @@ test "the empty fragment has a shortest document on the side that's left" {
 }
 
 test "the example is the shortest that has the fragment in its place" {
-  grammar = `s = "(" t ")" | t "a" "b" "c" | "d" "e" "f" "g" t  t = "x"`
+  grammar = "s = '(' t ')' | t 'a' 'b' 'c' | 'd' 'e' 'f' 'g' t\nt = 'x'"
   expect around(read(grammar, "x", anywhere)) == ("(", ")")
   expect around(read(grammar, "x", at_start)) == ("", "a b c")
   expect around(read(grammar, "x", at_end)) == ("d e f g", "")
 }
 
 test "an empty construct at the document's edge can't have had tokens beyond it" {
-  signed = `s = sign "n"  sign = | "-"`
+  signed = "s = sign 'n'\nsign = | '-'"
   expect read(signed, "n", at_end).has_others and not read(signed, "n", at_start).has_others
 
-  measured = `s = "n" unit  unit = | "m"`
+  measured = "s = 'n' unit\nunit = | 'm'"
   expect read(measured, "n", at_start).has_others and not read(measured, "n", at_end).has_others
   expect "{read(measured, "n", whole)}" == `s("n" unit())`
 }

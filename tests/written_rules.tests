@@ -4,7 +4,10 @@ import midparse { Rule }
 import random { Rng }
 import ./samples
 
-const gaps: List<Text> = [" ", "\t", "\n", "\r\n", "# s = 'a\" | t\n", " #\n\n"]
+const breaks: List<Text> = ["\n", "\r\n", "# s = 'a\" | t\n", " #\n\n"]
+const gaps: List<Text> = breaks + [" ", "\t"]
+
+fn pick(edit rng: Rng, choices: [Text]) -> Text { choices[rng.below(choices.size)] }
 
 fn write(edit rng: Rng, rules: [Rule]) -> Text {
   var words = List<Text>()
@@ -20,10 +23,12 @@ fn write(edit rng: Rng, rules: [Rule]) -> Text {
   }
 
   var text = "", is_after_name = false
-  for word in words {
-    // Only two names need anything between them.
+  for at, word in words {
+    // A definition has to begin a line, and two names or two bars need something between them.
     is_name = word[0].is_letter()
-    if (is_after_name and is_name) or rng.chance(0.5) { text.add(gaps[rng.below(gaps.size)]) }
+    if at > 0 and words.get(at + 1) == "=" { text.add(pick(edit rng, breaks)) }
+    needs_gap = (is_after_name and is_name) or (word == "|" and text.ends_with("|"))
+    if needs_gap or rng.chance(0.5) { text.add(pick(edit rng, gaps)) }
     text.add(word)
     is_after_name = is_name
   }
