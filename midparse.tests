@@ -134,6 +134,15 @@ test "a rule that's in no document explains nothing" {
   expect rejected_at(grammar, each("b", "c", "d", "e")) == 0
 }
 
+test "the notation's marks are tokens when they're quoted" {
+  expect outline("  s\n  = 'a' | t\nt = '='", "=") == `t("=")`
+  expect outline("e = t | e '||' t # a || b = c\nt = 'n'", "n || n") == `e(e(t("n")) "||" t("n"))`
+}
+
+test "bars with a space between them make an empty rule" {
+  expect Grammar.from_text(`s = "a" | | "b"`).parse([], samples.whole) is :accepted(_)
+}
+
 // Returns rules by which the shortest s0 has 2^levels tokens.
 fn doubling(levels: Size) -> Text {
   List.filled_by(levels, n => "s{n} = s{n + 1} s{n + 1}\n").join("") + "s{levels} = 'a'"

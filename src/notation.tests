@@ -55,3 +55,32 @@ test "rules that were read can be printed and read again" (pieces: List<Piece>) 
   rules = read_rules(text) catch _ { return }
   expect read_rules(lines(text).join("\n")) == rules
 }
+
+fn complaint(text: Str) -> Text {
+  _ = read_rules(text) catch e { return "{e.line}:{e.column} {e.message}" }
+  "none"
+}
+
+test "a definition's name must be the first thing on its line" {
+  message = `a definition must begin its line: if the = is a token, it needs quotes, as in "="`
+  expect complaint(`stmt = "let" name = value`) == "1:14 {message}"
+  expect complaint("assign = name = value") == "1:10 {message}"
+  expect complaint(`a = "x" b = "y"`) == "1:9 {message}"
+  expect complaint("s = t\n  | u # c\n = v") == "2:5 {message}"
+
+  expect lines("  s\n  = 'a' | t\nt = '='") == [`s = "a"`, "s = t", `t = "="`]
+}
+
+test "two bars need something between them" {
+  message = `two bars can't touch: a token needs quotes, as in "||", and an empty rule is | |`
+  expect complaint("e = t | e || t") == "1:11 {message}"
+  expect complaint("e = ||| t") == "1:5 {message}"
+
+  expect lines(`s = "a" | | "b"`) == [`s = "a"`, "s =", `s = "b"`]
+  expect lines("s =|'a'|#\n|") == ["s =", `s = "a"`, "s =", "s ="]
+}
+
+test "neither of those applies inside quotes or a comment" {
+  expect lines("e = t | e '||' t # a || b = c\nt = 'n = m'")
+    == ["e = t", `e = e "||" t`, `t = "n = m"`]
+}
