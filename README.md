@@ -32,7 +32,17 @@ Any context-free grammar will do, even one that's ambiguous, left-recursive or c
 - `Grammar.from_text(text)` reads definitions like those above. The first is the start symbol. Tokens go in double or single quotes, with no escapes. An alternative with nothing in it matches no tokens, and `#` starts a comment. Names have ASCII letters, digits, `_` and `-`.
 - `Grammar.new(rules, start)` takes the rules as data, such as `Rule { name: "term", body: [:token("n")] }`.
 
-Both refuse a grammar that uses an undefined name or has no documents. They also refuse one in which a construct's shortest text has a tree of over a million nodes, since examples are made of those. A construct that's in no document can be any size. The argument `max_tree_size` changes that limit. It's for each construct, and doesn't limit a whole example.
+So that a token's forgotten quotes don't silently give another grammar, a text has to keep to two rules, outside its quotes and comments:
+- A definition's name must be the first thing on its line, apart from blanks, so `stmt = "let" name = value` is refused at `name`. The `=` may be on a later line.
+- Two bars must have something between them, so `e = t | e || t` is refused at the first of the two. `| |` is an empty alternative. So is a bar before the first alternative, even if each has its own line.
+
+They can't catch every slip. Without its quotes:
+- `|` separates two alternatives, as in `e = t | e | t`.
+- `#` starts a comment, which hides the rest of its line.
+- `=` starts a definition if it follows a name that begins a line, as when a long rule goes on with `name = value`.
+- A word, or `-`, is the construct of that name if there is one.
+
+Both calls refuse a grammar that uses an undefined name or has no documents. They also refuse one in which a construct's shortest text has a tree of over a million nodes, since examples are made of those. A construct that's in no document can be any size. The argument `max_tree_size` changes that limit. It's for each construct, and doesn't limit a whole example.
 
 Make a Grammar once, when the program runs. It can't be a `const`, since it counts the graded readings that share it, but its text or its rules can.
 

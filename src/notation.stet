@@ -3,12 +3,19 @@
 //     list  = "[" items "]" | "[" "]"   # A comment runs to the end of its line.
 //     items = "x" | items "," "x"
 //
-// A definition runs until the next `name =`, so line breaks mean nothing.
+// A definition runs until the next `name =`. That name has to begin its line, and two bars can't
+// touch, since otherwise a token that lost its quotes would silently give other rules.
 
 import scan
 import ./rules { Rule, Symbol }
 
 const name_bytes = ascii_set_where(c => c is 'a'..='z' | 'A'..='Z' | '0'..='9' | '_' | '-')
+
+const touching_bars =
+  `two bars can't touch: a token needs quotes, as in "||", and an empty rule is | |`
+
+const definition_in_line =
+  `a definition must begin its line: if the = is a token, it needs quotes, as in "="`
 
 // Returns a rule for each alternative, in the order that they're written.
 pub fn read_rules(text: Str) -> List<Rule> fails scan.ParseError {
@@ -20,16 +27,19 @@ pub fn read_rules(text: Str) -> List<Rule> fails scan.ParseError {
   while input.skip_to_token() is some(next) {
     decreases input.remaining()
 
+    start = input.offset()
     if next == '"' {
       rule.body.push(read_token(edit input, "\""))
     } else if next == '\'' {
       rule.body.push(read_token(edit input, "'"))
     } else if input.eat("|") {
+      if input.peek_byte() == '|' { fail input.error_at(start, touching_bars) }
       rules.push(Rule { name: rule.name, body: replace(edit rule.body, []) })
     } else {
       name = input.eat_while(name_bytes)
       if name.is_empty() { fail input.error("expected a name, a quoted token or |") }
       if input.eat_token("=") {
+        if not begins_line(text, start) { fail input.error_at(start, definition_in_line) }
         rules.push(replace(edit rule, Rule { name, body: [] }))
       } else {
         rule.body.push(:construct(name))
@@ -39,6 +49,11 @@ pub fn read_rules(text: Str) -> List<Rule> fails scan.ParseError {
 
   rules.push(rule)
   rules
+}
+
+fn begins_line(text: Str, at: Size) -> Bool {
+  (before, last_line) = text[..at].cut_last('\n')
+  (last_line else before).is_blank()
 }
 
 fn read_token(edit input: scan.Scanner, quote: Str) -> Symbol {
