@@ -143,6 +143,10 @@ test "bars with a space between them make an empty rule" {
   expect Grammar.from_text(`s = "a" | | "b"`).parse([], samples.whole) is :accepted(_)
 }
 
+test "a comment doesn't hide the next line's rule" {
+  expect outline("s = 'a' # first{each("\n", "\r\n", "\r")}| 'b'", "b") == `s("b")`
+}
+
 // Returns rules by which the shortest s0 has 2^levels tokens.
 fn doubling(levels: Size) -> Text {
   List.filled_by(levels, n => "s{n} = s{n + 1} s{n + 1}\n").join("") + "s{levels} = 'a'"

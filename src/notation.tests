@@ -84,3 +84,11 @@ test "neither of those applies inside quotes or a comment" {
   expect lines("e = t | e '||' t # a || b = c\nt = 'n = m'")
     == ["e = t", `e = e "||" t`, `t = "n = m"`]
 }
+
+test "LF, CR LF and a lone CR each end a line" {
+  end = each("\n", "\r\n", "\r")
+  expect lines("s = \"a\" # first{end}| \"b\"") == [`s = "a"`, `s = "b"`]
+  expect lines("s = t{end}t = 'a'") == ["s = t", `t = "a"`]
+  expect read_rules("s = \"a\"{end}t = +") fails scan.ParseError { line: 2, column: 5, .. }
+  expect complaint("s = \"a{end}t = \"b\"") == "1:5 this quote isn't closed on its line"
+}
