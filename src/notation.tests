@@ -92,3 +92,19 @@ test "LF, CR LF and a lone CR each end a line" {
   expect read_rules("s = \"a\"{end}t = +") fails scan.ParseError { line: 2, column: 5, .. }
   expect complaint("s = \"a{end}t = \"b\"") == "1:5 this quote isn't closed on its line"
 }
+
+// An error's offset is given as the text from there on, with its lines ending in LF.
+fn outcome(text: Str, end: Str) -> Text {
+  written = text.replace("\n", end)
+  rules = read_rules(written) catch e {
+    return "{e.line}:{e.column} {e.message}, at {written[e.offset..].replace(end, "\n")}"
+  }
+
+  "{rules}"
+}
+
+test "any text gives the same rules or error with each line ending" (rows: List<List<Piece>>) {
+  spelled = rows.map(row => row.map(piece => piece.spelling).join(""))
+  text = each("", "s =", "s = #") + spelled.join(each("\n", "\nt ="))
+  expect outcome(text, each("\r\n", "\r")) == outcome(text, "\n")
+}

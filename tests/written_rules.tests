@@ -4,7 +4,7 @@ import midparse { NotationError, Rule, Symbol }
 import random { Rng }
 import ./samples
 
-const breaks: List<Text> = ["\n", "\r\n", "# s = 'a\" || t\n", " #\n\n"]
+const breaks: List<Text> = ["\n", "\r\n", "\r", "# s = 'a\" || t\n", " #\n\n", "#\r\n", "#\r"]
 const gaps: List<Text> = breaks + [" ", "\t"]
 
 fn pick(edit rng: Rng, choices: [Text]) -> Text { choices[rng.below(choices.size)] }
@@ -44,7 +44,7 @@ fn write(edit rng: Rng, rules: [Rule], care: F64) -> Written {
 
     if is_second_bar and gap.is_empty() { out.slips.push(out.text.size - 1) }
     out.text.add(gap)
-    if is_definition and not gap.has('\n') { out.slips.push(out.text.size) }
+    if is_definition and not gap.has('\n') and not gap.has('\r') { out.slips.push(out.text.size) }
     out.text.add(word)
   }
 
