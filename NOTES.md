@@ -16,6 +16,7 @@
 9. No example, not even a rival's, has a token before the document's start or after its end (but see question 2).
 10. A caller who doesn't say where the fragment is pays nothing, in time or memory, for those who do.
 11. A program that imports the package can be released, whichever of its calls it uses.
+12. A grammar's text gives the same rules, or the same error at the same line and column, whether its lines end in LF, CR LF or a lone CR.
 
 ## Other rules
 - No fragment is refused for its example's size, so `parse` can run out of memory. Only a grammar is refused for size, when it's made, if one construct's shortest text is over `max_tree_size`.

@@ -29,7 +29,7 @@ demo/main.stet explains fragments of a small language. Build it with `stet build
 
 ## Grammars
 Any context-free grammar will do, even one that's ambiguous, left-recursive or cyclic, or has empty rules.
-- `Grammar.from_text(text)` reads definitions like those above. The first is the start symbol. Tokens go in double or single quotes, with no escapes. An alternative with nothing in it matches no tokens, and `#` starts a comment. Names have ASCII letters, digits, `_` and `-`.
+- `Grammar.from_text(text)` reads definitions like those above. The first is the start symbol. Tokens go in double or single quotes, with no escapes. An alternative with nothing in it matches no tokens, and `#` starts a comment. Names have ASCII letters, digits, `_` and `-`. A line ends with LF, CR LF or a lone CR, and a quote has to be closed on its line.
 - `Grammar.new(rules, start)` takes the rules as data, such as `Rule { name: "term", body: [:token("n")] }`.
 
 So that a token's forgotten quotes don't silently give another grammar, a text has to keep to two rules, outside its quotes and comments:

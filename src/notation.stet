@@ -19,6 +19,13 @@ const definition_in_line =
 
 // Returns a rule for each alternative, in the order that they're written.
 pub fn read_rules(text: Str) -> List<Rule> fails scan.ParseError {
+  if not text.has('\r') { return read_lines(text) }
+
+  // A Scanner only ends a line at LF. The text keeps its size, so an error's offset is still right.
+  read_lines(text.replace("\r\n", " \n").replace("\r", "\n"))
+}
+
+fn read_lines(text: Str) -> List<Rule> fails scan.ParseError {
   var input = scan.new(text, scan.Comments { line: "#" }), rules = List<Rule>()
   var rule = Rule { name: input.eat_word(name_bytes), body: [] }
   if rule.name.is_empty() { fail input.error("expected the name of a construct") }
