@@ -1,6 +1,7 @@
 // Grades and rivals, on fragments whose answers were worked out by hand.
 
 import midparse { Grade, Graded, Grammar, Placement }
+import tasks
 import ./samples { anywhere, at_end, at_start, whole }
 
 const blocks = """
@@ -224,4 +225,18 @@ test "the tokens before a rejected one are graded at the start, but not at the e
   expect json.parse_graded(["string", "oops"], at_end) is :rejected(last)
     and last.at == 1
     and "{last.before}" == `value?("string")`
+}
+
+test "tasks can share a grammar, and a graded reading whose grammar is gone" {
+  grammar = Grammar.from_text(samples.sums)
+  kept = graded(samples.sums, "n + n")
+  expected = "{kept} {kept.rival(0) else panic("the root is guessed")}"
+
+  printed = tasks.map(List.filled(20, 0), _ => {
+    :accepted(found) = grammar.parse_graded(["n", "+", "n"]) else panic("it's a document")
+    _ = tasks.sleep(1ms)
+    "{found} {kept.rival(0) else panic("the root is guessed")}"
+  })
+
+  expect printed == List.filled(20, expected)
 }
