@@ -1,19 +1,18 @@
 # Notes
 
 ## Open questions about the spec
-1. **Where is a fragment rejected if it's said to end the document, and only stops too soon?** With Sums, `n +` at the end has to be rejected, but more text would explain each of its tokens, and an empty whole document has no token to name at all. For now the rejection names the end: `at` is the fragment's size, so it isn't an index of a token. The other choice is to blame the last token, where there is one.
-2. **Do the tokens before a rejected one end the document, if the fragment was said to?** For now they don't, even when the rejection names the end. Otherwise rule 3 couldn't hold, since no first part of `( n` is a whole document. So a rejection's example can have a suffix, which shows how the text could have gone on.
+None.
 
 ## Rules that must always hold
 1. A fragment is accepted exactly when some valid document has it where the caller said. If nothing is said, every contiguous piece of a valid document is accepted.
 2. The example prefix, the fragment and the example suffix together form a valid document.
-3. A rejection names the first token that no surroundings could explain, and the tokens before it are still an acceptable fragment. If only the document's end can't be explained, it names that (question 1).
+3. A rejection names the first token that no surroundings could explain, and the tokens before it are still an acceptable fragment. If only the document's end can't be explained, it names that.
 4. The reading is true of the example: its complete subtrees and its open rules are those of a parse of that document.
 5. I'm told that other readings exist exactly when they do.
 6. A node that's called certain or name-certain is really there, in every valid document that has the fragment where the caller said, however that's parsed.
 7. Every guessed or name-certain node has a rival that shows why.
 8. A rival's prefix, the fragment and its suffix form a valid document, and its tree is true of that document.
-9. No example, not even a rival's, has a token before the document's start or after its end (but see question 2).
+9. No example, not even a rival's, has a token before the document's start or after its end. The one exception is that the tokens before a rejection needn't end the document, so their example can have a suffix.
 10. A caller who doesn't say where the fragment is pays nothing, in time or memory, for those who do.
 11. A program that imports the package can be released, whichever of its calls it uses.
 12. A grammar's text gives the same rules, or the same error at the same line and column, whether its lines end in LF, CR LF or a lone CR.
@@ -32,7 +31,8 @@
 ### Starting or ending the document
 - On each call, with or without grades, a caller can say that the fragment starts the document, ends it, or both. On such a side, the example has no tokens and no node is open.
 - Only the documents that have the fragment in that place count: for the fewest tokens around it, other readings, grades, certain subtrees, rivals and their rivals. The root is still the smallest construct that holds the fragment.
-- The tokens before a rejected one start the document if the fragment does.
+- A fragment that's said to end the document, and only stops too soon, is rejected at its size, which isn't the index of a token.
+- The tokens before a rejection start the document if the fragment does. They needn't end it, even when the rejection names the end.
 - A call that says where the fragment is costs about as much as one that doesn't.
 
 ### Grades and rivals
