@@ -33,7 +33,7 @@ None.
 - Only the documents that have the fragment in that place count: for the fewest tokens around it, other readings, grades, certain subtrees, rivals and their rivals. The root is still the smallest construct that holds the fragment.
 - A fragment that's said to end the document, and only stops too soon, is rejected at its size, which isn't the index of a token.
 - The tokens before a rejection start the document if the fragment does. They needn't end it, even when the rejection names the end.
-- A call that says where the fragment is costs about as much as one that doesn't.
+- A call that says where the fragment is usually costs about as much as one that doesn't, and can cost twice as much under a large grammar.
 
 ### Grades and rivals
 - Two nodes match if they have the same name, cover the same tokens and are open on the same sides.
@@ -44,4 +44,4 @@ None.
 - A rival is graded too, and says that other readings exist. Nobody can ask about a reading that this grammar and fragment didn't give.
 - A graded reading prints with `?` after a guessed node's name and `~` after a name-certain one's.
 - The demo shows the rival of the first node that has one, in the order of the reading's `nodes`.
-- Grading every node, or finding one rival, costs a small multiple of a parse. Grades are worked out only for a caller who asks for them.
+- Grading every node, or finding one rival, usually costs a small multiple of a parse. With a large grammar, or an ambiguous list under a long chain of rules, it can cost 100 times a parse or more, and README.md has the figures. Grades are worked out only for a caller who asks for them.

@@ -61,9 +61,20 @@ The package has no lexer. Pass each token's kind, as the grammar spells it, and 
 
 A Rejection has `at`, the index of the first bad token, and `before`, a reading of the tokens before it. If the fragment is said to end its document, `at` can also be its size, as described below.
 
-It uses Earley's algorithm. With a grammar like JSON's, time and memory grow in step with the fragment, and a million tokens take 0.3 to 2 seconds and 0.5 to 1.6 GB, depending on how deeply they nest. A long right-recursive list takes quadratic time and memory if its rule can go on after the recursion, even with a construct that's always empty: with `list = "a" | "a" list end`, 4,000 tokens take 3 seconds and 0.9 GB. A chain of `else if` does too, in a grammar with a dangling `else`. At worst, as with `e = e "+" e | "n"`, time is cubic and memory is quadratic: 1,000 tokens take 0.3 seconds, and 4,000 take 21.
+It uses Earley's algorithm. With a grammar like JSON's, time and memory grow in step with the fragment, and a million tokens take 0.3 to 2 seconds and 0.5 to 1.6 GB, depending on how deeply they nest. At worst, as with `e = e "+" e | "n"`, time is cubic and memory is quadratic: 1,000 tokens take 0.3 seconds, and 4,000 take 21.
 
-`parse` sets no limit of its own, so limit the size of a stranger's fragment. That isn't enough for a stranger's grammar, since one of 4 KB can make a single token's example fill memory.
+**Write long lists left-recursively,** as in `items = item | items "," item`. Many right-recursive lists take quadratic time and memory, even in a grammar that's unambiguous or LL(1). These are only examples:
+
+| Grammar | Fragment | `parse` takes |
+|-|-|-|
+| `list = "a" \| "a" list end`, where `end` is always empty | 8,000 of `a`, as a whole document | 13 s and 3.7 GB |
+| `s = "x" \| "if" s \| "if" s "else" s` | 8,000 of `if x else`, and then `x` | 4 s and 1.5 GB |
+| `math = \| atom math` and `atom = "x" \| "frac" atom atom \| "{" math "}"` | 16,000 of `x` | 24 s and 5.9 GB |
+| `block = \| stat block` and `stat = "x" \| "x" ";" \| ";"` | 8,000 of `x ;`, as a whole document | 15 s and 5.9 GB, and grading takes 70 s |
+
+JSON can be as slow, if it's read a character at a time with right-recursive lists. Written left-recursively, the last two in the table are graded in 50 ms and 20 MB.
+
+`parse` sets no limit of its own, so limit the size of a stranger's fragment. That isn't enough for a stranger's grammar. One of 2 KB can make a single token's example take 1.2 GB, and one of 4 KB can fill memory.
 
 ## Grades and rivals
 Most fragments have other readings, so `has_others` doesn't say what to trust. `parse_graded` returns the same reading or rejection as `parse`, with a grade for each node. With the grammar above:
@@ -105,7 +116,11 @@ Two nodes match if they have the same name, cover the same tokens and are open o
 
 Only the package can make or change a Graded. It shares its grammar's memory, so keeping one costs only its fragment and its example, and it still gives its rivals after you've let go of the Grammar. A GradedRejection has `at` and `before`, which is graded as a fragment in its own right.
 
-`parse_graded` takes about 2 to 6 times as long as `parse`, and `rival` 1 to 2 times, so a million tokens of JSON are graded in 3 to 6 seconds and 0.7 to 1.5 GB. Two kinds of grammar cost more. With 20,000 rules, grading two tokens takes about 6 ms, which is 20 to 40 times a parse, or far more if few of those rules can start the document and the fragment is said to. An ambiguous list inside a chain of 100 rules such as `a = b` and `b = c` takes about 30 times a parse. A rival's example has no limit either, and can fill memory where the reading's own is short.
+With a grammar like JSON's, `parse_graded` takes about 2 to 6 times as long as `parse`, and `rival` 1 to 2 times, so a million tokens are graded in 3 to 6 seconds and 0.7 to 1.5 GB. Other grammars can cost far more:
+- With 20,000 rules, grading two tokens or finding a rival takes a few milliseconds, which is 20 to 40 times a parse. It's thousands of times if few of those rules can start the document and the fragment is said to.
+- Grading an ambiguous list costs more for each rule in a chain above it, such as `a = b` and `b = c`. It takes about 10 times a parse under 3 such rules, 20 times under 15, and 50 to 110 times under 100. There, 3,000 tokens are parsed in 1 second and graded in 97.
+
+A rival's example has no limit either, and can fill memory where the reading's own is short.
 
 ## At the start or the end of a document
 A hunk may be at the top or the bottom of its file. To say so, give `parse` or `parse_graded` a Placement, with `starts_document`, `ends_document` or both. A fragment that does both is a whole document. With the grammar above, and `import local/midparse { Grammar, Placement }`:
@@ -172,4 +187,6 @@ The proofs cover every grammar, fragment and placement, but only calls that retu
 
 Those grammars have up to 12 constructs, 8 tokens and 7 symbols in a rule, and the fragments have up to 14 tokens. Pieces of up to 200 tokens are cut from generated trees, and a piece that's said to have no other readings has to agree with its tree. No model checks that such a long piece has the shortest example, or the others that it's said to have. But both answers have to be the same when the grammar and the piece are written backward, and the example has to stay the same size when one of its tokens is moved into the piece. A long piece's certain and name-certain nodes have to be in the tree that it was cut from, and have to be the same backward. The starts, the ends and the whole of such documents are checked in the same ways.
 
-The errors for a grammar's text are tested by examples. test/large.stet tries fragments that are 400,000 tokens long or 200,000 levels deep, and test/large_graded.stet grades ones of half that size, some at a document's start or end. test/kept_readings.stet measures the memory of answers that are kept. test/printing_in_javascript.sh times the printing of long readings in a JavaScript build. test/released_callers.sh releases this page's examples from another project, and a program that makes every call.
+Random texts have to give the same rules or error with each line ending, and to be refused at the first name or bar that breaks one of the two rules on layout. The other errors for a grammar's text are tested by examples.
+
+test/large.stet tries fragments that are 400,000 tokens long or 200,000 levels deep, and test/large_graded.stet grades ones of half that size, some at a document's start or end. test/kept_readings.stet measures the memory of answers that are kept. test/printing_in_javascript.sh times the printing of long readings in a JavaScript build. test/released_callers.sh releases this page's examples from another project, and a program that makes every call.
