@@ -190,3 +190,35 @@ test complaint {
   `s = "a" "b" "c"` => "the shortest s has a tree that's larger than max_tree_size"
   `s = "a" "b"`     => "none"
 }
+
+test "a token and a construct can share a name" {
+  grammar = `list = "list" | "(" list ")"`
+  expect outline(grammar, "list )") == `list(... list("list") ")")`
+  expect around(grammar, "list )") == ("(", "") and not has_others(grammar, "list )")
+  expect rejected_at(grammar, "list list") == 1
+}
+
+test "any construct can be the start symbol, if a rule defines it" {
+  grammar = Grammar.new(read_rules(samples.sums), "term")
+  expect grammar.parse(["n", "+", "n"]) is :accepted(found)
+    and "{found}" == `sum(sum(term("n")) "+" term("n"))`
+    and (found.prefix.join(" "), found.suffix.join(" ")) == ("(", ")")
+  expect grammar.parse(["n", "+", "n"], samples.at_start) is :rejected(rejection)
+    and rejection.at == 1
+
+  expect Grammar.new([], "s") fails GrammarError.undefined("s")
+  expect "{GrammarError.undefined("s")}" == "no rule defines s"
+}
+
+test "a token that's given as data is matched exactly, whatever it holds" {
+  grammar = Grammar.new([Rule { name: "s", body: [:token(""), :token("a b"), :token("A")] }], "s")
+  expect grammar.parse(["", "a b"]) is :accepted(found)
+    and "{found}" == `s("" "a b" ...)`
+    and found.suffix == ["A"]
+  expect grammar.parse(["a", "b"]) is :rejected(split) and split.at == 0
+  expect grammar.parse(["a b", "a"]) is :rejected(lowered) and lowered.at == 1
+}
+
+test "a - that lost its quotes is a construct" {
+  expect complaint("e = t | e - t\nt = \"n\"") == "no rule defines -"
+}

@@ -42,3 +42,18 @@ test "a bad token is named" {
   // No node is in doubt, so there's no rival.
   expect text.ends_with("certain:    name `x`\ncertain:    sum `y`\n")
 }
+
+test "a bad first token leaves only a shortest document to show" {
+  (code, text) = printed("oops")
+  expect code == 1
+  expect text.starts_with("Nothing explains `oops` at index 0. Before it:\nprefix:     x = 1 ;\n")
+  expect not text.contains("certain:") and not text.contains("rival:")
+}
+
+test "README.md's fragment is explained" {
+  (code, text) = printed("x ; } y = (")
+  expect code == 0 and text.starts_with("prefix:     while ( 1 ) \{ x =\n")
+  expect text.lines().has("suffix:     1 ) ;")
+  expect text.lines().filter(line => line.starts_with("certain:"))
+    == ["certain:    term `x`", "certain:    name `y`"]
+}

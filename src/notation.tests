@@ -108,3 +108,12 @@ test "any text gives the same rules or error with each line ending" (rows: List<
   text = each("", "s =", "s = #") + spelled.join(each("\n", "\nt ="))
   expect outcome(text, each("\r\n", "\r")) == outcome(text, "\n")
 }
+
+test "a bar, or an = after a line's first name, can lose its quotes without a complaint" {
+  expect lines("e = t | e | t") == ["e = t", "e = e", "e = t"]
+  expect lines("s = \"let\"\n  name = value") == [`s = "let"`, "name = value"]
+}
+
+test "columns count characters" {
+  expect read_rules(`s = "é" +`) fails scan.ParseError { line: 1, column: 9, .. }
+}

@@ -240,3 +240,24 @@ test "tasks can share a grammar, and a graded reading whose grammar is gone" {
 
   expect printed == List.filled(20, expected)
 }
+
+test "a token that's a double quote prints in single ones" {
+  grammar = `s = '"' "x" '"'`
+  pair = graded(grammar, `" x`)
+  expect "{pair.reading}" == `s('"' "x" ...)` and around(pair) == ("", `"`)
+
+  quote = graded(grammar, `"`)
+  expect "{quote}" == `s?('"' ...)`
+  expect "{rival_of(quote, 0)}" == `s?(... '"')` and around(rival_of(quote, 0)) == (`" x`, "")
+}
+
+test "a fragment that stops too soon is graded as text that goes on, and so are its rivals" {
+  :rejected(rejection) =
+    Grammar.from_text(samples.sums).parse_graded(["n", "+"], at_end) else panic("it was accepted")
+
+  expect rejection.at == 2 and "{rejection.before}" == `sum?(sum?(term("n")) "+" ...)`
+  expect around(rejection.before) == ("", "n")
+
+  rival = rival_of(rejection.before, 0)
+  expect "{rival}" == `sum?(... sum?(... term("n")) "+" ...)` and around(rival) == ("n +", "n")
+}

@@ -69,3 +69,14 @@ test "an empty construct at the document's edge can't have had tokens beyond it"
   expect read(measured, "n", at_start).has_others and not read(measured, "n", at_end).has_others
   expect "{read(measured, "n", whole)}" == `s("n" unit())`
 }
+
+// The first and the last are ties. No rule says how those fall, but callers would notice a change.
+test "equally short examples are chosen as they always were" {
+  grammar = "s = 'a' t | 'b' t | t 'c'\nt = 'x'"
+  expect around(read(grammar, "x", anywhere)) == ("a", "")
+  expect around(read(grammar, "x", at_start)) == ("", "c")
+  expect around(read(grammar, "x", at_end)) == ("b", "")
+
+  found = read(grammar, "x", each(anywhere, at_start, at_end))
+  expect "{found}" == `t("x")` and not found.has_others
+}
