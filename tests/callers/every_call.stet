@@ -24,6 +24,16 @@ fn read(grammar: Grammar, tokens: [Str], placement: Placement) -> Reading? {
   if grammar.parse(tokens, placement) is :accepted(found) { found } else { none }
 }
 
+fn complete_subtrees(grammar: Grammar, tokens: [Str]) -> (Reading, List<Size>)? {
+  claim (result is not none) == grammar.has_piece(tokens)
+  claim if result is some((found, ids)) {
+    grammar.is_true_of_example(found) and ids == found.complete_among([:node(0)], -1)
+  }
+
+  :accepted(found) = grammar.parse(tokens) else return none
+  (found, found.complete_subtrees())
+}
+
 fn grade(grammar: Grammar, tokens: [Str], placement: Placement) -> Graded? {
   claim if result is some(found) { found.is_from(grammar) and found.placement() == placement }
 
@@ -48,8 +58,11 @@ fn main() {
   placement = Placement { ends_document: true }
 
   reading = read(grammar, ["b", "a"], placement) else panic("it's a document")
-  Console.print("{reading} {reading.nodes[0].is_complete()} {reading.complete_subtrees()}")
+  Console.print("{reading} {reading.nodes[0].is_complete()}")
   Console.print("{reading.open_left()} {reading.open_right()}")
+
+  (piece, ids) = complete_subtrees(grammar, ["b", "a"]) else panic("it's a document")
+  Console.print("{piece} {ids}")
 
   graded = grade(grammar, ["a", "a"], placement) else panic("it's a document")
   rival = rival_of_root(graded) else panic("the root could be open on the left")
