@@ -1,4 +1,4 @@
-import ./tests/samples
+import ./test/helpers/samples
 
 fn parse(grammar: Str, fragment: Str) -> Outcome {
   Grammar.from_text(grammar).parse(fragment.words().list())

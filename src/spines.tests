@@ -1,5 +1,5 @@
 import random
-import /tests/samples { anywhere, at_end, at_start, whole }
+import /test/helpers/samples { anywhere, at_end, at_start, whole }
 import ./chart { Ban }
 import ./notation
 import ./numbered { Numbered }

@@ -11,7 +11,7 @@ work=$(mktemp -d)
 trap 'rm -rf "$work"' EXIT
 
 # The compiler knows this kind of slowness, but only warns of it, and only in such a build.
-for caller in tests/callers/*.stet; do
+for caller in callers/*.stet; do
   stet build "$caller" --js "$work/js" >"$work/log" 2>&1 || { cat "$work/log"; exit 1; }
   if grep slow-in-javascript "$work/log"; then exit 1; fi
 done

@@ -46,7 +46,7 @@ write_example 3 "Grammar, Placement"
 expect_output 3
 
 # A call that's added to the package has to be added to this program too.
-every_call=$package/tests/callers/every_call.stet
+every_call=$package/callers/every_call.stet
 for name in $(sed -En 's/^pub fn ([A-Za-z]+\.)?([a-z_]+)\(.*/\2/p' "$package/midparse.stet"); do
   grep -q "\.$name(" "$every_call" || { echo "every_call.stet doesn't call $name"; exit 1; }
 done

@@ -2,7 +2,7 @@
 
 import midparse { NotationError, Rule, Symbol }
 import random { Rng }
-import ./samples
+import ../helpers/samples
 
 const breaks: List<Text> = ["\n", "\r\n", "\r", "# s = 'a\" || t\n", " #\n\n", "#\r\n", "#\r"]
 const gaps: List<Text> = breaks + [" ", "\t"]

@@ -3,15 +3,15 @@
 
 import midparse { Grammar, GrammarError, Rule }
 import random
-import ./model
-import ./samples
+import ../helpers/samples
+import ../models/fewest_tokens_model
 
 // Returns every reason that Grammar.new could rightly give for refusing these rules.
 fn reasons(rules: [Rule], start: Text, max_tree_size: u32) -> List<GrammarError> {
   named = [start] + rules.flat_map(rule => constructs_in(rule))
   undefined = named.filter(name => not rules.any(rule => rule.name == name))
   if not undefined.is_empty() { return undefined.map(name => GrammarError.undefined(name)) }
-  if model.fewest_around(rules, start, []) is none { return [:no_documents(start)] }
+  if fewest_tokens_model.fewest_around(rules, start, []) is none { return [:no_documents(start)] }
 
   var found = List<GrammarError>()
   for name, (_, tree_size) in shortest_trees(rules) {
@@ -47,7 +47,8 @@ fn shortest_trees(rules: [Rule]) -> Map<Text, (Int, Int)> {
 
 // A construct that can be finished is in a document if a new token in its place would be.
 fn is_in_a_document(rules: [Rule], start: Text, name: Text) -> Bool {
-  model.fewest_around(rules + [Rule { name, body: [:token("new")] }], start, ["new"]) is not none
+  fewest_tokens_model.fewest_around(rules + [Rule { name, body: [:token("new")] }], start, ["new"])
+    is not none
 }
 
 fn refusal(rules: [Rule], start: Text, max_tree_size: u32) -> GrammarError? {

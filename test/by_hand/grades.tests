@@ -2,7 +2,7 @@
 
 import midparse { Grade, Graded, Grammar, Placement }
 import tasks
-import ./samples { anywhere, at_end, at_start, whole }
+import ../helpers/samples { anywhere, at_end, at_start, whole }
 
 const blocks = """
   block = "\{" stmts "}"

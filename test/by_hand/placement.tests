@@ -1,7 +1,7 @@
 // Fragments that start or end their document, whose answers were worked out by hand.
 
 import midparse { Grammar, Placement, Reading, Rejection }
-import ./samples { anywhere, at_end, at_start, left_json, sums, whole }
+import ../helpers/samples { anywhere, at_end, at_start, left_json, sums, whole }
 
 fn read(grammar: Str, fragment: Str, placement: Placement) -> Reading {
   :accepted(found) = Grammar.from_text(grammar).parse(fragment.words().list(), placement)

@@ -1,9 +1,9 @@
 import midparse { Grammar, Placement, Reading, Rule }
 import random
-import ./lists_model
-import ./model
-import ./readings_model
-import ./samples { Scale, anywhere, at_end, at_start, whole }
+import ../helpers/samples { Scale, anywhere, at_end, at_start, whole }
+import ../models/fewest_tokens_model
+import ../models/lists_model
+import ../models/readings_model
 
 fn expect_agreement(grammar: Grammar, tokens: [Str], placement: Placement = anywhere) {
   match grammar.parse(tokens, placement) {
@@ -11,22 +11,25 @@ fn expect_agreement(grammar: Grammar, tokens: [Str], placement: Placement = anyw
     :rejected(rejection) => {
       going_on = Placement { ..placement, ends_document: false }
       expect_right_reading(grammar, tokens[..rejection.at], going_on, rejection.before)
-      expect model.fewest_around(grammar.rules, grammar.start, tokens, placement) is none
+      expect fewest_tokens_model.fewest_around(grammar.rules, grammar.start, tokens, placement)
+        is none
       if rejection.at == tokens.size { return }
 
       with_bad = tokens[..rejection.at + 1]
-      expect model.fewest_around(grammar.rules, grammar.start, with_bad, going_on) is none
+      expect fewest_tokens_model.fewest_around(grammar.rules, grammar.start, with_bad, going_on)
+        is none
     }
   }
 }
 
 fn expect_right_reading(grammar: Grammar, tokens: [Str], placement: Placement, reading: Reading) {
   around = reading.prefix.size + reading.suffix.size
-  expect model.fewest_around(grammar.rules, grammar.start, tokens, placement) == around
+  expect fewest_tokens_model.fewest_around(grammar.rules, grammar.start, tokens, placement)
+    == around
   expect_in_place(reading, placement)
 
   document = reading.prefix + tokens.map(token => Text(token)) + reading.suffix
-  expect model.fewest_around(grammar.rules, grammar.start, document) == 0
+  expect fewest_tokens_model.fewest_around(grammar.rules, grammar.start, document) == 0
 
   lists_model.expect_right_lists(reading)
   lists_model.expect_right_text(reading)
@@ -96,7 +99,7 @@ test "grammars with few tokens in their rules get the model's answers" (seed: u6
 
 fn try_random_grammar(edit rng: random.Rng, scale: Scale) {
   rules = samples.random_rules(edit rng, scale)
-  if model.fewest_around(rules, "s", []) is none {
+  if fewest_tokens_model.fewest_around(rules, "s", []) is none {
     expect Grammar.new(rules, "s") fails :no_documents("s")
     return
   }
@@ -127,7 +130,7 @@ test "large fragments that start or end a document get the model's answers" (see
 }
 
 fn try_placements(edit rng: random.Rng, rules: [Rule], scale: Scale) {
-  if model.fewest_around(rules, "s", []) is none { return }
+  if fewest_tokens_model.fewest_around(rules, "s", []) is none { return }
 
   grammar = Grammar.new(copy rules, "s")
   for placement in [at_start, at_end, whole] {

@@ -1,10 +1,10 @@
 import midparse { Graded, Grammar, Placement, Rule }
 import random { Rng }
-import ./against_model
-import ./avoiding_model { Avoided }
-import ./lists_model
-import ./model
-import ./samples { Scale, anywhere, at_end, at_start, whole }
+import ../helpers/samples { Scale, anywhere, at_end, at_start, whole }
+import ../models/fewest_tokens_model
+import ../models/grades_model { Avoided }
+import ../models/lists_model
+import ./parse_against_model
 
 // Compares at most `node_count` of the nodes with the model, which is slow.
 fn expect_agreement(
@@ -49,7 +49,7 @@ fn same_as_parsed(grammar: Grammar, tokens: [Str], placement: Placement) -> (Gra
 // Checks a node's grade and its rival, and returns the rival.
 fn checked_rival(grammar: Grammar, found: Graded, placement: Placement, id: Size) -> Graded? {
   (node, tokens) = (found.reading.nodes[id], found.reading.tokens)
-  grade = avoiding_model.grade(grammar.rules, grammar.start, tokens, placement, node)
+  grade = grades_model.grade(grammar.rules, grammar.start, tokens, placement, node)
   expect found.grades[id] == grade
 
   answer = found.rival(id)
@@ -60,18 +60,18 @@ fn checked_rival(grammar: Grammar, found: Graded, placement: Placement, id: Size
 
   avoided = Avoided { node, by_rule: grade == :name_certain }
   expect not reading.nodes.any(other => avoided.covers(other))
-  expect avoiding_model.fewest_around(grammar.rules, grammar.start, tokens, placement, avoided)
+  expect grades_model.fewest_around(grammar.rules, grammar.start, tokens, placement, avoided)
     == reading.prefix.size + reading.suffix.size
 
-  against_model.expect_in_place(reading, placement)
-  against_model.expect_true_of_example(grammar, reading)
+  parse_against_model.expect_in_place(reading, placement)
+  parse_against_model.expect_true_of_example(grammar, reading)
   expect_right_lists(rival)
   rival
 }
 
 fn try_random_grammar(edit rng: Rng, scale: Scale, node_count: Size) {
   rules = samples.random_rules(edit rng, scale)
-  if model.fewest_around(rules, "s", []) is none { return }
+  if fewest_tokens_model.fewest_around(rules, "s", []) is none { return }
 
   grammar = Grammar.new(rules, "s")
   for _ in 0..3 {
@@ -125,7 +125,7 @@ test "fragments that start or end a document get the model's grades and rivals" 
 }
 
 fn try_placements(edit rng: Rng, rules: [Rule]) {
-  if model.fewest_around(rules, "s", []) is none { return }
+  if fewest_tokens_model.fewest_around(rules, "s", []) is none { return }
 
   grammar = Grammar.new(copy rules, "s")
   for placement in [at_start, at_end, whole] {
