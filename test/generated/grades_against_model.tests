@@ -1,10 +1,13 @@
+// Compares `parse_graded` and `rival` with the slow models.
+
 import midparse { Graded, Grammar, Placement, Rule }
 import random { Rng }
+import ../helpers/checks
 import ../helpers/samples { Scale, anywhere, at_end, at_start, whole }
 import ../models/fewest_tokens_model
 import ../models/grades_model { Avoided }
 import ../models/lists_model
-import ./parse_against_model
+import ../models/printing_model
 
 // Compares at most `node_count` of the nodes with the model, which is slow.
 fn expect_agreement(
@@ -27,7 +30,7 @@ fn expect_agreement(
 
 fn expect_right_lists(found: Graded) {
   expect found.grades.size == found.reading.nodes.size
-  lists_model.expect_right_marks(found)
+  printing_model.expect_right_marks(found)
   lists_model.expect_right_certain_subtrees(found)
 }
 
@@ -63,8 +66,8 @@ fn checked_rival(grammar: Grammar, found: Graded, placement: Placement, id: Size
   expect grades_model.fewest_around(grammar.rules, grammar.start, tokens, placement, avoided)
     == reading.prefix.size + reading.suffix.size
 
-  parse_against_model.expect_in_place(reading, placement)
-  parse_against_model.expect_true_of_example(grammar, reading)
+  checks.expect_in_place(reading, placement)
+  checks.expect_true_of_example(grammar, reading)
   expect_right_lists(rival)
   rival
 }

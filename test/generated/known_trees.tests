@@ -3,11 +3,11 @@
 
 import midparse { Graded, Grammar, Node, Placement, Reading, Rule, Symbol }
 import random { Rng }
+import ../helpers/checks
 import ../helpers/laws
 import ../helpers/samples { anywhere, at_end, at_start, whole }
 import ../models/grades_model { Avoided }
 import ../models/lists_model
-import ./parse_against_model
 
 // A token has no rule. `start` and `end` count the document's tokens.
 data Tree { symbol: Symbol, rule: Size?, start: Size, end: Size, children: List<Tree> }
@@ -90,7 +90,7 @@ fn expect_piece(
 
   expect reading.prefix.size + reading.suffix.size <= document.size - (to - from)
   lists_model.expect_right_lists(reading)
-  parse_against_model.expect_in_place(reading, placement)
+  checks.expect_in_place(reading, placement)
   laws.expect_same_in_a_mirror(grammar, reading, placement)
   laws.expect_no_shortcut(grammar, reading, placement)
 

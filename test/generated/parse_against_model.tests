@@ -1,8 +1,12 @@
+// Compares `parse` with the slow models.
+
 import midparse { Grammar, Placement, Reading, Rule }
 import random
+import ../helpers/checks
 import ../helpers/samples { Scale, anywhere, at_end, at_start, whole }
 import ../models/fewest_tokens_model
 import ../models/lists_model
+import ../models/printing_model
 import ../models/readings_model
 
 fn expect_agreement(grammar: Grammar, tokens: [Str], placement: Placement = anywhere) {
@@ -26,13 +30,13 @@ fn expect_right_reading(grammar: Grammar, tokens: [Str], placement: Placement, r
   around = reading.prefix.size + reading.suffix.size
   expect fewest_tokens_model.fewest_around(grammar.rules, grammar.start, tokens, placement)
     == around
-  expect_in_place(reading, placement)
+  checks.expect_in_place(reading, placement)
 
   document = reading.prefix + tokens.map(token => Text(token)) + reading.suffix
   expect fewest_tokens_model.fewest_around(grammar.rules, grammar.start, document) == 0
 
   lists_model.expect_right_lists(reading)
-  lists_model.expect_right_text(reading)
+  printing_model.expect_right_text(reading)
   if tokens.is_empty() {
     expect reading.nodes.is_empty() and not reading.has_others
     return
@@ -40,44 +44,7 @@ fn expect_right_reading(grammar: Grammar, tokens: [Str], placement: Placement, r
 
   expect reading.has_others
     == readings_model.has_several(grammar.rules, grammar.start, tokens, placement)
-  expect_true_of_example(grammar, reading)
-}
-
-pub fn expect_in_place(reading: Reading, placement: Placement) {
-  if placement.starts_document {
-    expect reading.prefix.is_empty() and reading.open_left().is_empty()
-  }
-
-  if placement.ends_document {
-    expect reading.suffix.is_empty() and reading.open_right().is_empty()
-  }
-}
-
-pub fn expect_true_of_example(grammar: Grammar, reading: Reading) {
-  document = reading.prefix + reading.tokens + reading.suffix
-  (from, to) = (reading.prefix.size, reading.prefix.size + reading.tokens.size)
-  expect readings_model.is_reading(
-    grammar.rules,
-    grammar.start,
-    document,
-    from,
-    to,
-    written(reading, 0),
-  )
-}
-
-// Writes everything about a node, in the model's notation.
-fn written(reading: Reading, id: Size) -> Text {
-  node = reading.nodes[id]
-  children = node.children.map(child => match child {
-    :token(at) => "{reading.tokens[at]}@{at}"
-    :node(inner) => written(reading, inner)
-  })
-
-  words =
-    node.missing_before.map(each => "{each}") + children + node.missing_after.map(each => "{each}")
-  open = (node.is_open_left, node.is_open_right)
-  readings_model.notation(node.name, node.rule, (node.start, node.end), open, words)
+  checks.expect_true_of_example(grammar, reading)
 }
 
 test "random grammars and fragments get the model's answers" (seed: u64) {

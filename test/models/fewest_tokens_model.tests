@@ -1,4 +1,5 @@
-// A slow, plain statement of the right answers, which calls nothing of the parser's.
+// A slow, plain model of which fragments are accepted, and how short their examples can be. It
+// calls nothing of the parser's.
 //
 // It treats text as a path through numbered points, with a token on each edge, and applies every
 // rule between every two points until nothing changes.

@@ -1,7 +1,7 @@
-// A plain model of the lists and the text that a reading gives. It walks down from the root by
+// A plain model of the lists of nodes that a reading gives. It walks down from the root by
 // recursion, and calls none of a reading's methods.
 
-import midparse { Grade, Graded, Node, Reading }
+import midparse { Graded, Node, Reading }
 
 // Expects the lists that SPEC.md promises to be those of the reading's tree.
 pub fn expect_right_lists(reading: Reading) {
@@ -16,16 +16,6 @@ pub fn expect_right_lists(reading: Reading) {
   expect reading.open_right() == roots.flat_map(root => right_edge(reading.nodes, root))
 }
 
-// The tokens can't have quotes in them.
-pub fn expect_right_text(reading: Reading) {
-  expect "{reading}" == if reading.nodes.is_empty() { "" } else { outline(reading, [], 0) }
-}
-
-pub fn expect_right_marks(found: Graded) {
-  expect "{found}"
-    == if found.grades.is_empty() { "" } else { outline(found.reading, found.grades, 0) }
-}
-
 pub fn expect_right_certain_subtrees(found: Graded) {
   expect found.certain_subtrees() == if found.grades.is_empty() { [] } else { certain(found, 0) }
 }
@@ -38,25 +28,6 @@ fn certain(found: Graded, id: Size) -> List<Size> {
     and found.grades[id] == :certain
     and inside.all(grade => grade == :certain)
   if qualifies { [id] } else { inner_nodes(node).flat_map(inner => certain(found, inner)) }
-}
-
-// `grades` is empty for a reading that has none.
-fn outline(reading: Reading, grades: [Grade?], id: Size) -> Text {
-  node = reading.nodes[id]
-  var words = node.children.map(child => match child {
-    :token(at) => "\"{reading.tokens[at]}\""
-    :node(inner) => outline(reading, grades, inner)
-  })
-
-  if node.is_open_left { words.insert(0, "...") }
-  if node.is_open_right { words.push("...") }
-  mark = match grades.get(id) {
-    some(some(:guessed)) => "?"
-    some(some(:name_certain)) => "~"
-    else => ""
-  }
-
-  "{node.name}{mark}({words.join(" ")})"
 }
 
 fn descendants(nodes: [Node], id: Size) -> List<Size> {
