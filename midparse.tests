@@ -1,24 +1,9 @@
+import ./test/helpers/answers { around, outline, parse, read, rejected }
 import ./test/helpers/samples
-
-fn parse(grammar: Str, fragment: Str) -> Outcome {
-  Grammar.from_text(grammar).parse(fragment.words().list())
-}
 
 fn rejected_at(grammar: Str, fragment: Str) -> Size? {
   if parse(grammar, fragment) is :rejected(rejection) { rejection.at } else { none }
 }
-
-fn read(grammar: Str, fragment: Str) -> Reading {
-  :accepted(found) = parse(grammar, fragment) else panic("the fragment was rejected")
-  found
-}
-
-fn around(grammar: Str, fragment: Str) -> (Text, Text) {
-  found = read(grammar, fragment)
-  (found.prefix.join(" "), found.suffix.join(" "))
-}
-
-fn outline(grammar: Str, fragment: Str) -> Text { "{read(grammar, fragment)}" }
 
 test "a reading has complete subtrees, between the rules that are open on either side" {
   found = read(samples.json, "number ] , string : \{ } , string :")
@@ -94,19 +79,19 @@ test "a choice in the middle of a right-recursive list isn't lost" {
 }
 
 test "the example has the fewest tokens that make a document" {
-  expect around(samples.arithmetic, "n ) * ( n +") == ("(", "n )")
-  expect around(samples.arithmetic, "n + n") == ("", "")
-  expect around(samples.json, "] } , [") == (`[ { string : [`, "] ]")
-  expect around(`s = "a" "a" "x" | "x" "b" | "x" "c" "c"`, "x") == ("", "b")
+  expect around(read(samples.arithmetic, "n ) * ( n +")) == ("(", "n )")
+  expect around(read(samples.arithmetic, "n + n")) == ("", "")
+  expect around(read(samples.json, "] } , [")) == (`[ { string : [`, "] ]")
+  expect around(read(`s = "a" "a" "x" | "x" "b" | "x" "c" "c"`, "x")) == ("", "b")
 }
 
 test "the empty fragment's example is a shortest document" {
-  expect around(`s = "a" s "b" | "c" "d"`, "") == ("c d", "")
-  expect around(`s = "a" s |`, "") == ("", "")
+  expect around(read(`s = "a" s "b" | "c" "d"`, "")) == ("c d", "")
+  expect around(read(`s = "a" s |`, "")) == ("", "")
 }
 
 test "a rejection has an example for the tokens before it" {
-  :rejected(rejection) = parse(samples.arithmetic, ") * ( )") else panic("it was accepted")
+  rejection = rejected(samples.arithmetic, ") * ( )")
   expect rejection.at == 3
   expect rejection.before.prefix == ["(", "n"] and rejection.before.suffix == ["n", ")"]
 }
@@ -194,7 +179,7 @@ test complaint {
 test "a token and a construct can share a name" {
   grammar = `list = "list" | "(" list ")"`
   expect outline(grammar, "list )") == `list(... list("list") ")")`
-  expect around(grammar, "list )") == ("(", "") and not has_others(grammar, "list )")
+  expect around(read(grammar, "list )")) == ("(", "") and not has_others(grammar, "list )")
   expect rejected_at(grammar, "list list") == 1
 }
 
@@ -202,7 +187,7 @@ test "any construct can be the start symbol, if a rule defines it" {
   grammar = Grammar.new(read_rules(samples.sums), "term")
   expect grammar.parse(["n", "+", "n"]) is :accepted(found)
     and "{found}" == `sum(sum(term("n")) "+" term("n"))`
-    and (found.prefix.join(" "), found.suffix.join(" ")) == ("(", ")")
+    and around(found) == ("(", ")")
   expect grammar.parse(["n", "+", "n"], samples.at_start) is :rejected(rejection)
     and rejection.at == 1
 

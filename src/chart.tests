@@ -1,14 +1,9 @@
+import /test/helpers/internals { tables_from }
 import ./example
-import ./notation
-import ./numbered { Numbered }
-
-fn tables_of(text: Str) -> Tables {
-  Tables.new(Numbered.new(notation.read_rules(text), "s"), 1000)
-}
 
 // Returns the origin and the cost of each root in the padded chart.
 fn padded_roots(grammar: Str, fragment: Str) -> List<(Size, Count)> {
-  chart = fill_padded(tables_of(grammar), fragment.words().list(), Placement {})
+  chart = fill_padded(tables_from(grammar), fragment.words().list(), Placement {})
   chart.roots.map(root => (chart.items[root].origin, chart.items[root].cost)).sorted()
 }
 
@@ -24,7 +19,7 @@ test "a construct above the one that holds the fragment isn't a root" {
 }
 
 test "a padded chart's example has the tokens that its wildcards stood for" {
-  tables = tables_of(`s = "n" | "(" s ")" | "[" s "," s "]"`)
+  tables = tables_from(`s = "n" | "(" s ")" | "[" s "," s "]"`)
   found = example.cheapest(tables, fill_padded(tables, [")", ",", "("], Placement {}))
   expect found.prefix == ["[", "(", "n"] and found.suffix == ["n", ")", "]"]
 }

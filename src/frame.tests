@@ -1,5 +1,4 @@
-import ./notation
-import ./numbered { Numbered }
+import /test/helpers/internals { tables_from }
 
 const rules = """
   s = "(" inside ")" | first "." "." | "a" "b" "c" last | "[" both | both "]" "]" | maybe only maybe
@@ -13,7 +12,7 @@ const rules = """
 
 // Writes each construct that has a context, with the number of tokens in that.
 fn contexts(starts_document: Bool, ends_document: Bool) -> Text {
-  tables = Tables.new(Numbered.new(notation.read_rules(rules), "s"), 1000)
+  tables = tables_from(rules)
   frame = Frame.new(tables, Placement { starts_document, ends_document })
   var words = List<Text>()
   for construct, name in tables.grammar.construct_names {

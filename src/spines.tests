@@ -1,12 +1,11 @@
 import random
+import /test/helpers/internals { tables_from, tables_of }
 import /test/helpers/samples { anywhere, at_end, at_start, whole }
 import ./chart { Ban }
-import ./notation
-import ./numbered { Numbered }
 
 // Writes each stretch that's in every reading, with the number of its rule if that is too.
 fn unavoidable(grammar: Str, fragment: Str) -> Text {
-  tables = Tables.new(Numbered.new(notation.read_rules(grammar), "s"), 1000)
+  tables = tables_from(grammar)
   var lines = List<Text>()
   for stretch, rule in find_unavoidable(tables, fragment.words().list(), anywhere) {
     name = tables.grammar.construct_names[stretch.construct]
@@ -51,7 +50,7 @@ test "banning what's said to be in every reading leaves none" (seed: u64) {
   var rng = random.new(seed)
   for _ in 0..20 {
     rules = samples.random_lists(edit rng)
-    tables = Tables.new(Numbered.new(rules, "s"), 1000)
+    tables = tables_of(rules)
     tokens = samples.random_fragment(edit rng, rules, :large)
     for placement in [anywhere, at_start, at_end, whole] {
       if chart.fill(tables, tokens, placement) is :rejected(_) { continue }

@@ -1,8 +1,9 @@
 // Grades and rivals, on fragments whose answers were worked out by hand.
 
-import midparse { Grade, Graded, Grammar, Placement }
+import midparse { Grade, Graded, Grammar }
 import tasks
-import ../helpers/samples { anywhere, at_end, at_start, whole }
+import ../helpers/answers { around, count_around, graded, graded_outline, graded_rejection }
+import ../helpers/samples { at_end, at_start, whole }
 
 const blocks = """
   block = "\{" stmts "}"
@@ -15,20 +16,11 @@ const twice = "s = '(' t ')'\nt = 'x' | 'x'"
 const cyclic = "s = '(' t ')'\nt = u | 'x'\nu = t"
 const right_list = "s = '[' l ']'\nl = 'x' | 'x' ',' l"
 
-fn graded(grammar: Str, fragment: Str, placement: Placement = anywhere) -> Graded {
-  :accepted(found) = Grammar.from_text(grammar).parse_graded(fragment.words().list(), placement)
-    else panic("the fragment was rejected")
-
-  found
-}
-
-fn outline(grammar: Str, fragment: Str) -> Text { "{graded(grammar, fragment)}" }
-
 test "a guessed node's name is followed by ?, and a name-certain one's by ~" {
-  expect outline(samples.sums, "n ) + ( n +")
+  expect graded_outline(samples.sums, "n ) + ( n +")
     == `sum(... sum~(... term(... sum?(term("n")) ")")) "+" `
       + `term("(" sum(sum(term("n")) "+" ...) ...) ...)`
-  expect outline(samples.left_json, "number , string")
+  expect graded_outline(samples.left_json, "number , string")
     == `items?(items?(value("number")) "," value?("string"))`
 }
 
@@ -36,7 +28,7 @@ test "a node that covers no tokens has no grade" {
   found = graded(blocks, ") \{ }")
   expect "{found}" == `stmt~(... ")" block("{" stmts() "}"))`
   expect found.grades == [:name_certain, :certain, none]
-  expect graded(samples.sums, "").grades.is_empty() and outline(samples.sums, "") == ""
+  expect graded(samples.sums, "").grades.is_empty() and graded_outline(samples.sums, "") == ""
 }
 
 test "in an ambiguous grammar, only the grouping is guessed" {
@@ -49,24 +41,24 @@ test "in an ambiguous grammar, only the grouping is guessed" {
 }
 
 test "a rule that's written twice is name-certain, but a cycle takes nothing away" {
-  expect outline(twice, "( x )") == `s("(" t~("x") ")")`
-  expect outline(cyclic, "( x )") == `s("(" t("x") ")")`
+  expect graded_outline(twice, "( x )") == `s("(" t~("x") ")")`
+  expect graded_outline(cyclic, "( x )") == `s("(" t("x") ")")`
   expect graded(cyclic, "( x )").reading.has_others
 }
 
 test "a list that could go on is guessed until it's closed" {
-  expect outline(right_list, "x , x , x") == `l?("x" "," l?("x" "," l?("x")))`
-  expect outline(right_list, "x , x , x ]") == `s(... l("x" "," l("x" "," l("x"))) "]")`
+  expect graded_outline(right_list, "x , x , x") == `l?("x" "," l?("x" "," l?("x")))`
+  expect graded_outline(right_list, "x , x , x ]") == `s(... l("x" "," l("x" "," l("x"))) "]")`
 }
 
 test "a node doesn't match one that's open on another side" {
-  expect outline("s = sign 'n'\nsign = | '-'", "n") == `s?(sign() "n")`
-  expect outline("s = 'n' unit\nunit = | 'm'", "n") == `s?("n" unit())`
+  expect graded_outline("s = sign 'n'\nsign = | '-'", "n") == `s?(sign() "n")`
+  expect graded_outline("s = 'n' unit\nunit = | 'm'", "n") == `s?("n" unit())`
 }
 
 test "a construct above another reading's root doesn't match" {
-  expect outline("s = 'a' | t\nt = 'a' 'b' | 'a'", "a") == `s?("a")`
-  expect outline("s = 'a' | t\nt = 'a'", "a") == `s?("a")`
+  expect graded_outline("s = 'a' | t\nt = 'a' 'b' | 'a'", "a") == `s?("a")`
+  expect graded_outline("s = 'a' | t\nt = 'a'", "a") == `s?("a")`
 }
 
 test "the tokens before a rejected one are graded as a fragment in their own right" {
@@ -110,34 +102,28 @@ fn first_with(found: Graded, grade: Grade) -> Size {
   found.grades.find(grade) else panic("no node has that grade")
 }
 
-fn around(found: Graded) -> (Text, Text) {
-  (found.reading.prefix.join(" "), found.reading.suffix.join(" "))
-}
-
-fn count_around(found: Graded) -> Int { found.reading.prefix.size + found.reading.suffix.size }
-
 test "a rival has its own prefix and suffix, and a certain node has no rival" {
   found = graded(samples.sums, "n ) + ( n +")
-  expect around(rival_of(found, first_with(found, :guessed))) == ("( n +", "n )")
-  expect around(rival_of(found, first_with(found, :name_certain))) == ("n + (", "n )")
+  expect around(rival_of(found, first_with(found, :guessed)).reading) == ("( n +", "n )")
+  expect around(rival_of(found, first_with(found, :name_certain)).reading) == ("n + (", "n )")
   expect found.rival(0) is none
 }
 
 test "a rival is graded, and its nodes have rivals in turn" {
   found = graded(samples.left_json, "number , string")
-  expect count_around(rival_of(found, 0)) == 4
+  expect count_around(rival_of(found, 0).reading) == 4
 
   last = found.reading.nodes.find_where(node => node.start == 2) else panic("it has no node")
   rival = rival_of(found, last)
-  expect count_around(rival) == 6 and rival.reading.has_others
+  expect count_around(rival.reading) == 6 and rival.reading.has_others
   expect "{rival}"
     == `members?(... members?(... member?(... value("number"))) "," member?("string" ...) ...)`
-  expect around(rival_of(rival, 0)) == ("[", "]")
+  expect around(rival_of(rival, 0).reading) == ("[", "]")
 }
 
 test "a name-certain node's rival uses another rule, and an empty node has no rival" {
   found = graded(blocks, ") \{ }")
-  expect [around(found), around(rival_of(found, 0))].sorted()
+  expect [around(found.reading), around(rival_of(found, 0).reading)].sorted()
     == [("\{ if ( x", "}"), ("\{ while ( x", "}")]
   expect found.reading.nodes[2].name == "stmts" and found.rival(2) is none
 }
@@ -145,7 +131,7 @@ test "a name-certain node's rival uses another rule, and an empty node has no ri
 test "a rival can be another parse of the same document" {
   found = graded(ambiguous, "( n + n + n )")
   rival = rival_of(found, first_with(found, :guessed))
-  expect around(rival) == ("", "")
+  expect around(rival.reading) == ("", "")
   expect ["{found}", "{rival}"].sorted() == [
     `e("(" e(e("n") "+" e?(e("n") "+" e("n"))) ")")`,
     `e("(" e(e?(e("n") "+" e("n")) "+" e("n")) ")")`,
@@ -154,7 +140,8 @@ test "a rival can be another parse of the same document" {
 
 test "a rival may need tokens where the shortest text has none" {
   found = graded("s = sign 'n'\nsign = | '-' '-' '-' | '+' '+'", "n")
-  expect "{rival_of(found, 0)}" == `s?(... "n")` and around(rival_of(found, 0)) == ("+ +", "")
+  expect "{rival_of(found, 0)}" == `s?(... "n")`
+    and around(rival_of(found, 0).reading) == ("+ +", "")
 }
 
 test "a node in the middle of a right-recursive list has a rival" {
@@ -168,34 +155,31 @@ test "a node in the middle of a right-recursive list has a rival" {
 }
 
 test "the tokens before a rejected one have rivals of their own" {
-  tokens = "n + ( n ) ) (".words().list()
-  :rejected(rejection) =
-    Grammar.from_text(samples.sums).parse_graded(tokens) else panic("it was accepted")
-
+  rejection = graded_rejection(samples.sums, "n + ( n ) ) (")
   rival = rival_of(rejection.before, first_with(rejection.before, :guessed))
-  expect rival.reading.tokens.join(" ") == "n + ( n ) )" and around(rival) == ("( n +", "")
+  expect rival.reading.tokens.join(" ") == "n + ( n ) )" and around(rival.reading) == ("( n +", "")
 }
 
 test "a sum is certain at the start of a document, and guessed at the end" {
   first = graded(samples.sums, "n + n", each(at_start, whole))
   expect "{first}" == `sum(sum(term("n")) "+" term("n"))`
-  expect around(first) == ("", "") and not first.reading.has_others
+  expect around(first.reading) == ("", "") and not first.reading.has_others
   expect first.certain_subtrees() == [0]
 
   last = graded(samples.sums, "n + n", at_end)
   expect "{last}" == `sum?(sum?(term("n")) "+" term("n"))`
-  expect around(rival_of(last, 0)) == ("n +", "")
+  expect around(rival_of(last, 0).reading) == ("n +", "")
 }
 
 test "a fragment at the start can still be open on the right" {
   found = graded(samples.sums, "n + ( n", at_start)
   expect "{found}" == `sum(sum(term("n")) "+" term("(" sum(term("n")) ...) ...)`
-  expect around(found) == ("", ")") and found.reading.has_others
+  expect around(found.reading) == ("", ")") and found.reading.has_others
   expect listed(found) == "sum 0..1, sum 3..4"
 }
 
 test "a string at the end of a document can't be a member's name" {
-  expect outline(samples.left_json, "string") == `value?("string")`
+  expect graded_outline(samples.left_json, "string") == `value?("string")`
   found = graded(samples.left_json, "string", at_end)
   expect "{found}" == `value("string")` and not found.reading.has_others
 }
@@ -204,17 +188,17 @@ test "one grammar serves each place in turn, and a rival's rivals keep to the pl
   grammar = Grammar.from_text("file = 'let' 'us' body | body '.'\nbody = 'x' | body 'x'")
   expect grammar.parse_graded(["x", "x"], at_start) is :accepted(first)
     and "{first}" == `body(body("x") "x")`
-    and around(first) == ("", ".")
+    and around(first.reading) == ("", ".")
     and not first.reading.has_others
 
   :accepted(last) = grammar.parse_graded(["x", "x"], at_end) else panic("it was rejected")
-  expect "{last}" == `body?(body?("x") "x")` and around(last) == ("let us", "")
-  expect around(rival_of(last, 0)) == ("let us x", "")
-  expect around(rival_of(rival_of(last, 0), 0)) == ("let us", "")
+  expect "{last}" == `body?(body?("x") "x")` and around(last.reading) == ("let us", "")
+  expect around(rival_of(last, 0).reading) == ("let us x", "")
+  expect around(rival_of(rival_of(last, 0), 0).reading) == ("let us", "")
 
   expect grammar.parse_graded(["x", "x"]) is :accepted(found)
     and "{found}" == `body?(body?("x") "x")`
-    and around(found) == ("", ".")
+    and around(found.reading) == ("", ".")
 }
 
 test "the tokens before a rejected one are graded at the start, but not at the end" {
@@ -244,20 +228,20 @@ test "tasks can share a grammar, and a graded reading whose grammar is gone" {
 test "a token that's a double quote prints in single ones" {
   grammar = `s = '"' "x" '"'`
   pair = graded(grammar, `" x`)
-  expect "{pair.reading}" == `s('"' "x" ...)` and around(pair) == ("", `"`)
+  expect "{pair.reading}" == `s('"' "x" ...)` and around(pair.reading) == ("", `"`)
 
   quote = graded(grammar, `"`)
   expect "{quote}" == `s?('"' ...)`
-  expect "{rival_of(quote, 0)}" == `s?(... '"')` and around(rival_of(quote, 0)) == (`" x`, "")
+  expect "{rival_of(quote, 0)}" == `s?(... '"')`
+    and around(rival_of(quote, 0).reading) == (`" x`, "")
 }
 
 test "a fragment that stops too soon is graded as text that goes on, and so are its rivals" {
-  :rejected(rejection) =
-    Grammar.from_text(samples.sums).parse_graded(["n", "+"], at_end) else panic("it was accepted")
-
+  rejection = graded_rejection(samples.sums, "n +", at_end)
   expect rejection.at == 2 and "{rejection.before}" == `sum?(sum?(term("n")) "+" ...)`
-  expect around(rejection.before) == ("", "n")
+  expect around(rejection.before.reading) == ("", "n")
 
   rival = rival_of(rejection.before, 0)
-  expect "{rival}" == `sum?(... sum?(... term("n")) "+" ...)` and around(rival) == ("n +", "n")
+  expect "{rival}" == `sum?(... sum?(... term("n")) "+" ...)`
+    and around(rival.reading) == ("n +", "n")
 }

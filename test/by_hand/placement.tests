@@ -1,23 +1,7 @@
 // Fragments that start or end their document, whose answers were worked out by hand.
 
-import midparse { Grammar, Placement, Reading, Rejection }
+import ../helpers/answers { around, read, rejected }
 import ../helpers/samples { anywhere, at_end, at_start, left_json, sums, whole }
-
-fn read(grammar: Str, fragment: Str, placement: Placement) -> Reading {
-  :accepted(found) = Grammar.from_text(grammar).parse(fragment.words().list(), placement)
-    else panic("the fragment was rejected")
-
-  found
-}
-
-fn rejected(grammar: Str, fragment: Str, placement: Placement) -> Rejection {
-  :rejected(found) = Grammar.from_text(grammar).parse(fragment.words().list(), placement)
-    else panic("the fragment was accepted")
-
-  found
-}
-
-fn around(found: Reading) -> (Text, Text) { (found.prefix.join(" "), found.suffix.join(" ")) }
 
 test "a fragment at the start is rejected where only earlier text could explain it" {
   expect around(read(left_json, "string : number", anywhere)) == ("\{", "}")

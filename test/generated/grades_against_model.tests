@@ -2,6 +2,7 @@
 
 import midparse { Graded, Grammar, Placement, Rule }
 import random { Rng }
+import ../helpers/answers { count_around }
 import ../helpers/checks
 import ../helpers/samples { Scale, anywhere, at_end, at_start, whole }
 import ../models/fewest_tokens_model
@@ -64,7 +65,7 @@ fn checked_rival(grammar: Grammar, found: Graded, placement: Placement, id: Size
   avoided = Avoided { node, by_rule: grade == :name_certain }
   expect not reading.nodes.any(other => avoided.covers(other))
   expect grades_model.fewest_around(grammar.rules, grammar.start, tokens, placement, avoided)
-    == reading.prefix.size + reading.suffix.size
+    == count_around(reading)
 
   checks.expect_in_place(reading, placement)
   checks.expect_true_of_example(grammar, reading)

@@ -3,6 +3,7 @@
 
 import midparse { Graded, Grammar, Node, Placement, Reading, Rule, Symbol }
 import random { Rng }
+import ../helpers/answers { count_around }
 import ../helpers/checks
 import ../helpers/laws
 import ../helpers/samples { anywhere, at_end, at_start, whole }
@@ -88,7 +89,7 @@ fn expect_piece(
   expect outcome is :accepted(_)
   :accepted(reading) = outcome else return false
 
-  expect reading.prefix.size + reading.suffix.size <= document.size - (to - from)
+  expect count_around(reading) <= document.size - (to - from)
   lists_model.expect_right_lists(reading)
   checks.expect_in_place(reading, placement)
   laws.expect_same_in_a_mirror(grammar, reading, placement)
@@ -200,7 +201,7 @@ fn expect_borne_out(edit rng: Rng, found: Graded, real: [Node], around: Int) {
     if grade == :certain or not rng.chance(0.1) { continue }
     expect found.rival(id)?.reading is some(rival)
       and not rival.nodes.any(other => avoided.covers(other))
-      and (not is_lacking or rival.prefix.size + rival.suffix.size <= around)
+      and (not is_lacking or count_around(rival) <= around)
   }
 }
 

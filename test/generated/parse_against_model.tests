@@ -2,6 +2,7 @@
 
 import midparse { Grammar, Placement, Reading, Rule }
 import random
+import ../helpers/answers { count_around }
 import ../helpers/checks
 import ../helpers/samples { Scale, anywhere, at_end, at_start, whole }
 import ../models/fewest_tokens_model
@@ -27,7 +28,7 @@ fn expect_agreement(grammar: Grammar, tokens: [Str], placement: Placement = anyw
 }
 
 fn expect_right_reading(grammar: Grammar, tokens: [Str], placement: Placement, reading: Reading) {
-  around = reading.prefix.size + reading.suffix.size
+  around = count_around(reading)
   expect fewest_tokens_model.fewest_around(grammar.rules, grammar.start, tokens, placement)
     == around
   checks.expect_in_place(reading, placement)
@@ -119,7 +120,7 @@ test "every piece of a generated document is accepted" (seed: u64) {
   for from in 0..=document.size {
     for to in from..=document.size {
       expect grammar.parse(document[from..to]) is :accepted(reading)
-        and reading.prefix.size + reading.suffix.size <= document.size - (to - from)
+        and count_around(reading) <= document.size - (to - from)
     }
   }
 }

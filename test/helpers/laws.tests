@@ -2,6 +2,7 @@
 // works on a fragment of any length.
 
 import midparse { Graded, Grammar, Placement, Reading }
+import ./answers { count_around }
 import ./samples
 
 // Writing the rules and the fragment backward changes neither the size of the shortest example nor
@@ -10,7 +11,7 @@ import ./samples
 pub fn expect_same_in_a_mirror(grammar: Grammar, reading: Reading, placement: Placement) {
   expect backward(grammar).parse(reading.tokens.reversed(), mirrored(placement))
       is :accepted(mirror)
-    and (around(mirror), mirror.has_others) == (around(reading), reading.has_others)
+    and (count_around(mirror), mirror.has_others) == (count_around(reading), reading.has_others)
 }
 
 fn backward(grammar: Grammar) -> Grammar {
@@ -53,8 +54,6 @@ pub fn expect_no_shortcut(grammar: Grammar, reading: Reading, placement: Placeme
     reading.tokens + reading.suffix.first_items(1),
   ] {
     expect grammar.parse(longer, placement) is :accepted(other)
-      and longer.size + around(other) == reading.tokens.size + around(reading)
+      and longer.size + count_around(other) == reading.tokens.size + count_around(reading)
   }
 }
-
-fn around(reading: Reading) -> Int { reading.prefix.size + reading.suffix.size }
