@@ -1,14 +1,21 @@
 // Compares `parse_graded` and `rival` with the slow models.
 
-import midparse { Graded, Grammar, Placement, Rule }
+import midparse { Graded, Grammar, Placement }
 import random { Rng }
 import ../helpers/answers { count_around }
 import ../helpers/checks
-import ../helpers/samples { Scale, anywhere, at_end, at_start, whole }
+import ../helpers/samples { Scale, anywhere, at_end, at_start }
+import ../helpers/trials { Trial }
 import ../models/fewest_tokens_model
 import ../models/grades_model { Avoided }
 import ../models/lists_model
 import ../models/printing_model
+
+fn expect_all(edit rng: Rng, drawn: [Trial], node_count: Size) {
+  for trial in drawn {
+    expect_agreement(edit rng, trial.grammar, trial.tokens, node_count, trial.placement)
+  }
+}
 
 // Compares at most `node_count` of the nodes with the model, which is slow.
 fn expect_agreement(
@@ -73,28 +80,19 @@ fn checked_rival(grammar: Grammar, found: Graded, placement: Placement, id: Size
   rival
 }
 
-fn try_random_grammar(edit rng: Rng, scale: Scale, node_count: Size) {
-  rules = samples.random_rules(edit rng, scale)
-  if fewest_tokens_model.fewest_around(rules, "s", []) is none { return }
-
-  grammar = Grammar.new(rules, "s")
-  for _ in 0..3 {
-    fragment = samples.random_fragment(edit rng, rules, scale)
-    expect_agreement(edit rng, grammar, fragment, node_count)
-  }
-}
-
 test "random grammars and fragments get the model's grades and rivals" (seed: u64) {
   set_time_limit(120s)
   var rng = random.new(seed)
   scale = each(Scale.small, Scale.hollow)
-  for _ in 0..10 { try_random_grammar(edit rng, scale, 20) }
+  for _ in 0..10 {
+    expect_all(edit rng, trials.unplaced(edit rng, scale, count: 3), node_count: 20)
+  }
 }
 
 test "large random grammars and fragments get the model's grades and rivals" (seed: u64) {
   set_time_limit(120s)
   var rng = random.new(seed)
-  try_random_grammar(edit rng, :large, 1)
+  expect_all(edit rng, trials.unplaced(edit rng, :large, count: 3), node_count: 1)
 }
 
 test "lists that recurse on the right get the model's grades and rivals" (seed: u64) {
@@ -119,23 +117,7 @@ test "pieces of realistic documents get the model's grades and rivals" (seed: u6
 test "fragments that start or end a document get the model's grades and rivals" (seed: u64) {
   set_time_limit(120s)
   var rng = random.new(seed)
-  for scale in [Scale.small, Scale.hollow] {
-    for _ in 0..4 {
-      try_placements(edit rng, samples.random_rules(edit rng, scale))
-    }
-  }
-
-  try_placements(edit rng, samples.random_lists(edit rng))
-}
-
-fn try_placements(edit rng: Rng, rules: [Rule]) {
-  if fewest_tokens_model.fewest_around(rules, "s", []) is none { return }
-
-  grammar = Grammar.new(copy rules, "s")
-  for placement in [at_start, at_end, whole] {
-    fragment = samples.placed_fragment(edit rng, rules, :small, placement)
-    expect_agreement(edit rng, grammar, fragment, 6, placement)
-  }
+  expect_all(edit rng, trials.placed_in_small_grammars(edit rng, aim: 1.0), node_count: 6)
 }
 
 test "the ends of realistic documents get the model's grades and rivals" (seed: u64) {

@@ -1,16 +1,23 @@
 // Compares `parse` with the slow models.
 
-import midparse { Grammar, Placement, Reading, Rule }
+import midparse { Grammar, Placement, Reading }
 import random
 import ../helpers/answers { count_around }
 import ../helpers/checks
-import ../helpers/samples { Scale, anywhere, at_end, at_start, whole }
+import ../helpers/samples { anywhere, at_end, at_start, whole }
+import ../helpers/trials { Trial }
 import ../models/fewest_tokens_model
 import ../models/lists_model
 import ../models/printing_model
 import ../models/readings_model
 
-fn expect_agreement(grammar: Grammar, tokens: [Str], placement: Placement = anywhere) {
+fn expect_all(drawn: [Trial]) {
+  for trial in drawn {
+    expect_agreement(trial.grammar, trial.tokens, trial.placement)
+  }
+}
+
+fn expect_agreement(grammar: Grammar, tokens: [Str], placement: Placement) {
   match grammar.parse(tokens, placement) {
     :accepted(reading) => expect_right_reading(grammar, tokens, placement, reading)
     :rejected(rejection) => {
@@ -50,66 +57,31 @@ fn expect_right_reading(grammar: Grammar, tokens: [Str], placement: Placement, r
 
 test "random grammars and fragments get the model's answers" (seed: u64) {
   var rng = random.new(seed)
-  for _ in 0..10 { try_random_grammar(edit rng, :small) }
+  for _ in 0..10 { expect_all(trials.unplaced(edit rng, :small, count: 6)) }
 }
 
 test "large random grammars and fragments get the model's answers" (seed: u64) {
   set_time_limit(120s)
   var rng = random.new(seed)
-  try_random_grammar(edit rng, :large)
+  expect_all(trials.unplaced(edit rng, :large, count: 6))
 }
 
 test "grammars with few tokens in their rules get the model's answers" (seed: u64) {
   set_time_limit(120s)
   var rng = random.new(seed)
-  for _ in 0..10 { try_random_grammar(edit rng, :hollow) }
-}
-
-fn try_random_grammar(edit rng: random.Rng, scale: Scale) {
-  rules = samples.random_rules(edit rng, scale)
-  if fewest_tokens_model.fewest_around(rules, "s", []) is none {
-    expect Grammar.new(rules, "s") fails :no_documents("s")
-    return
-  }
-
-  grammar = Grammar.new(rules, "s")
-  for _ in 0..6 {
-    fragment = samples.random_fragment(edit rng, rules, scale)
-    expect_agreement(grammar, fragment)
-  }
+  for _ in 0..10 { expect_all(trials.unplaced(edit rng, :hollow, count: 6)) }
 }
 
 test "fragments that start or end a document get the model's answers" (seed: u64) {
   set_time_limit(120s)
   var rng = random.new(seed)
-  for scale in [Scale.small, Scale.hollow] {
-    for _ in 0..4 {
-      try_placements(edit rng, samples.random_rules(edit rng, scale), scale)
-    }
-  }
-
-  try_placements(edit rng, samples.random_lists(edit rng), :small)
+  expect_all(trials.placed_in_small_grammars(edit rng, aim: 0.75))
 }
 
 test "large fragments that start or end a document get the model's answers" (seed: u64) {
   set_time_limit(120s)
   var rng = random.new(seed)
-  try_placements(edit rng, samples.random_rules(edit rng, :large), :large)
-}
-
-fn try_placements(edit rng: random.Rng, rules: [Rule], scale: Scale) {
-  if fewest_tokens_model.fewest_around(rules, "s", []) is none { return }
-
-  grammar = Grammar.new(copy rules, "s")
-  for placement in [at_start, at_end, whole] {
-    fragment = if rng.chance(0.75) {
-      samples.placed_fragment(edit rng, rules, scale, placement)
-    } else {
-      samples.random_fragment(edit rng, rules, scale)
-    }
-
-    expect_agreement(grammar, fragment, placement)
-  }
+  expect_all(trials.placed(edit rng, samples.random_rules(edit rng, :large), :large, aim: 0.75))
 }
 
 // This needs no model, so it can try longer fragments.

@@ -2,12 +2,10 @@
 
 import midparse { NotationError, Rule, Symbol }
 import random { Rng }
-import ../helpers/samples
+import ../helpers/samples { pick }
 
 const breaks: List<Text> = ["\n", "\r\n", "\r", "# s = 'a\" || t\n", " #\n\n", "#\r\n", "#\r"]
 const gaps: List<Text> = breaks + [" ", "\t"]
-
-fn pick(edit rng: Rng, choices: [Text]) -> Text { choices[rng.below(choices.size)] }
 
 // `slips` has the offset of each name or bar that breaks a rule of the layout.
 data Written { text: Text = "", slips: List<Size> = [] }

@@ -125,12 +125,8 @@ pub fn random_lists(edit rng: Rng) -> List<Rule> {
 pub fn random_fragment(edit rng: Rng, rules: [Rule], scale: Scale) -> List<Text> {
   (tokens, _) = random_text(edit rng, rules, "s", 5 * scale.fragment)
   from = rng.below(tokens.size / 2 + 1)
-  var fragment = copy tokens[from..].first_items(1 + rng.below(scale.fragment))
-  if not fragment.is_empty() and rng.chance(0.3) {
-    fragment[rng.below(fragment.size)] = pick(edit rng, token_names[..scale.tokens])
-  }
-
-  fragment
+  size = 1 + rng.below(scale.fragment)
+  maybe_changed(edit rng, tokens[from..].first_items(size), scale)
 }
 
 // Returns a fragment that's likely to be in this place in some document, with one token changed in
@@ -146,12 +142,17 @@ pub fn placed_fragment(
   grown_from = if is_backward { backward(rules) } else { copy rules }
   (tokens, _) = random_text(edit rng, grown_from, "s", 5 * scale.fragment)
   size = if placement == whole { scale.fragment } else { rng.below(scale.fragment + 1) }
-  var fragment = copy tokens.first_items(size)
+  fragment = maybe_changed(edit rng, tokens.first_items(size), scale)
+  if is_backward { fragment.reversed() } else { fragment }
+}
+
+fn maybe_changed(edit rng: Rng, tokens: [Text], scale: Scale) -> List<Text> {
+  var fragment = copy tokens
   if not fragment.is_empty() and rng.chance(0.3) {
     fragment[rng.below(fragment.size)] = pick(edit rng, token_names[..scale.tokens])
   }
 
-  if is_backward { fragment.reversed() } else { fragment }
+  fragment
 }
 
 pub fn backward(rules: [Rule]) -> List<Rule> {
@@ -181,4 +182,4 @@ fn random_text(edit rng: Rng, rules: [Rule], start: Str, steps: Size) -> (List<T
   (tokens, pending.is_empty())
 }
 
-fn pick<T: Copy + Owned>(edit rng: Rng, items: [T]) -> T { items[rng.below(items.size)] }
+pub fn pick<T: Copy + Owned>(edit rng: Rng, items: [T]) -> T { items[rng.below(items.size)] }
