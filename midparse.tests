@@ -6,7 +6,7 @@ fn rejected_at(grammar: Str, fragment: Str) -> Size? {
 }
 
 test "a reading has complete subtrees, between the rules that are open on either side" {
-  found = read(samples.json, "number ] , string : \{ } , string :")
+  found = read(samples.right_json, "number ] , string : \{ } , string :")
   expect "{found}"
     == `members(... members(... members(... member(... value(... array(... `
       + `items(value("number")) "]")))) "," member("string" ":" value(object("{" "}")))) `
@@ -22,7 +22,7 @@ test "a reading has complete subtrees, between the rules that are open on either
 }
 
 test "an open rule says which of its symbols are missing" {
-  found = read(samples.json, ":")
+  found = read(samples.right_json, ":")
   expect found.nodes.size == 1 and found.complete_subtrees().is_empty()
   expect found.nodes[0].missing_before == [:token("string")]
   expect found.nodes[0].children == [:token(0)]
@@ -30,10 +30,11 @@ test "an open rule says which of its symbols are missing" {
 }
 
 test "the root is the smallest construct that holds the fragment" {
-  expect outline(samples.json, "[ ]") == `array("[" "]")`
+  expect outline(samples.right_json, "[ ]") == `array("[" "]")`
   expect outline(samples.arithmetic, "n") == `factor("n")`
-  expect read(samples.json, "[ ]").complete_subtrees() == [0]
-  expect outline(samples.json, "") == "" and read(samples.json, "").complete_subtrees().is_empty()
+  expect read(samples.right_json, "[ ]").complete_subtrees() == [0]
+  expect outline(samples.right_json, "") == ""
+    and read(samples.right_json, "").complete_subtrees().is_empty()
 }
 
 test "an empty construct at the edge belongs to a parent that's complete on that side" {
@@ -52,9 +53,9 @@ test "an ambiguous grammar gives other readings only where it's ambiguous" {
 }
 
 test "other surroundings count only if they change the reading" {
-  expect not has_others(samples.json, "[ number , number ]")
-  expect not has_others(samples.json, ": number")
-  expect has_others(samples.json, ",")
+  expect not has_others(samples.right_json, "[ number , number ]")
+  expect not has_others(samples.right_json, ": number")
+  expect has_others(samples.right_json, ",")
   expect has_others(samples.arithmetic, "n + n")  // It could go on with "* n".
 }
 
@@ -81,7 +82,7 @@ test "a choice in the middle of a right-recursive list isn't lost" {
 test "the example has the fewest tokens that make a document" {
   expect around(read(samples.arithmetic, "n ) * ( n +")) == ("(", "n )")
   expect around(read(samples.arithmetic, "n + n")) == ("", "")
-  expect around(read(samples.json, "] } , [")) == (`[ { string : [`, "] ]")
+  expect around(read(samples.right_json, "] } , [")) == (`[ { string : [`, "] ]")
   expect around(read(`s = "a" "a" "x" | "x" "b" | "x" "c" "c"`, "x")) == ("", "b")
 }
 
@@ -97,16 +98,16 @@ test "a rejection has an example for the tokens before it" {
 }
 
 test "a fragment is rejected at the first token that nothing could explain" {
-  expect rejected_at(samples.json, "] ] } , string : [ [") is none
-  expect rejected_at(samples.json, "") is none
-  expect rejected_at(samples.json, "[ number } ]") == 2
-  expect rejected_at(samples.json, "number :") == 1
-  expect rejected_at(samples.json, "number , oops ]") == 2
-  expect rejected_at(samples.json, "value") == 0
+  expect rejected_at(samples.right_json, "] ] } , string : [ [") is none
+  expect rejected_at(samples.right_json, "") is none
+  expect rejected_at(samples.right_json, "[ number } ]") == 2
+  expect rejected_at(samples.right_json, "number :") == 1
+  expect rejected_at(samples.right_json, "number , oops ]") == 2
+  expect rejected_at(samples.right_json, "value") == 0
 
   // The comma could be in an array or an object, until the colon before it rules one out.
-  expect rejected_at(samples.json, "number , number") is none
-  expect rejected_at(samples.json, ": number , number") == 3
+  expect rejected_at(samples.right_json, "number , number") is none
+  expect rejected_at(samples.right_json, ": number , number") == 3
 }
 
 test "nothing comes before the start of a document, or after its end" {

@@ -2,18 +2,8 @@
 // adds to a string and also reads it takes quadratic time.
 
 import midparse { Grammar, Rule }
-
-const json = """
-  value   = "string" | "number" | object | array
-  object  = "\{" "}" | "\{" members "}"
-  members = member | members "," member
-  member  = "string" ":" value
-  array   = "[" "]" | "[" items "]"
-  items   = value | items "," value
-  """
-
-data WrongAnswer { title: Text }
-data TooSlow { title: Text }
+import /test/helpers/failures { TooSlow, WrongAnswer }
+import /test/helpers/samples { left_json }
 
 fn check(title: Str, size: Size, parse_and_print: fn() -> Text) {
   began = Clock.monotonic()
@@ -49,7 +39,7 @@ fn read_rules(text: Str) -> List<Rule> {
 }
 
 fn main() {
-  grammar = Grammar.from_text(json)
+  grammar = Grammar.from_text(left_json)
   text = "number , ".repeat(80_000)
 
   check("a reading", 2_160_010, () => printed(grammar, text))

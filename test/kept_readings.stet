@@ -2,11 +2,9 @@
 
 import midparse { Graded, GradedOutcome, Grammar, Outcome, Placement }
 import unix { Machine, Process }
+import ./helpers/failures { TooLarge, WrongAnswer }
 
 const megabyte = 1_000_000
-
-data WrongAnswer { title: Text }
-data TooLarge { title: Text, megabytes: Int }
 
 // The system's figure for the peak won't do, since it includes the program that started this one.
 fn memory_in_use() -> Int {

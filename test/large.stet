@@ -2,16 +2,8 @@
 // long ones, and recursion would overflow the stack.
 
 import midparse { Grammar }
-
-const lists = """
-  value = "n" | "[" right "]" | "(" left ")" | "<" indirect ">"
-  right = value | value "," right
-  left = value | left ";" value
-  indirect = value rest
-  rest = | indirect
-  """
-
-data WrongAnswer { title: Text }
+import ./helpers/failures { WrongAnswer }
+import ./helpers/samples { lists }
 
 // `around` is how many tokens the example should have before and after the fragment.
 fn check(title: Str, grammar: Grammar, text: Str, around: (Int, Int), has_others: Bool) {

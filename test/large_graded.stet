@@ -2,23 +2,11 @@
 // take hours on any of the long ones, and recursion would overflow the stack.
 
 import midparse { Grade, Graded, Grammar, Placement }
-
-const json = """
-  value   = "string" | "number" | object | array
-  object  = "\{" "}" | "\{" members "}"
-  members = member | members "," member
-  member  = "string" ":" value
-  array   = "[" "]" | "[" items "]"
-  items   = value | items "," value
-  """
-
-const right_list = "s = '[' l ']'\nl = 'x' | 'x' ',' l"
-
-data WrongAnswer { title: Text }
-data TooSlow { title: Text }
+import ./helpers/failures { TooSlow, WrongAnswer }
+import ./helpers/samples { anywhere, at_end, at_start, left_json, right_list, whole }
 
 fn check(title: Str, grammar: Str, text: Str, is_right: fn(Graded) -> Bool) {
-  check_at(title, grammar, text, Placement {}, is_right)
+  check_at(title, grammar, text, anywhere, is_right)
 }
 
 fn check_at(
@@ -55,13 +43,13 @@ fn around_rival(found: Graded, id: Size) -> Int? {
 
 fn main() {
   n = 100_000
-  check("a long list", json, "[ number ] , ".repeat(50_000) + "[ number ]", found => {
+  check("a long list", left_json, "[ number ] , ".repeat(50_000) + "[ number ]", found => {
     subtrees(found) == List.filled_by(50_001, k => "value {4 * k}..{4 * k + 3}")
       and found.grades[0] == :guessed
       and around_rival(found, 0) == 4
   })
 
-  check("deep nesting", json, "number " + "] ".repeat(n), found => {
+  check("deep nesting", left_json, "number " + "] ".repeat(n), found => {
     arrays = List
       .filled_by(found.grades.size, id => id)
       .filter(id => found.reading.nodes[id].name == "array")
@@ -107,13 +95,11 @@ fn main() {
 }
 
 fn check_placements(n: Size) {
-  at_start = Placement { starts_document: true }
-  check_at("openings at the start", json, "[ ".repeat(n), at_start, found => {
+  check_at("openings at the start", left_json, "[ ".repeat(n), at_start, found => {
     found.reading.prefix.is_empty() and found.reading.suffix == List.filled(n, Text("]"))
   })
 
-  at_end = Placement { ends_document: true }
-  check_at("closings at the end", json, "number " + "] ".repeat(n), at_end, found => {
+  check_at("closings at the end", left_json, "number " + "] ".repeat(n), at_end, found => {
     found.reading.prefix == List.filled(n, Text("["))
       and found.reading.suffix.is_empty()
       and subtrees(found) == ["value 0..1"]
@@ -125,7 +111,6 @@ fn check_placements(n: Size) {
     count(found, :guessed) == found.grades.size and around_rival(found, n / 2) == 2
   })
 
-  whole = Placement { starts_document: true, ends_document: true }
   check_at("a whole list", bare_list, "x , ".repeat(n) + "x", whole, found => {
     subtrees(found) == ["l 0..{2 * n + 1}"]
   })

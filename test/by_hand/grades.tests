@@ -3,7 +3,7 @@
 import midparse { Grade, Graded, Grammar }
 import tasks
 import ../helpers/answers { around, count_around, graded, graded_outline, graded_rejection }
-import ../helpers/samples { at_end, at_start, whole }
+import ../helpers/samples { at_end, at_start, right_list, whole }
 
 const blocks = """
   block = "\{" stmts "}"
@@ -14,7 +14,6 @@ const blocks = """
 const ambiguous = `e = e "+" e | "n" | "(" e ")"`
 const twice = "s = '(' t ')'\nt = 'x' | 'x'"
 const cyclic = "s = '(' t ')'\nt = u | 'x'\nu = t"
-const right_list = "s = '[' l ']'\nl = 'x' | 'x' ',' l"
 
 test "a guessed node's name is followed by ?, and a name-certain one's by ~" {
   expect graded_outline(samples.sums, "n ) + ( n +")

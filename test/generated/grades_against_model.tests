@@ -131,6 +131,12 @@ test "the ends of realistic documents get the model's grades and rivals" (seed: 
 }
 
 fn realistic_grammar(edit rng: Rng) -> Grammar {
-  texts = [samples.json, samples.left_json, samples.arithmetic, samples.brackets, samples.language]
+  texts = [
+    samples.right_json,
+    samples.left_json,
+    samples.arithmetic,
+    samples.brackets,
+    samples.language,
+  ]
   Grammar.from_text(texts[rng.below(texts.size)])
 }

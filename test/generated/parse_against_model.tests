@@ -87,7 +87,7 @@ test "large fragments that start or end a document get the model's answers" (see
 // This needs no model, so it can try longer fragments.
 test "every piece of a generated document is accepted" (seed: u64) {
   var rng = random.new(seed)
-  grammar = Grammar.from_text(if rng.chance(0.5) { samples.json } else { samples.arithmetic })
+  grammar = Grammar.from_text(if rng.chance(0.5) { samples.right_json } else { samples.arithmetic })
   document = samples.random_document(edit rng, grammar.rules, grammar.start)
   for from in 0..=document.size {
     for to in from..=document.size {
@@ -111,17 +111,9 @@ test "every short fragment of arithmetic gets the model's answer" {
 
 // These are small versions of the fragments in test/large.stet.
 test "lists that recurse in each way get the model's answers" {
-  rules = """
-    value = "n" | "[" right "]" | "(" left ")" | "<" indirect ">"
-    right = value | value "," right
-    left = value | left ";" value
-    indirect = value rest
-    rest = | indirect
-    """
-
   fragment = each(", n , n , n ,", "; n ; n ; n ;", "< n n n n >", "[ [ [", "] ] ]", "n , n , n )")
   expect_agreement(
-    Grammar.from_text(rules),
+    Grammar.from_text(samples.lists),
     fragment.words().list(),
     each(anywhere, at_start, at_end, whole),
   )

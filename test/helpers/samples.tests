@@ -1,70 +1,7 @@
-// Grammars and fragments for the tests.
+// Random grammars and fragments. A test that imports samples.stet gets these too.
 
-import midparse { Placement, Rule, Symbol }
+import midparse { Rule, Symbol }
 import random { Rng }
-
-pub const anywhere = Placement {}
-pub const at_start = Placement { starts_document: true }
-pub const at_end = Placement { ends_document: true }
-pub const whole = Placement { starts_document: true, ends_document: true }
-
-pub const json = """
-  value   = object | array | "string" | "number"
-  object  = "\{" "}" | "\{" members "}"
-  members = member | members "," member
-  member  = "string" ":" value
-  array   = "[" "]" | "[" items "]"
-  items   = value | value "," items
-  """
-
-// This is JSON too, but its lists both recurse on the left.
-pub const left_json = """
-  value   = "string" | "number" | object | array
-  object  = "\{" "}" | "\{" members "}"
-  members = member | members "," member
-  member  = "string" ":" value
-  array   = "[" "]" | "[" items "]"
-  items   = value | items "," value
-  """
-
-pub const sums = """
-  sum  = term | sum "+" term
-  term = "n" | "(" sum ")"
-  """
-
-pub const arithmetic = """
-  sum     = sum "+" product | product
-  product = product "*" factor | factor
-  factor  = "n" | "(" sum ")"
-  """
-
-// This is unambiguous. It has long rules, empty ones, and lists that recurse on each side.
-pub const language = """
-  program    = | item program
-  item       = visibility "fn" "name" "(" parameters ")" returns block | "use" path ";"
-  visibility = | "pub"
-  parameters = | parameter more
-  more       = | "," parameter more
-  parameter  = "name" ":" type
-  returns    = | "->" type
-  type       = path | "[" type "]"
-  path       = "name" | path "::" "name"
-  block      = "\{" statements "}"
-  statements = | statement statements
-  statement  = "let" "name" "=" sum ";" | "if" sum block otherwise
-             | "for" "(" sum ";" sum ";" sum ")" block
-  otherwise  = | "else" block
-  sum        = power | sum "+" power
-  power      = value | "-" value | value "^" power
-  value      = "number" | "text" | path | "(" sum ")"
-  """
-
-// This has no lists, whose unseen items would give most long pieces other readings.
-pub const brackets = """
-  pair = "(" pair "," pair ")" | "[" pair ";" pair mark "]" | "<" pair ">" | "x" | "y" "z"
-  mark = "!" nothing
-  nothing =
-  """
 
 // The most that a random grammar and its fragments can have of each thing. `share` is the chance
 // that a symbol is a token, so a hollow grammar has many constructs that are empty or endless.
