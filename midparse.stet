@@ -128,7 +128,7 @@ pub fn Grammar.parse(self, tokens: [Str], placement: Placement = Placement {}) -
       }
   }
 
-  // The example is a valid document, which has the tokens in that place.
+  // The example is a valid document, which has the tokens where the caller said.
   claim match result {
     :accepted(found) => @surrounds(found, tokens) and found.is_at(placement)
     :rejected(rejection) => @surrounds(rejection.before, tokens[..rejection.at])
@@ -206,8 +206,8 @@ pub fn Graded.rival(self, id: Size) -> Graded? {
   require id < @reading.nodes.size
   claim (result is not none) == (@grades[id] is some(:guessed | :name_certain))
 
-  // The rival is a reading of the same tokens, in the same place and by the same grammar, and it
-  // lacks the node.
+  // The rival is a reading of the same tokens, with the same placement and by the same grammar, and
+  // it lacks the node.
   claim if result is some(rival) {
     rival.is_by(@source.parser)
       and rival.placement() == @placement()

@@ -93,7 +93,7 @@ pub type Chart {
     waiter.item < @items.size and (waiter.chain_top else 0) < @items.size
   }
 
-  // Each finished position's waiters are sorted, and only those after the first have chains.
+  // Each past position's waiters are sorted, and only those after the first have chains.
   claim every p in 1..@waiter_starts.size {
     every j in @waiter_starts[p - 1]..@waiter_starts[p] {
       every i in @waiter_starts[p - 1]..j { @waiters[i].construct <= @waiters[j].construct }
@@ -117,9 +117,9 @@ type Filler {
   scanned: List<Size> = [],  // The items that next_token continues.
   costly: Heap<Item> = Heap(),  // Items that wait their turn, in case a cheaper match turns up.
   known: Map<(Size, Size), Size> = Map(),  // The items, by slot and origin.
-  finished: Set<(Size, Size)> = Set(),  // The constructs and their origins, if there's padding.
+  concluded: Set<(Size, Size)> = Set(),  // The constructs and their origins, if there's padding.
   predicted_at: List<Int>,  // For each construct, where its rules were last begun, or else -1.
-  past: ProofOnly<List<Column>> = proof_only([]),  // What each finished position had.
+  past: ProofOnly<List<Column>> = proof_only([]),  // What each earlier position had.
 }
   claim @first_item <= @chart.items.size
   claim every key, id in @known {
@@ -284,13 +284,13 @@ fn Filler.step(edit self, tables: Tables) {
   claim @has_advanced(tables, (old self).chart, old @scanned)
   claim if @position < @end { @has_filed(tables, @chart.items.size) }
   claim if @is_followed_in_full() { @has_followed_all(tables) }
-  claim if @lacks_a_root() { @has_finished_all(tables) }
+  claim if @lacks_a_root() { @has_concluded_all(tables) }
 
   is_wildcard = @is_before_wildcard()
   @position += 1
   @first_item = @chart.items.size
   @known.clear()
-  @finished.clear()
+  @concluded.clear()
   spec start = self
   for done, previous in replace(edit @scanned, []) {
     invariant @extends(start) and @has_advanced(tables, start.chart, (old @scanned)[..done])
@@ -321,21 +321,21 @@ inline fn Filler.close(edit self, tables: Tables) {
   claim @extends(old self) and @costly.size == 0
   claim if @position < @end { @has_filed(tables, @chart.items.size) }
   claim if @is_followed_in_full() { @has_followed_all(tables) }
-  claim if @lacks_a_root() { @has_finished_all(tables) }
+  claim if @lacks_a_root() { @has_concluded_all(tables) }
 
   var id = @first_item
   loop {
     invariant if @is_followed_in_full() { @has_followed(tables, id) }
-    invariant if @lacks_a_root() { @has_finished(tables, id) }
+    invariant if @lacks_a_root() { @has_concluded(tables, id) }
 
     while id < @chart.items.size {
       invariant @extends(old self) and @first_item <= id <= @chart.items.size
       invariant if @position < @end { @has_filed(tables, id) }
       invariant if @is_followed_in_full() { @has_followed(tables, id) }
-      invariant if @lacks_a_root() { @has_finished(tables, id) }
+      invariant if @lacks_a_root() { @has_concluded(tables, id) }
 
       // At the end, an item counts as complete, however much of its rule is left.
-      if @position == @end { @finish(tables, id) } else { @follow(tables, id) }
+      if @position == @end { @conclude(tables, id) } else { @follow(tables, id) }
       id += 1
     }
 
@@ -350,19 +350,21 @@ fn Filler.is_before_wildcard(self) -> Bool {
 }
 
 // Completes an item, or makes it a root if it holds the whole fragment.
-fn Filler.finish(edit self, tables: Tables, id: Size) {
+fn Filler.conclude(edit self, tables: Tables, id: Size) {
   claim @extends(old self)
   claim if @is_followed_in_full() { @has_completed(tables, (old self).chart.items[id]) }
-  claim if @lacks_a_root() and (old self).has_finished(tables, id) { @has_finished(tables, id + 1) }
+  claim if @lacks_a_root() and (old self).has_concluded(tables, id) {
+    @has_concluded(tables, id + 1)
+  }
 
   item = @chart.items[id]
   if @padding > 0 {
     slot = tables.slots[item.slot]
     stretch = Stretch { construct: slot.head, origin: item.origin, end: @position }
-    if @ban is some(ban) and ban.applies_to(stretch, slot.place.rule) { return }
+    if @ban is some(ban) and ban.applies_to(stretch, slot.dotted.rule) { return }
 
-    // A wildcard can finish thousands of a construct's rules, and the first is the cheapest.
-    if not @finished.add((slot.head, item.origin)) { return }
+    // A wildcard can conclude thousands of a construct's rules, and the first is the cheapest.
+    if not @concluded.add((slot.head, item.origin)) { return }
   }
 
   if item.origin <= @padding and @position >= @end - @padding {
@@ -395,7 +397,7 @@ fn Filler.follow(edit self, tables: Tables, id: Size) {
     }
 
     // An empty construct isn't completed, since its waiters have stepped over it, just above.
-    none => if item.origin < @position { @finish(tables, id) }
+    none => if item.origin < @position { @conclude(tables, id) }
   }
 }
 

@@ -56,7 +56,7 @@ pub fn cut(
 
   prove every child in tree.branch(root).children { not child.holds_fragment(size) }
 
-  // A span's place in this list is its node's number.
+  // A span's index in this list is its node's number.
   var spans: List<Span> = [root], nodes = List<Node>()
   while spans.get(nodes.size) is some(span) {
     invariant nodes.size <= spans.size

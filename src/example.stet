@@ -3,7 +3,7 @@
 import ./chart { Chart, Item }
 import ./count { Count }
 import ./numbered { Part }
-import ./shortest { Context, Place }
+import ./shortest { Context, DottedRule }
 import ./tables { Tables }
 
 pub data Example {
@@ -18,8 +18,8 @@ pub data Example {
 
 // The work is kept in a list and not done by recursion, since a fragment can nest to any depth.
 type Task =
-  | match_of(Size)  // Write an item's rule, and what it has matched so far.
-  | opening(Place)  // Write a rule, and the shortest text for its symbols before this place.
+  | match_of(Size)       // Write an item's rule, and what it has matched so far.
+  | opening(DottedRule)  // Write a rule, and the shortest text for its symbols before the dot.
   | shortest(Part)
   | fragment_token
 
@@ -44,7 +44,7 @@ pub fn cheapest(tables: Tables, chart: Chart) -> Example {
   while writer.tasks.pop() is some(task) {
     match task {
       :match_of(id) => writer.plan_match(tables, chart, id)
-      :opening(place) => writer.open(tables, place)
+      :opening(dotted) => writer.open(tables, dotted)
       :shortest(part) => writer.write_shortest(tables, part)
       :fragment_token => writer.is_in_prefix = false
     }
@@ -63,34 +63,34 @@ fn context_of(tables: Tables, chart: Chart, construct: Size) -> Context {
 
 // Plans the root item, inside the constructs of its shortest context.
 fn Writer.plan_document(edit self, tables: Tables, chart: Chart, root: Size) {
-  var construct = tables.slots[chart.items[root].slot].head, parents = List<Place>()
-  while context_of(tables, chart, construct).parent is some(place) {
-    parents.push(place)
-    construct = tables.grammar.productions[place.rule].head
+  var construct = tables.slots[chart.items[root].slot].head, parents = List<DottedRule>()
+  while context_of(tables, chart, construct).parent is some(dotted) {
+    parents.push(dotted)
+    construct = tables.grammar.productions[dotted.rule].head
   }
 
-  for place in reverse parents { @plan_shortest(tables.body(place.rule)[place.dot + 1..]) }
+  for dotted in reverse parents { @plan_shortest(tables.body(dotted.rule)[dotted.dot + 1..]) }
   @plan_whole(tables, chart, root)
-  for place in parents { @tasks.push(:opening(place)) }
+  for dotted in parents { @tasks.push(:opening(dotted)) }
 }
 
 // Plans an item's match, and the rest of its rule if the fragment's end cut it off.
 fn Writer.plan_whole(edit self, tables: Tables, chart: Chart, id: Size) {
-  place = tables.slots[chart.items[id].slot].place
-  @plan_shortest(tables.body(place.rule)[place.dot..])
+  dotted = tables.slots[chart.items[id].slot].dotted
+  @plan_shortest(tables.body(dotted.rule)[dotted.dot..])
   @tasks.push(:match_of(id))
 }
 
 fn Writer.plan_match(edit self, tables: Tables, chart: Chart, id: Size) {
   item = chart.items[id]
-  place = tables.slots[item.slot].place
+  dotted = tables.slots[item.slot].dotted
   if item.has_other_links { @example.has_other_matches = true }
 
   match item.link {
-    :begun => @tasks.push(:opening(place))
+    :begun => @tasks.push(:opening(dotted))
     :token(previous) => @tasks.extend([:fragment_token, :match_of(previous)])
     :empty(previous) | :wildcard(previous) => {
-      @tasks.extend([:shortest(tables.body(place.rule)[place.dot - 1]), :match_of(previous)])
+      @tasks.extend([:shortest(tables.body(dotted.rule)[dotted.dot - 1]), :match_of(previous)])
     }
     :construct(previous, child) => {
       @plan_whole(tables, chart, child)
@@ -111,9 +111,9 @@ fn Writer.plan_shortest(edit self, parts: [Part]) {
   for part in reverse parts { @tasks.push(:shortest(part)) }
 }
 
-fn Writer.open(edit self, tables: Tables, place: Place) {
-  @example.steps.push(place.rule)
-  @plan_shortest(tables.body(place.rule)[..place.dot])
+fn Writer.open(edit self, tables: Tables, dotted: DottedRule) {
+  @example.steps.push(dotted.rule)
+  @plan_shortest(tables.body(dotted.rule)[..dotted.dot])
 }
 
 fn Writer.write_shortest(edit self, tables: Tables, part: Part) {
@@ -124,7 +124,7 @@ fn Writer.write_shortest(edit self, tables: Tables, part: Part) {
     }
     :construct(construct) => {
       rule = shortest.text_of(construct, tables.texts).rule
-      @open(tables, Place { rule, dot: tables.body(rule).size })
+      @open(tables, DottedRule { rule, dot: tables.body(rule).size })
     }
   }
 }

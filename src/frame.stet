@@ -88,7 +88,7 @@ fn Search.look_inside(
 ) {
   claim @extends(old self) and has_looked_inside(tables, placement, first, @found, @candidates())
 
-  for number in first..first + tables.body(tables.slots[first].place.rule).size {
+  for number in first..first + tables.body(tables.slots[first].dotted.rule).size {
     invariant every done in first..number {
       has_looked_at(tables, placement, done, @found, @candidates())
     }
@@ -99,7 +99,7 @@ fn Search.look_inside(
     if not placement.allows(not before.is_zero(), not after.is_zero()) { continue }
     if @found[inner] is not none { continue }
 
-    context = Context { parent: slot.place, tokens: outer.context.tokens.plus(before).plus(after) }
+    context = Context { parent: slot.dotted, tokens: outer.context.tokens.plus(before).plus(after) }
     excess = context.tokens.minus(tables.context(inner).tokens)
     candidate = Candidate { construct: inner, context, excess }
     if excess == outer.excess { @ready.push(candidate) } else { @costly.push(candidate, is_closer) }

@@ -189,7 +189,7 @@ pub spec fn Numbered.is_in_no_document(self, tokens: [Size?]) -> Bool {
   @is_never_at(tokens, Placement {})
 }
 
-// No document has these tokens in this place.
+// No document has these tokens with this placement.
 pub spec fn Numbered.is_never_at(self, tokens: [Size?], placement: Placement) -> Bool {
   every around: Surroundings { not @has_around(tokens, around, placement) }
 }
@@ -223,8 +223,8 @@ pub proof fn longer_is_never_at(
   }
 }
 
-// Numbering a grammar loses none of its documents. So if no numbered document has the tokens in
-// this place, no document does.
+// Numbering a grammar loses none of its documents. So if no numbered document has the tokens with
+// this placement, no document does.
 pub proof fn is_no_piece(
   grammar: Numbered,
   rules: [Rule],

@@ -14,7 +14,7 @@ pub fn Placement.allows(self, has_before: Bool, has_after: Bool) -> Bool {
 // The placement of some tokens at the fragment's start, when more are to come after them.
 pub fn Placement.without_end(self) -> Placement { Placement { ..self, ends_document: false } }
 
-// A document with this many tokens on each side of the fragment has it in the right place.
+// A document with this many tokens on each side of the fragment has it where the caller said.
 pub spec fn Placement.leaves_room(self, before: Int, after: Int) -> Bool {
   (before == 0 or not @starts_document) and (after == 0 or not @ends_document)
 }

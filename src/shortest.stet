@@ -10,14 +10,14 @@ import ./rules { GrammarError }
 // How a construct's shortest text is made. `tree_size` counts its tokens and constructs.
 pub data Shortest { rule: Size, tokens: Count, tree_size: Count }
 
-// A position in a rule, after the first `dot` symbols of its body.
-pub data Place { rule: Size, dot: Size }
+// A rule with a dot in it, after the first `dot` symbols of its body.
+pub data DottedRule { rule: Size, dot: Size }
 
 // Where a construct stands in the document that has the fewest `tokens` around it. `parent` is the
-// place just before it, or none for the start symbol.
-pub data Context { parent: Place?, tokens: Count }
+// rule that it's in, with the dot just before it, or none for the start symbol.
+pub data Context { parent: DottedRule?, tokens: Count }
 
-// The fewest tokens that a rule's symbols can match on either side of a place.
+// The fewest tokens that a rule's symbols can match on either side of a dot.
 pub data Margins { before: Count, after: Count }
 
 // Returns each construct's shortest text, or none for one that can never be finished.
@@ -132,7 +132,7 @@ pub fn shortest_contexts(grammar: Numbered, texts: [Shortest?]) -> List<Context?
 
         :construct(inner) = part else continue
         tokens = context.tokens.plus(margins[dot].before).plus(margins[dot + 1].after)
-        candidates.push((inner, Context { parent: Place { rule, dot }, tokens }), is_closer)
+        candidates.push((inner, Context { parent: DottedRule { rule, dot }, tokens }), is_closer)
       }
     }
   }
@@ -159,7 +159,7 @@ pub fn can_finish(body: [Part], texts: [Shortest?]) -> Bool {
   not body.any(part => part is :construct(construct) and texts[construct] is none)
 }
 
-// Returns the margins at each place in a rule's body, including its end.
+// Returns the margins for each dot in a rule's body, including its end.
 pub fn margins_of(body: [Part], texts: [Shortest?]) -> List<Margins> {
   claim result.size == body.size + 1
   claim every dot, each in result { each.are_at(body, dot, texts) }

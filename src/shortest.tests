@@ -23,7 +23,7 @@ test "a construct has a context only if it's in some document" {
   grammar = grammar_of(nested)
   contexts = shortest_contexts(grammar, shortest_texts(grammar))
   expect contexts.map(context => context?.tokens) == counts([0, 2, 4, 6, none, none])
-  expect contexts[1] == Context { parent: Place { rule: 1, dot: 1 }, tokens: Count(2) }
+  expect contexts[1] == Context { parent: DottedRule { rule: 1, dot: 1 }, tokens: Count(2) }
 }
 
 test "a grammar needs a document, and a rule for each name" {

@@ -25,8 +25,8 @@ const exit: Size = 1
 type Vertex =
   | entry_or_exit
   | construct(construct: Size, origin: Size)
-  | finished(rule: Size, origin: Size)
-  | unfinished(slot: Size, origin: Size)
+  | concluded(rule: Size, origin: Size)
+  | partial(slot: Size, origin: Size)
 
 // `previous` is the item at an earlier position that `upper` continues, if it does. If that has a
 // `chain_top`, then `upper` is the top of its chain, and the vertices between are left out.
@@ -44,7 +44,7 @@ type Spines {
   edges: List<Edge> = [],
 }
 
-// The fragment has to be acceptable in this place.
+// The fragment has to be acceptable with this placement.
 pub fn find_unavoidable(tables: Tables, tokens: [Str], placement: Placement) -> Unavoidable {
   var found: Unavoidable = Map()
   if tokens.is_empty() { return found }
@@ -59,10 +59,10 @@ pub fn find_unavoidable(tables: Tables, tokens: [Str], placement: Placement) -> 
     for vertex in spines.on_every_path() {
       match vertex {
         :construct(construct, origin) => found[Stretch { construct, origin, end }] = none
-        :finished(rule, origin) => {
+        :concluded(rule, origin) => {
           found[Stretch { construct: tables.grammar.productions[rule].head, origin, end }] = rule
         }
-        :entry_or_exit | :unfinished(_, _) => {}
+        :entry_or_exit | :partial(_, _) => {}
       }
     }
   }
@@ -95,7 +95,7 @@ fn Spines.connect(edit self, position: Size) {
     }
 
     slot = @tables.slots[item.slot]
-    if @is_finished(item.slot) {
+    if @is_concluded(item.slot) {
       if @add_construct(slot.head, item.origin, own) is some(construct) {
         @connect_upward(construct, slot.head, item.origin)
       }
@@ -180,7 +180,7 @@ fn Spines.graph(self) -> Graph {
 
 fn Spines.last_position(self) -> Size { @chart.item_starts.size - 1 }
 
-fn Spines.is_finished(self, slot: Size) -> Bool {
+fn Spines.is_concluded(self, slot: Size) -> Bool {
   @tables.slots[slot].next is none or @position == @last_position()
 }
 
@@ -189,10 +189,10 @@ fn Spines.advanced(edit self, id: Size) -> Size {
   @item_number(@chart.items[id].slot + 1, @chart.items[id].origin)
 }
 
-// A rule's finished items share a vertex, wherever the fragment's end cuts them off.
+// A rule's concluded items share a vertex, wherever the fragment's end cuts them off.
 fn Spines.item_number(edit self, slot: Size, origin: Size) -> Size {
-  rule = @tables.slots[slot].place.rule
-  @number(if @is_finished(slot) { :finished(rule, origin) } else { :unfinished(slot, origin) })
+  rule = @tables.slots[slot].dotted.rule
+  @number(if @is_concluded(slot) { :concluded(rule, origin) } else { :partial(slot, origin) })
 }
 
 fn Spines.number(edit self, vertex: Vertex) -> Size {

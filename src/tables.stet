@@ -3,10 +3,11 @@
 import ./empties { Empties }
 import ./numbered { Numbered, Part }
 import ./rules { GrammarError }
-import ./shortest { Context, Margins, Place, Shortest }
+import ./shortest { Context, Margins, DottedRule, Shortest }
 
-// A place in a rule. A rule's slots are numbered in a row, so adding 1 steps over a symbol.
-pub data Slot { place: Place, head: Size, next: Part?, margins: Margins }
+// A dotted rule, with what the parser needs to know about it. A rule's slots are numbered in a row,
+// so adding 1 steps over a symbol.
+pub data Slot { dotted: DottedRule, head: Size, next: Part?, margins: Margins }
 
 // Only rules that are in some document get slots. The parser relies on that: whatever it has begun
 // can be finished, so it stops at the very first token that nothing could explain.
@@ -54,16 +55,16 @@ pub fn Tables.new(take grammar: Numbered, max_tree_size: u32) -> Tables fails Gr
     for dot in 0..production.body.size + 1 {
       invariant slots.size == before.size + dot and before.is_prefix_of(slots)
       invariant every number in before.size..slots.size {
-        slots[number].place.rule == rule
-          and slots[number].place.dot == number - before.size
+        slots[number].dotted.rule == rule
+          and slots[number].dotted.dot == number - before.size
           and slots[number].head == head
           and slots[number].next == production.body.get(number - before.size)
           and slots[number].margins == margins[number - before.size]
       }
 
-      place = Place { rule, dot }
+      dotted = DottedRule { rule, dot }
       next = production.body.get(dot)
-      slots.push(Slot { place, head, next, margins: margins[dot] })
+      slots.push(Slot { dotted, head, next, margins: margins[dot] })
     }
   }
 
@@ -103,7 +104,7 @@ pub spec fn Tables.misses_nothing(self) -> Bool {
     and can_begin(@grammar, @texts, @contexts, @slots, @first_slots, @grammar.productions.size)
 }
 
-// The slot agrees with its place, and the slot after it is one symbol further on.
+// The slot agrees with its dotted rule, and the slot after it is one symbol further on.
 pub spec fn is_laid_out(
   grammar: Numbered,
   texts: [Shortest?],
@@ -112,18 +113,18 @@ pub spec fn is_laid_out(
   number: Int,
 ) -> Bool {
   slot = slots.get(number) else return false
-  production = grammar.productions.get(slot.place.rule) else return false
+  production = grammar.productions.get(slot.dotted.rule) else return false
   shortest.is_used(production, texts, contexts)
     and slot.head == production.head
-    and slot.place.dot <= production.body.size
-    and slot.next == production.body.get(slot.place.dot)
+    and slot.dotted.dot <= production.body.size
+    and slot.next == production.body.get(slot.dotted.dot)
     and (slot.next is none
       or slots.get(number + 1) is some(after)
-        and after.place.rule == slot.place.rule
-        and after.place.dot == slot.place.dot + 1)
+        and after.dotted.rule == slot.dotted.rule
+        and after.dotted.dot == slot.dotted.dot + 1)
 }
 
-// The slot's margins are those of its place, and its rule's first slot is listed.
+// The slot's margins are those of its dotted rule, and its rule's first slot is listed.
 pub spec fn is_in_its_rule(
   grammar: Numbered,
   texts: [Shortest?],
@@ -132,11 +133,11 @@ pub spec fn is_in_its_rule(
   number: Int,
 ) -> Bool {
   slot = slots.get(number) else return false
-  production = grammar.productions.get(slot.place.rule) else return false
+  production = grammar.productions.get(slot.dotted.rule) else return false
   listed = first_slots.get(slot.head) else return false
-  slot.margins.are_at(production.body, slot.place.dot, texts)
-    and slots.get(number - slot.place.dot)?.place.rule == slot.place.rule
-    and any first in listed { first == number - slot.place.dot }
+  slot.margins.are_at(production.body, slot.dotted.dot, texts)
+    and slots.get(number - slot.dotted.dot)?.dotted.rule == slot.dotted.rule
+    and any first in listed { first == number - slot.dotted.dot }
 }
 
 // Each of the first `count` rules that some document uses has its first slot listed.
@@ -151,7 +152,7 @@ pub spec fn can_begin(
   every rule, production in grammar.productions {
     if rule < count and shortest.is_used(production, texts, contexts) {
       production.head < first_slots.size and any first in first_slots[production.head] {
-        first < slots.size and slots[first].place.rule == rule and slots[first].place.dot == 0
+        first < slots.size and slots[first].dotted.rule == rule and slots[first].dotted.dot == 0
       }
     }
   }

@@ -49,7 +49,7 @@ fn answers(grammar: Grammar, tokens: [Str], placement: Placement) -> List<Answer
   found
 }
 
-fn answers_in_each_place(grammar: Grammar) -> List<Answer> {
+fn answers_for_each_placement(grammar: Grammar) -> List<Answer> {
   var found = List<Answer>()
   for fragment in ["w3 w7", "w3 w7 unknown", ""] {
     for starts_document in [false, true] {
@@ -74,11 +74,11 @@ fn check_every_kind() {
 
   // The first rounds let the heap grow to what a call needs while it works.
   var kept = List<Answer>()
-  for _ in 0..2 { kept.append(answers_in_each_place(grammar)) }
+  for _ in 0..2 { kept.append(answers_for_each_placement(grammar)) }
 
   limit = memory_in_use() + 2 * megabyte
   for _ in 0..10 {
-    kept.append(answers_in_each_place(grammar))
+    kept.append(answers_for_each_placement(grammar))
     check_memory("{kept.size} answers of every kind", limit)
   }
 

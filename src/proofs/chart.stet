@@ -153,7 +153,7 @@ spec fn Filler.has_followed_all(self, tables: Tables) -> Bool {
   }
 }
 
-// Everything that waited for this finished item has been offered one symbol further on.
+// Everything that waited for this concluded item has been offered one symbol further on.
 spec fn Filler.has_completed(self, tables: Tables, item: Item) -> Bool {
   item.origin < @past.size
     and closure.has_completed(
@@ -181,13 +181,13 @@ spec fn Filler.lacks_a_root(self) -> Bool {
 }
 
 // The last position's items before `done` have been completed, or can't be roots.
-spec fn Filler.has_finished(self, tables: Tables, done: Int) -> Bool {
+spec fn Filler.has_concluded(self, tables: Tables, done: Int) -> Bool {
   done <= @chart.items.size and every id in @first_item..done {
     closure.is_no_root(tables, @chart.frame, @past, @offered(), @chart.items[id].progress())
   }
 }
 
-spec fn Filler.has_finished_all(self, tables: Tables) -> Bool {
+spec fn Filler.has_concluded_all(self, tables: Tables) -> Bool {
   every item in @offered() {
     closure.is_no_root(tables, @chart.frame, @past, @offered(), item)
   }

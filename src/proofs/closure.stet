@@ -76,15 +76,15 @@ spec fn Stuck.covers_outer(self, item: Progress, outer: [Progress]) -> Bool {
 
 // A rule's symbols on each side of a slot.
 spec fn behind(tables: Tables, slot: Int) -> [Part] {
-  place = tables.slots.get(slot)?.place else return []
-  body = tables.grammar.productions.get(place.rule)?.body else return []
-  body[..min(place.dot, body.size)]
+  dotted = tables.slots.get(slot)?.dotted else return []
+  body = tables.grammar.productions.get(dotted.rule)?.body else return []
+  body[..min(dotted.dot, body.size)]
 }
 
 spec fn ahead(tables: Tables, slot: Int) -> [Part] {
-  place = tables.slots.get(slot)?.place else return []
-  body = tables.grammar.productions.get(place.rule)?.body else return []
-  body[min(place.dot, body.size)..]
+  dotted = tables.slots.get(slot)?.dotted else return []
+  body = tables.grammar.productions.get(dotted.rule)?.body else return []
+  body[min(dotted.dot, body.size)..]
 }
 
 spec fn ahead_of_all(tables: Tables, outer: [Progress]) -> [Part] {
@@ -327,8 +327,8 @@ spec fn first_slot(tables: Tables, rule: Size) -> Int {
   listed = tables.first_slots.get(production.head) else return -1
   found = listed.first_where(
     first => first < tables.slots.size
-      and tables.slots[first].place.rule == rule
-      and tables.slots[first].place.dot == 0
+      and tables.slots[first].dotted.rule == rule
+      and tables.slots[first].dotted.dot == 0
   ) else return -1
   found
 }

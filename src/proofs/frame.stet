@@ -35,7 +35,7 @@ spec fn has_looked_inside(
   found: [Context?],
   candidates: [Candidate],
 ) -> Bool {
-  rule = tables.slots.get(first)?.place.rule else return false
+  rule = tables.slots.get(first)?.dotted.rule else return false
   production = tables.grammar.productions.get(rule) else return false
   every number in first..first + production.body.size {
     has_looked_at(tables, placement, number, found, candidates)

@@ -183,7 +183,7 @@ test "a string at the end of a document can't be a member's name" {
   expect "{found}" == `value("string")` and not found.reading.has_others
 }
 
-test "one grammar serves each place in turn, and a rival's rivals keep to the place" {
+test "one grammar serves each placement in turn, and a rival's rivals keep to it" {
   grammar = Grammar.from_text("file = 'let' 'us' body | body '.'\nbody = 'x' | body 'x'")
   expect grammar.parse_graded(["x", "x"], at_start) is :accepted(first)
     and "{first}" == `body(body("x") "x")`

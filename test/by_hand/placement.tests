@@ -38,7 +38,7 @@ test "the empty fragment has a shortest document on the side that's left" {
   expect rejection.at == 0 and around(rejection.before) == ("", "n")
 }
 
-test "the example is the shortest that has the fragment in its place" {
+test "the example is the shortest that has the fragment where the caller said" {
   grammar = "s = '(' t ')' | t 'a' 'b' 'c' | 'd' 'e' 'f' 'g' t\nt = 'x'"
   expect around(read(grammar, "x", anywhere)) == ("(", ")")
   expect around(read(grammar, "x", at_start)) == ("", "a b c")

@@ -42,7 +42,7 @@ fn expect_right_lists(found: Graded) {
   lists_model.expect_right_certain_subtrees(found)
 }
 
-// Also returns the place of the tokens that were graded.
+// Also returns the placement of the tokens that were graded.
 fn same_as_parsed(grammar: Grammar, tokens: [Str], placement: Placement) -> (Graded, Placement) {
   match grammar.parse_graded(tokens, placement) {
     :accepted(found) => {

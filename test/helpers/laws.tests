@@ -34,14 +34,14 @@ fn sure_nodes(found: Graded, is_mirrored: Bool) -> Set<Text> {
   size = found.reading.tokens.size
   var described = Set<Text>()
   for id, node in found.reading.nodes {
-    place = if is_mirrored {
+    extent = if is_mirrored {
       "{size - node.end} {node.is_open_right} {size - node.start} {node.is_open_left}"
     } else {
       "{node.start} {node.is_open_left} {node.end} {node.is_open_right}"
     }
 
-    if found.grades[id] is some(:certain | :name_certain) { described.add("{node.name} {place}") }
-    if found.grades[id] == :certain { described.add("rule {node.rule} {place}") }
+    if found.grades[id] is some(:certain | :name_certain) { described.add("{node.name} {extent}") }
+    if found.grades[id] == :certain { described.add("rule {node.rule} {extent}") }
   }
 
   described

@@ -66,8 +66,8 @@ pub fn random_fragment(edit rng: Rng, rules: [Rule], scale: Scale) -> List<Text>
   maybe_changed(edit rng, tokens[from..].first_items(size), scale)
 }
 
-// Returns a fragment that's likely to be in this place in some document, with one token changed in
-// some of them. A few are empty.
+// Returns a fragment that's likely to suit this placement, with one token changed in some of them.
+// A few are empty.
 pub fn placed_fragment(
   edit rng: Rng,
   rules: [Rule],
