@@ -91,7 +91,7 @@ pub fn Grammar.new(
   claim if fails :undefined(name) { numbered.is_undefined(old rules, start, name) }
 
   grammar = Numbered.new(rules, start)
-  proof if grammar.is_in_no_document([]) {
+  proof if grammar.has_no_documents() {
     numbered.is_no_piece(grammar, rules, start, [], Placement {})
   }
 

@@ -185,9 +185,8 @@ pub spec fn Numbered.derives(self, parts: [Part], steps: [Size], tokens: [Size?]
   }
 }
 
-pub spec fn Numbered.is_in_no_document(self, tokens: [Size?]) -> Bool {
-  @is_never_at(tokens, Placement {})
-}
+// Every document has the empty fragment somewhere, so this rules them all out.
+pub spec fn Numbered.has_no_documents(self) -> Bool { @is_never_at([], Placement {}) }
 
 // No document has these tokens with this placement.
 pub spec fn Numbered.is_never_at(self, tokens: [Size?], placement: Placement) -> Bool {

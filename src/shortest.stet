@@ -26,7 +26,7 @@ pub fn shortest_texts(grammar: Numbered) -> List<Shortest?> fails GrammarError {
     every production in grammar.productions { is_settled(production, result) }
   }
 
-  claim if fails :no_documents(_) { grammar.is_in_no_document([]) }
+  claim if fails :no_documents(_) { grammar.has_no_documents() }
 
   users = grammar.users()
   var found = List<Shortest?>.filled(users.size, none), candidates = Heap<Shortest>()
@@ -79,7 +79,7 @@ pub fn shortest_texts(grammar: Numbered) -> List<Shortest?> fails GrammarError {
   }
 
   if found[grammar.start] is none {
-    proof has_no_documents(grammar, found)
+    proof start_is_endless(grammar, found)
     fail :no_documents(grammar.construct_names[grammar.start])
   }
 

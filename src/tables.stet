@@ -27,7 +27,7 @@ pub fn Tables.new(take grammar: Numbered, max_tree_size: u32) -> Tables fails Gr
     identical(result.grammar, old grammar) and result.misses_nothing()
   }
 
-  claim if fails :no_documents(_) { (old grammar).is_in_no_document([]) }
+  claim if fails :no_documents(_) { (old grammar).has_no_documents() }
   claim never fails :undefined(_)
 
   texts = shortest.shortest_texts(grammar)

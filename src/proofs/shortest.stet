@@ -93,10 +93,10 @@ pub proof fn vanished_are_empty(
   vanished_are_empty(grammar, texts, grammar.productions[steps[0]].body + parts[1..], steps[1..])
 }
 
-proof fn has_no_documents(grammar: Numbered, texts: [Shortest?]) {
+proof fn start_is_endless(grammar: Numbered, texts: [Shortest?]) {
   require every production in grammar.productions { is_settled(production, texts) }
   require not is_known(:construct(grammar.start), texts)
-  claim grammar.is_in_no_document([])
+  claim grammar.has_no_documents()
 
   prove every around: Surroundings {
     not grammar.derives([:construct(grammar.start)], around.steps, around.prefix + around.suffix)
