@@ -369,7 +369,7 @@ fn Filler.conclude(edit self, tables: Tables, id: Size) {
 
   if item.origin <= @padding and @position >= @end - @padding {
     head = tables.slots[item.slot].head
-    if @chart.frame.context(tables, head) is not none { @chart.roots.push(id) }
+    if @chart.frame.contexts(tables)[head] is not none { @chart.roots.push(id) }
   } else {
     @complete(tables, id)
   }

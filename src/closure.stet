@@ -6,6 +6,7 @@
 
 part proofs/closure
 
+import ./contexts
 import ./frame { Frame }
 import ./numbered { Part, Surroundings }
 import ./placement { Placement }
@@ -139,7 +140,7 @@ pub spec fn is_no_root(
   item: Progress,
 ) -> Bool {
   head = head_of(tables, item.slot)
-  if item.origin == 0 { return not frame.has(head) }
+  if item.origin == 0 { return not frame.has(tables, head) }
   0 < item.origin < past.size and has_completed(tables, items, past[item.origin].waits, head, true)
 }
 

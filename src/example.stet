@@ -1,9 +1,10 @@
 // Turns a chart into a whole document that has the fragment in it, with that document's derivation.
 
 import ./chart { Chart, Item }
+import ./contexts { context_of }
 import ./count { Count }
 import ./numbered { Part }
-import ./shortest { Context, DottedRule }
+import ./shortest { DottedRule }
 import ./tables { Tables }
 
 pub data Example {
@@ -54,17 +55,13 @@ pub fn cheapest(tables: Tables, chart: Chart) -> Example {
 }
 
 fn total_cost(tables: Tables, chart: Chart, root: Item) -> Count {
-  root.cost.plus(context_of(tables, chart, tables.slots[root.slot].head).tokens)
-}
-
-fn context_of(tables: Tables, chart: Chart, construct: Size) -> Context {
-  chart.frame.context(tables, construct) else panic("a root and all that's above it have contexts")
+  root.cost.plus(context_of(tables.slots[root.slot].head, chart.frame.contexts(tables)).tokens)
 }
 
 // Plans the root item, inside the constructs of its shortest context.
 fn Writer.plan_document(edit self, tables: Tables, chart: Chart, root: Size) {
   var construct = tables.slots[chart.items[root].slot].head, parents = List<DottedRule>()
-  while context_of(tables, chart, construct).parent is some(dotted) {
+  while context_of(construct, chart.frame.contexts(tables)).parent is some(dotted) {
     parents.push(dotted)
     construct = tables.grammar.productions[dotted.rule].head
   }

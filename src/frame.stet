@@ -7,51 +7,40 @@
 
 part proofs/frame
 
-import ./count { Count }
+import ./contexts { Candidate, Context, context_of, is_closer, is_reached, is_sought }
 import ./placement { Placement }
-import ./shortest { Context }
 import ./tables { Tables }
 
-// `contexts` is empty for a fragment that could be anywhere, since the tables have those.
-pub type Frame { pub readonly placement: Placement, contexts: List<Context?> }
+// A fragment that could be anywhere has no contexts of its own, and uses those in the tables.
+pub type Frame { pub readonly placement: Placement, own_contexts: List<Context?>? }
 
 pub fn Frame.new(tables: Tables, placement: Placement) -> Frame {
   claim result.placement == placement
-  claim if tables.misses_nothing() and not placement.is_anywhere() { result.misses_nothing(tables) }
+  claim if tables.misses_nothing() { result.misses_nothing(tables) }
 
-  contexts: List<Context?> = if placement.is_anywhere() {
-    []
-  } else {
-    find_contexts(tables, placement)
-  }
-
-  Frame { placement, contexts }
+  if placement.is_anywhere() { return Frame { placement, own_contexts: none } }
+  Frame { placement, own_contexts: find_contexts(tables, placement) }
 }
 
-// Returns the construct's shortest context that has no tokens beyond the document's start or end.
-pub fn Frame.context(self, tables: Tables, construct: Size) -> Context? {
-  claim @placement.is_anywhere() or (result is not none) == @has(construct)
-
-  if @placement.is_anywhere() { tables.contexts[construct] } else { @contexts[construct] }
+// Returns each construct's shortest context that has no tokens beyond the document's start or end.
+pub fn Frame.contexts(self, tables: Tables) -> [Context?] {
+  if @own_contexts is some(own) { own } else { tables.contexts }
 }
 
-// `excess` is how many more tokens the context has than the construct's shortest one anywhere.
-data Candidate { construct: Size, context: Context, excess: Count }
-
-// Candidates are taken in order of excess. Most have no more than their parent, and are `ready` at
-// once. Under a large grammar, putting them all in the heap would cost several short parses.
+// A candidate's distance here is how many more tokens it has than its construct's shortest context
+// anywhere. Most are no further than their parent, and are `ready` at once. Under a large grammar,
+// putting them all in the heap would cost several short parses.
 type Search { found: List<Context?>, ready: List<Candidate>, costly: Heap<Candidate> = Heap() }
 
 fn find_contexts(tables: Tables, placement: Placement) -> List<Context?> {
-  claim shortest.is_reached(tables.grammar.start, result)
+  claim is_reached(tables.grammar.start, result)
   claim every head in 0..result.size {
     if result[head] is not none { has_searched(tables, placement, head, result, []) }
   }
 
-  context = Context { parent: none, tokens: Count(0) }
   var search = Search {
     found: List.filled(tables.texts.size, none),
-    ready: [Candidate { construct: tables.grammar.start, context, excess: Count(0) }],
+    ready: [contexts.first_candidate(tables.grammar)],
   }
 
   while (search.ready.pop() else search.costly.pop(is_closer)) is some(outer) {
@@ -99,27 +88,30 @@ fn Search.look_inside(
     if not placement.allows(not before.is_zero(), not after.is_zero()) { continue }
     if @found[inner] is not none { continue }
 
-    context = Context { parent: slot.dotted, tokens: outer.context.tokens.plus(before).plus(after) }
-    excess = context.tokens.minus(tables.context(inner).tokens)
-    candidate = Candidate { construct: inner, context, excess }
-    if excess == outer.excess { @ready.push(candidate) } else { @costly.push(candidate, is_closer) }
+    tokens = outer.context.tokens.plus(before).plus(after)
+    context = Context { parent: slot.dotted, tokens }
+    distance = tokens.minus(context_of(inner, tables.contexts).tokens)
+    candidate = Candidate { construct: inner, context, distance }
+    if distance == outer.distance {
+      @ready.push(candidate)
+    } else {
+      @costly.push(candidate, is_closer)
+    }
   }
 }
 
-fn is_closer(a: Candidate, b: Candidate) -> Bool { a.excess < b.excess }
-
-// The construct has a context here. This says nothing of a fragment that could be anywhere.
-pub spec fn Frame.has(self, construct: Int) -> Bool {
-  0 <= construct < @contexts.size and @contexts[construct] is not none
+// The construct has a context here.
+pub spec fn Frame.has(self, tables: Tables, construct: Int) -> Bool {
+  @contexts(tables).get(construct) is some(some(_))
 }
 
 // The start symbol has a context, and so has whatever fits inside a construct that has one.
 pub spec fn Frame.misses_nothing(self, tables: Tables) -> Bool {
-  @has(tables.grammar.start) and every number, slot in tables.slots {
-    if @has(slot.head)
+  @has(tables, tables.grammar.start) and every number, slot in tables.slots {
+    if @has(tables, slot.head)
         and fits(tables, @placement, number)
         and slot.next is some(:construct(inner)) {
-      @has(inner)
+      @has(tables, inner)
     }
   }
 }

@@ -1,4 +1,5 @@
 import /test/helpers/internals { tables_from }
+import ./count { Count }
 
 const rules = """
   s = "(" inside ")" | first "." "." | "a" "b" "c" last | "[" both | both "]" "]" | maybe only maybe
@@ -16,7 +17,7 @@ fn contexts(starts_document: Bool, ends_document: Bool) -> Text {
   frame = Frame.new(tables, Placement { starts_document, ends_document })
   var words = List<Text>()
   for construct, name in tables.grammar.construct_names {
-    context = frame.context(tables, construct) else continue
+    context = frame.contexts(tables)[construct] else continue
     size =
       [0, 1, 2, 3].find_where(each => Count(each) == context.tokens) else panic("it's too long")
     words.push("{name} {size}")

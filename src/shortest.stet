@@ -1,5 +1,5 @@
-// Finds each construct's shortest text, and the shortest text that a document can have around it.
-// Examples are made of these. Both searches are Dijkstra's, as Knuth extended it to grammars.
+// Finds each construct's shortest text. Examples are made of these. The search is Dijkstra's, as
+// Knuth extended it to grammars.
 
 part proofs/shortest
 
@@ -12,10 +12,6 @@ pub data Shortest { rule: Size, tokens: Count, tree_size: Count }
 
 // A rule with a dot in it, after the first `dot` symbols of its body.
 pub data DottedRule { rule: Size, dot: Size }
-
-// Where a construct stands in the document that has the fewest `tokens` around it. `parent` is the
-// rule that it's in, with the dot just before it, or none for the start symbol.
-pub data Context { parent: DottedRule?, tokens: Count }
 
 // The fewest tokens that a rule's symbols can match on either side of a dot.
 pub data Margins { before: Count, after: Count }
@@ -86,73 +82,6 @@ pub fn shortest_texts(grammar: Numbered) -> List<Shortest?> fails GrammarError {
   found
 }
 
-// Returns each construct's shortest context, or none for one that's in no document.
-pub fn shortest_contexts(grammar: Numbered, texts: [Shortest?]) -> List<Context?> {
-  // The search misses no construct that's in some document.
-  claim is_reached(grammar.start, result)
-  claim every production in grammar.productions {
-    if is_used(production, texts, result) {
-      every part in production.body {
-        if part is :construct(inner) { is_reached(inner, result) }
-      }
-    }
-  }
-
-  definitions = grammar.definitions()
-  var found = List<Context?>.filled(texts.size, none), candidates = Heap<(Size, Context)>()
-  candidates.push((grammar.start, Context { parent: none, tokens: Count(0) }), is_closer)
-
-  while candidates.pop(is_closer) is some((head, context)) {
-    invariant every production in grammar.productions {
-      if is_used(production, texts, found) {
-        are_sought(production.body, found, candidates.items())
-      }
-    }
-
-    if found[head] is not none { continue }
-    found[head] = context
-
-    for done, rule in definitions[head] {
-      invariant is_sought(grammar.start, found, candidates.items())
-      invariant every other, production in grammar.productions {
-        if is_used(production, texts, found)
-            and (production.head != head or definitions[head][..done].has(other)) {
-          are_sought(production.body, found, candidates.items())
-        }
-      }
-
-      body = grammar.productions[rule].body
-      if not can_finish(body, texts) { continue }
-
-      margins = margins_of(body, texts)
-      spec before = candidates.items()
-      for dot, part in body {
-        invariant every each in before { candidates.items().has(each) }
-        invariant are_sought(body[..dot], found, candidates.items())
-
-        :construct(inner) = part else continue
-        tokens = context.tokens.plus(margins[dot].before).plus(margins[dot + 1].after)
-        candidates.push((inner, Context { parent: DottedRule { rule, dot }, tokens }), is_closer)
-      }
-    }
-  }
-
-  found
-}
-
-// Of the constructs that are in some document, returns the one with the shortest text whose tree is
-// over the limit. No example is made of the others, so they can be any size.
-pub fn find_too_large(texts: [Shortest?], contexts: [Context?], max_tree_size: u32) -> Size? {
-  var too_large = List<Size>()
-  for construct, context in contexts {
-    if context is not none and text_of(construct, texts).tree_size > Count(max_tree_size) {
-      too_large.push(construct)
-    }
-  }
-
-  too_large.min_by(construct => text_of(construct, texts).rank())
-}
-
 pub fn can_finish(body: [Part], texts: [Shortest?]) -> Bool {
   claim result == are_known(body, texts)
 
@@ -208,11 +137,9 @@ fn measure(grammar: Numbered, rule: Size, texts: [Shortest?]) -> Shortest {
   total
 }
 
-fn Shortest.rank(self) -> (Count, Count, Size) { (@tokens, @tree_size, @rule) }
+pub fn Shortest.rank(self) -> (Count, Count, Size) { (@tokens, @tree_size, @rule) }
 
 fn is_shorter(a: Shortest, b: Shortest) -> Bool { a.rank() < b.rank() }
-
-fn is_closer(a: (Size, Context), b: (Size, Context)) -> Bool { a.1.tokens < b.1.tokens }
 
 // If a rule's symbols all have texts then so has its construct, and likewise for empty texts. So
 // the search has missed nothing that can be finished, and nothing that can be empty.
@@ -246,13 +173,4 @@ pub spec fn Margins.are_at(self, body: [Part], dot: Int, texts: [Shortest?]) -> 
   0 <= dot <= body.size
     and @before.is_zero() == are_empty(body[..dot], texts)
     and @after.is_zero() == are_empty(body[dot..], texts)
-}
-
-pub spec fn is_reached(construct: Size, contexts: [Context?]) -> Bool {
-  construct < contexts.size and contexts[construct] is not none
-}
-
-// The rule can be finished, and its construct is in some document.
-pub spec fn is_used(production: Production, texts: [Shortest?], contexts: [Context?]) -> Bool {
-  is_reached(production.head, contexts) and are_known(production.body, texts)
 }

@@ -1,17 +1,4 @@
-import ./notation
-
-fn grammar_of(text: Str) -> Numbered { Numbered.new(notation.read_rules(text), "s") }
-
-fn counts(sizes: [Size?]) -> List<Count?> { sizes.map(size => size.map(each => Count(each))) }
-
-const nested = """
-  s = "(" s ")" | "[" pair "]" | "x" endless
-  pair = item "," item | "a" "b" "c" "d"
-  item = pair | "n" | maybe "n" "n"
-  maybe = maybe maybe |
-  endless = "e" endless
-  unused = "u"
-  """
+import /test/helpers/internals { counts, grammar_of, nested }
 
 test "a construct's shortest text has the fewest tokens, wherever its rule is listed" {
   texts = shortest_texts(grammar_of(nested))
@@ -19,33 +6,8 @@ test "a construct's shortest text has the fewest tokens, wherever its rule is li
   expect texts.map(text => text?.rule) == [1, 3, 6, 9, none, 11]
 }
 
-test "a construct has a context only if it's in some document" {
-  grammar = grammar_of(nested)
-  contexts = shortest_contexts(grammar, shortest_texts(grammar))
-  expect contexts.map(context => context?.tokens) == counts([0, 2, 4, 6, none, none])
-  expect contexts[1] == Context { parent: DottedRule { rule: 1, dot: 1 }, tokens: Count(2) }
-}
-
 test "a grammar needs a document, and a rule for each name" {
   expect shortest_texts(grammar_of(`s = "a" s`)) fails :no_documents("s")
   expect grammar_of(`s = "a" | t`) fails GrammarError.undefined("t")
   expect grammar_of(`t = "a"`) fails GrammarError.undefined("s")
-}
-
-fn too_large(grammar: Numbered, max_tree_size: u32) -> Text? {
-  texts = shortest_texts(grammar)
-  construct = try find_too_large(texts, shortest_contexts(grammar, texts), max_tree_size)
-  grammar.construct_names[construct]
-}
-
-test "a shortest tree may be as large as the limit and no larger, even if it has no tokens" {
-  grammar = grammar_of("s = a a\na = b b\nb =")
-  expect shortest_texts(grammar)[0] == Shortest { rule: 0, tokens: Count(0), tree_size: Count(7) }
-  expect too_large(grammar, 7) is none and too_large(grammar, 6) == "s"
-}
-
-test "among texts that are equally short, the limit applies to the one with the smallest tree" {
-  grammar = grammar_of("s = e e 'a' | 'a'\ne =")
-  expect shortest_texts(grammar)[0] == Shortest { rule: 1, tokens: Count(1), tree_size: Count(2) }
-  expect too_large(grammar, 2) is none
 }

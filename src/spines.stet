@@ -116,7 +116,7 @@ fn Spines.add_construct(edit self, construct: Size, origin: Size, rule_number: S
 fn Spines.connect_upward(edit self, lower: Size, construct: Size, origin: Size) {
   // Nothing is above a construct that holds the whole fragment. It's a root if it has a context.
   if origin <= 1 and @position >= @last_position() - 1 {
-    if @chart.frame.context(@tables, construct) is not none {
+    if @chart.frame.contexts(@tables)[construct] is not none {
       @edges.push(Edge { upper: entry, lower })
     }
 

@@ -1,9 +1,10 @@
 // What the parser needs to know about a grammar, worked out once.
 
+import ./contexts { Context, find_too_large, is_reached, is_used, shortest_contexts }
 import ./empties { Empties }
 import ./numbered { Numbered, Part }
 import ./rules { GrammarError }
-import ./shortest { Context, Margins, DottedRule, Shortest }
+import ./shortest { Margins, DottedRule, Shortest }
 
 // A dotted rule, with what the parser needs to know about it. A rule's slots are numbered in a row,
 // so adding 1 steps over a symbol.
@@ -31,10 +32,10 @@ pub fn Tables.new(take grammar: Numbered, max_tree_size: u32) -> Tables fails Gr
   claim never fails :undefined(_)
 
   texts = shortest.shortest_texts(grammar)
-  contexts = shortest.shortest_contexts(grammar, texts)
+  contexts = shortest_contexts(grammar, texts)
 
   // Forty rules that each double the last would otherwise ask for an example that fills memory.
-  if shortest.find_too_large(texts, contexts, max_tree_size) is some(construct) {
+  if find_too_large(texts, contexts, max_tree_size) is some(construct) {
     fail :too_large(grammar.construct_names[construct])
   }
 
@@ -74,10 +75,6 @@ pub fn Tables.new(take grammar: Numbered, max_tree_size: u32) -> Tables fails Gr
 
 pub fn Tables.body(self, rule: Size) -> [Part] { @grammar.productions[rule].body }
 
-pub fn Tables.context(self, construct: Size) -> Context {
-  @contexts[construct] else panic("only constructs that are in some document get slots")
-}
-
 pub fn Tables.can_be_empty(self, construct: Size) -> Bool {
   claim result == shortest.is_empty(:construct(construct), @texts)
 
@@ -86,12 +83,12 @@ pub fn Tables.can_be_empty(self, construct: Size) -> Bool {
 
 // Every rule that some document uses has its slots, and every construct that can be empty is known.
 pub spec fn Tables.misses_nothing(self) -> Bool {
-  shortest.is_reached(@grammar.start, @contexts)
+  is_reached(@grammar.start, @contexts)
     and (every production in @grammar.productions { shortest.is_settled(production, @texts) })
     and (every production in @grammar.productions {
-      if shortest.is_used(production, @texts, @contexts) {
+      if is_used(production, @texts, @contexts) {
         every part in production.body {
-          if part is :construct(inner) { shortest.is_reached(inner, @contexts) }
+          if part is :construct(inner) { is_reached(inner, @contexts) }
         }
       }
     })
@@ -114,7 +111,7 @@ pub spec fn is_laid_out(
 ) -> Bool {
   slot = slots.get(number) else return false
   production = grammar.productions.get(slot.dotted.rule) else return false
-  shortest.is_used(production, texts, contexts)
+  is_used(production, texts, contexts)
     and slot.head == production.head
     and slot.dotted.dot <= production.body.size
     and slot.next == production.body.get(slot.dotted.dot)
@@ -150,7 +147,7 @@ pub spec fn can_begin(
   count: Int,
 ) -> Bool {
   every rule, production in grammar.productions {
-    if rule < count and shortest.is_used(production, texts, contexts) {
+    if rule < count and is_used(production, texts, contexts) {
       production.head < first_slots.size and any first in first_slots[production.head] {
         first < slots.size and slots[first].dotted.rule == rule and slots[first].dotted.dot == 0
       }

@@ -286,7 +286,7 @@ proof fn has_context(stuck: Stuck, item: Progress, outer: [Progress]) {
   require shortest.are_empty(ahead_of_all(tables, outer), tables.texts)
   decreases outer.size
 
-  claim stuck.frame.has(head_of(tables, item.slot))
+  claim stuck.frame.has(tables, head_of(tables, item.slot))
 
   if outer.size == 0 { return }
   has_context(stuck, outer[0], outer[1..])
@@ -312,7 +312,7 @@ proof fn steps_over(tables: Tables, slot: Int) {
   }
 
   claim if next_of(tables, slot) is some(:construct(construct)) {
-    shortest.is_reached(construct, tables.contexts)
+    contexts.is_reached(construct, tables.contexts)
   }
 
   claim if next_of(tables, slot) is none {

@@ -9,11 +9,6 @@ spec fn Search.extends(self, before: Search) -> Bool {
   every each in before.candidates() { @candidates().has(each) }
 }
 
-// The construct has a context, or a candidate for one.
-spec fn is_sought(construct: Size, found: [Context?], candidates: [Candidate]) -> Bool {
-  shortest.is_reached(construct, found) or any each in candidates { each.construct == construct }
-}
-
 spec fn has_looked_at(
   tables: Tables,
   placement: Placement,

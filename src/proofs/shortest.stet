@@ -1,4 +1,4 @@
-// Terms and lemmas for the proofs of the two searches.
+// Terms and lemmas for the proof of the search, and what its answer says of derivations.
 
 part of shortest
 
@@ -42,17 +42,6 @@ proof fn finding_one(parts: [Part], before: [Shortest?], after: [Shortest?], con
   require every other in 0..before.size { other == construct or after[other] == before[other] }
   claim unknown_in(parts, before)
     == unknown_in(parts, after) + parts.count_of(:construct(construct))
-}
-
-// The construct has a context, or a candidate for one.
-spec fn is_sought(construct: Size, found: [Context?], candidates: [(Size, Context)]) -> Bool {
-  is_reached(construct, found) or any each in candidates { each.0 == construct }
-}
-
-spec fn are_sought(parts: [Part], found: [Context?], candidates: [(Size, Context)]) -> Bool {
-  every part in parts {
-    if part is :construct(inner) { is_sought(inner, found, candidates) }
-  }
 }
 
 // Whatever a derivation finishes is known to have a text.

@@ -6,7 +6,6 @@ import ../helpers/answers { count_around }
 import ../helpers/checks
 import ../helpers/samples { Scale, anywhere, at_end, at_start }
 import ../helpers/trials { Trial }
-import ../models/fewest_tokens_model
 import ../models/grades_model { Avoided }
 import ../models/lists_model
 import ../models/printing_model
