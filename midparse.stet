@@ -8,6 +8,7 @@ import ./src/cutting
 import ./src/derivation
 import ./src/example { Example }
 import ./src/grades
+import ./src/layout { Layout }
 import ./src/notation
 import ./src/numbered { Numbered }
 import ./src/parses
@@ -226,7 +227,7 @@ pub fn Graded.rival(self, id: Size) -> Graded? {
   parser = @source.parser
   node = @reading.nodes[id]
   rule: Size? = if grade == :name_certain { node.rule } else { none }
-  ban = Ban { stretch: Stretch.of(parser.tables, node), rule }
+  ban = Ban { stretch: Stretch.of(parser.tables, node, Layout.padded(@reading.tokens.size)), rule }
   padded = chart.fill_padded(parser.tables, @reading.tokens, @source.placement, ban)
   found = parser.read_chart(padded, @reading.tokens)
   if not grades.shows_why(found.nodes, node, grade) { panic("a rival lacks the banned node") }
@@ -372,6 +373,9 @@ fn Graded.of(take found: Reading, take source: Frozen<Source>) -> Graded {
   claim result.is_by((old source).parser) and result.reading == old found
   claim result.placement() == (old source).placement
 
-  all = found.nodes.map(node => grades.grade_of(node, source.parser.tables, source.unavoidable))
+  padded = Layout.padded(found.tokens.size)
+  all = found.nodes.map(
+    node => grades.grade_of(node, source.parser.tables, padded, source.unavoidable)
+  )
   Graded { reading: found, grades: all, source }
 }

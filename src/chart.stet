@@ -11,12 +11,10 @@
 // Skipping symbols at either edge costs the tokens that an example needs for them. At each
 // position, items are added in order of cost, so each one's link leads to its cheapest match.
 //
-// One item stands for a construct that's open at an edge and for one that's complete there. To tell
-// those apart, a padded chart puts a wildcard, which matches any token, on each side of the
-// fragment. A construct is then open on a side just if it covers that wildcard. Nothing gets
-// past a wildcard that's beyond the document's start or end.
+// A chart is plain or padded, as layout.stet explains. Nothing gets past a padded chart's wildcard
+// if that's beyond the document's start or end.
 //
-// The claims here show that a chart without padding is closed, as closure.stet defines that, so a
+// The claims here show that a plain chart is closed, as closure.stet defines that, so a
 // rejection is never wrong. They say nothing of costs or links.
 
 part proofs/chart
@@ -24,6 +22,7 @@ part proofs/chart
 import ./closure { Column, Progress, Wait }
 import ./count { Count }
 import ./frame { Frame }
+import ./layout { Layout }
 import ./numbered { Part }
 import ./placement { Placement }
 import ./reading { Node }
@@ -56,14 +55,14 @@ pub type Link =
 // time.
 pub data Waiter { construct: Size, item: Size, chain_top: Size? = none }
 
-// A construct between two positions of a padded chart. Two nodes match if they have the same one.
+// A construct between two positions. Two nodes match if they have the same one in a padded chart.
 pub data Stretch { construct: Size, origin: Size, end: Size }
 
-pub fn Stretch.of(tables: Tables, node: Node) -> Stretch {
+pub fn Stretch.of(tables: Tables, node: Node, padded: Layout) -> Stretch {
   Stretch {
     construct: tables.grammar.productions[node.rule].head,
-    origin: if node.is_open_left { 0 } else { node.start + 1 },
-    end: if node.is_open_right { node.end + 2 } else { node.end + 1 },
+    origin: if node.is_open_left { 0 } else { padded.start + node.start },
+    end: if node.is_open_right { padded.last } else { padded.start + node.end },
   }
 }
 
@@ -72,6 +71,7 @@ pub data Ban { stretch: Stretch, rule: Size? }
 
 pub type Chart {
   pub readonly frame: Frame,
+  pub readonly layout: Layout,
   pub readonly items: List<Item> = [],
 
   // Where each position's items begin. Only a padded chart keeps this.
@@ -105,21 +105,32 @@ pub type Chart {
   claim @waiter_starts.size == 1
     or every at in @waiter_starts[0]..@waiter_starts[1] { @waiters[at].chain_top is none }
 
+// What a construct that has been matched can be in a reading.
+pub type Role =
+  | inner  // It holds only some of the fragment, so it's the child of an item that waits for it.
+  | root  // It holds all of the fragment, so nothing is above it.
+  | misplaced  // It holds all of the fragment, but no document has it where the caller said.
+
+pub fn Chart.role_of(self, tables: Tables, stretch: Stretch) -> Role {
+  if not @layout.is_spanned(stretch.origin, stretch.end) { return :inner }
+  if @frame.contexts(tables)[stretch.construct] is none { :misplaced } else { :root }
+}
+
 // What's needed only while the chart is filled. All but `chart` is about the current position.
 type Filler {
   chart: Chart,
   position: Size = 0,
   first_item: Size = 0,
-  end: Size,          // The last position.
-  padding: Size = 0,  // How many wildcards the fragment has on each side, which is 0 or 1.
-  ban: Ban? = none,
   next_token: Size? = none,  // This is none for a token that the grammar doesn't have.
   scanned: List<Size> = [],  // The items that next_token continues.
   costly: Heap<Item> = Heap(),  // Items that wait their turn, in case a cheaper match turns up.
   known: Map<(Size, Size), Size> = Map(),  // The items, by slot and origin.
-  concluded: Set<(Size, Size)> = Set(),  // The constructs and their origins, if there's padding.
   predicted_at: List<Int>,  // For each construct, where its rules were last begun, or else -1.
   past: ProofOnly<List<Column>> = proof_only([]),  // What each earlier position had.
+
+  // Only a padded chart uses these.
+  ban: Ban? = none,
+  concluded: Set<(Size, Size)> = Set(),  // The constructs that end here, with their origins.
 }
   claim @first_item <= @chart.items.size
   claim every key, id in @known {
@@ -149,9 +160,9 @@ pub fn fill(tables: Tables, tokens: [Str], placement: Placement) -> Filled {
     }
   }
 
-  var filler = Filler.new(tables, placement, tokens.size)
+  var filler = Filler.new(tables, placement, Layout.plain(tokens.size))
   for at, token in tokens {
-    invariant filler.end == tokens.size and filler.past.size == at and filler.costly.size == 0
+    invariant filler.past.size == at and filler.costly.size == 0
     invariant closure.is_closed(tables, filler.past, numbers, placement.starts_document)
     invariant if at == 0 {
       filler.is_new()
@@ -184,6 +195,9 @@ pub fn fill(tables: Tables, tokens: [Str], placement: Placement) -> Filled {
   }
 
   filler.step(tables)
+
+  // A document can end here if the chart has a root. But the empty fragment has no nodes, and so
+  // never has one. It's at the end of every document, so it only falls short of being a whole one.
   falls_short = if tokens.is_empty() {
     placement.starts_document and not tables.can_be_empty(tables.grammar.start)
   } else {
@@ -211,18 +225,20 @@ pub fn fill(tables: Tables, tokens: [Str], placement: Placement) -> Filled {
   :accepted(take filler.chart)
 }
 
-// Returns the padded chart of a fragment that's acceptable and isn't empty. The fragment's first
-// token comes after position 1.
+// Returns the padded chart of a fragment that's acceptable and isn't empty.
 pub fn fill_padded(tables: Tables, tokens: [Str], placement: Placement, ban: Ban? = none) -> Chart {
   claim result.frame.placement == placement
 
-  var filler = Filler { ..Filler.new(tables, placement, tokens.size + 2), padding: 1, ban }
+  padded = Layout.padded(tokens.size)
+  var filler = Filler { ..Filler.new(tables, placement, padded), ban }
   filler.chart.item_starts.push(0)
   if not placement.starts_document { filler.begin_everywhere(tables) }
-  while filler.position < filler.end {
+  while filler.position < padded.last {
     filler.end_position(tables)
     filler.chart.item_starts.push(filler.chart.items.size)
-    filler.next_token = if tokens.get(filler.position) is some(token) {
+
+    // This is the token after the position that the step leads to.
+    filler.next_token = if tokens.get(filler.position + 1 - padded.start) is some(token) {
       tables.grammar.token_numbers.get(token)
     } else {
       none
@@ -234,12 +250,14 @@ pub fn fill_padded(tables: Tables, tokens: [Str], placement: Placement, ban: Ban
   take filler.chart
 }
 
-fn Filler.new(tables: Tables, placement: Placement, end: Size) -> Filler {
-  chart = Chart { frame: Frame.new(tables, placement) }
-  Filler { chart, end, predicted_at: List.filled(tables.texts.size, -1) }
+fn Filler.new(tables: Tables, placement: Placement, layout: Layout) -> Filler {
+  chart = Chart { frame: Frame.new(tables, placement), layout }
+  Filler { chart, predicted_at: List.filled(tables.texts.size, -1) }
 }
 
 fn Filler.placement(self) -> Placement { @chart.frame.placement }
+
+fn Filler.last(self) -> Size { @chart.layout.last }
 
 // Adds the first position's items.
 fn Filler.begin(edit self, tables: Tables) {
@@ -282,7 +300,7 @@ fn Filler.begin_everywhere(edit self, tables: Tables) {
 fn Filler.step(edit self, tables: Tables) {
   claim @position == old @position + 1 and @costly.size == 0
   claim @has_advanced(tables, (old self).chart, old @scanned)
-  claim if @position < @end { @has_filed(tables, @chart.items.size) }
+  claim if @position < @last() { @has_filed(tables, @chart.items.size) }
   claim if @is_followed_in_full() { @has_followed_all(tables) }
   claim if @lacks_a_root() { @has_concluded_all(tables) }
 
@@ -302,8 +320,9 @@ fn Filler.step(edit self, tables: Tables) {
     }
   }
 
-  // A root that's complete on the left begins after the wildcard, with nothing to predict it.
-  if @position == @padding {
+  // Only a padded chart steps to the fragment's start. A root that's complete on the left begins
+  // there, with nothing to predict it.
+  if @position == @chart.layout.start {
     if @placement().starts_document {
       @predict(tables, tables.grammar.start)
     } else {
@@ -319,7 +338,7 @@ fn Filler.step(edit self, tables: Tables) {
 inline fn Filler.close(edit self, tables: Tables) {
   proved require if @is_followed_in_full() { @has_predicted(tables) }
   claim @extends(old self) and @costly.size == 0
-  claim if @position < @end { @has_filed(tables, @chart.items.size) }
+  claim if @position < @last() { @has_filed(tables, @chart.items.size) }
   claim if @is_followed_in_full() { @has_followed_all(tables) }
   claim if @lacks_a_root() { @has_concluded_all(tables) }
 
@@ -330,12 +349,12 @@ inline fn Filler.close(edit self, tables: Tables) {
 
     while id < @chart.items.size {
       invariant @extends(old self) and @first_item <= id <= @chart.items.size
-      invariant if @position < @end { @has_filed(tables, id) }
+      invariant if @position < @last() { @has_filed(tables, id) }
       invariant if @is_followed_in_full() { @has_followed(tables, id) }
       invariant if @lacks_a_root() { @has_concluded(tables, id) }
 
       // At the end, an item counts as complete, however much of its rule is left.
-      if @position == @end { @conclude(tables, id) } else { @follow(tables, id) }
+      if @position == @last() { @conclude(tables, id) } else { @follow(tables, id) }
       id += 1
     }
 
@@ -346,7 +365,9 @@ inline fn Filler.close(edit self, tables: Tables) {
 }
 
 fn Filler.is_before_wildcard(self) -> Bool {
-  @padding > 0 and (@position == 0 or (@position == @end - 1 and not @placement().ends_document))
+  Layout { start, end, .. } = @chart.layout
+  @chart.layout.is_padded()
+    and (@position < start or (@position == end and not @placement().ends_document))
 }
 
 // Completes an item, or makes it a root if it holds the whole fragment.
@@ -358,21 +379,23 @@ fn Filler.conclude(edit self, tables: Tables, id: Size) {
   }
 
   item = @chart.items[id]
-  if @padding > 0 {
-    slot = tables.slots[item.slot]
-    stretch = Stretch { construct: slot.head, origin: item.origin, end: @position }
-    if @ban is some(ban) and ban.applies_to(stretch, slot.dotted.rule) { return }
+  slot = tables.slots[item.slot]
+  stretch = Stretch { construct: slot.head, origin: item.origin, end: @position }
+  if @chart.layout.is_padded() and not @admit(stretch, slot.dotted.rule) { return }
 
-    // A wildcard can conclude thousands of a construct's rules, and the first is the cheapest.
-    if not @concluded.add((slot.head, item.origin)) { return }
+  match @chart.role_of(tables, stretch) {
+    :inner => @complete(tables, id)
+    :root => @chart.roots.push(id)
+    :misplaced => {}
   }
+}
 
-  if item.origin <= @padding and @position >= @end - @padding {
-    head = tables.slots[item.slot].head
-    if @chart.frame.contexts(tables)[head] is not none { @chart.roots.push(id) }
-  } else {
-    @complete(tables, id)
-  }
+// Returns whether a padded chart has a use for this match of a rule.
+fn Filler.admit(edit self, stretch: Stretch, rule: Size) -> Bool {
+  if @ban is some(ban) and ban.applies_to(stretch, rule) { return false }
+
+  // A wildcard can conclude thousands of a construct's rules, and the first is the cheapest.
+  @concluded.add((stretch.construct, stretch.origin))
 }
 
 fn Ban.applies_to(self, stretch: Stretch, rule: Size) -> Bool {
@@ -462,7 +485,7 @@ fn Filler.advance(edit self, tables: Tables, previous: Size, link: Link, child_c
 
   before = @chart.items[previous]
   slot = before.slot + 1
-  cut_cost = if @position == @end { tables.slots[slot].margins.after } else { Count(0) }
+  cut_cost = if @position == @last() { tables.slots[slot].margins.after } else { Count(0) }
   if not cut_cost.is_zero() and @placement().ends_document { return }
 
   cost = before.cost.plus(child_cost).plus(cut_cost)
@@ -494,7 +517,7 @@ fn Filler.end_position(edit self, tables: Tables) {
 
   // Chains stop short of the fragment's start. Its waiters weren't predicted by other items, so
   // they could form a cycle.
-  if @position > @padding { @chart.find_chains(tables, @position, @first_item, @ban) }
+  if @position > @chart.layout.start { @chart.find_chains(tables, @position, @first_item, @ban) }
   @past =
     proof_only(@past + [Column { items: (old self).offered(), waits: @chart.waits_at(@position) }])
   proof safe_as_stored(@chart, tables, @past)

@@ -1,6 +1,7 @@
 // Says how far each node of a reading can be trusted.
 
 import ./chart { Stretch }
+import ./layout { Layout }
 import ./reading { Child, Node, Reading }
 import ./spines { Unavoidable }
 import ./tables { Tables }
@@ -13,11 +14,11 @@ pub table Grade | mark: Str {
   guessed       | "?"  // Some reading has no matching node.
 }
 
-pub fn grade_of(node: Node, tables: Tables, unavoidable: Unavoidable) -> Grade? {
+pub fn grade_of(node: Node, tables: Tables, padded: Layout, unavoidable: Unavoidable) -> Grade? {
   claim (result is none) == (node.start == node.end)
 
   if node.start == node.end { return none }
-  rule = unavoidable.get(Stretch.of(tables, node)) else return :guessed
+  rule = unavoidable.get(Stretch.of(tables, node, padded)) else return :guessed
   if rule == node.rule { :certain } else { :name_certain }
 }
 

@@ -51,7 +51,7 @@ pub fn find_unavoidable(tables: Tables, tokens: [Str], placement: Placement) -> 
 
   padded = chart.fill_padded(tables, tokens, placement)
   var spines = Spines { tables, chart: padded, is_continued: List.filled(padded.items.size, false) }
-  for end in reverse 2..padded.item_starts.size {
+  for end in reverse padded.layout.start + 1..padded.layout.last + 1 {
     spines.connect(end)
     spines.keep_used()
 
@@ -80,7 +80,7 @@ fn Spines.connect(edit self, position: Size) {
 
   // A reading that's complete on the right has nothing that ends after the last wildcard.
   first_item = @chart.item_starts[position]
-  if position == @last_position() and @chart.roots.any(root => root < first_item) {
+  if position == @chart.layout.last and @chart.roots.any(root => root < first_item) {
     @edges.push(Edge { upper: entry, lower: exit })
   }
 
@@ -114,17 +114,12 @@ fn Spines.add_construct(edit self, construct: Size, origin: Size, rule_number: S
 }
 
 fn Spines.connect_upward(edit self, lower: Size, construct: Size, origin: Size) {
-  // Nothing is above a construct that holds the whole fragment. It's a root if it has a context.
-  if origin <= 1 and @position >= @last_position() - 1 {
-    if @chart.frame.contexts(@tables)[construct] is not none {
-      @edges.push(Edge { upper: entry, lower })
+  match @chart.role_of(@tables, Stretch { construct, origin, end: @position }) {
+    :inner => for Waiter { item, chain_top, .. } in @chart.waiting(construct, origin) {
+      @edges.push(Edge { upper: @advanced(chain_top else item), lower, previous: item, chain_top })
     }
-
-    return
-  }
-
-  for Waiter { item, chain_top, .. } in @chart.waiting(construct, origin) {
-    @edges.push(Edge { upper: @advanced(chain_top else item), lower, previous: item, chain_top })
+    :root => @edges.push(Edge { upper: entry, lower })
+    :misplaced => {}
   }
 }
 
@@ -178,10 +173,8 @@ fn Spines.graph(self) -> Graph {
     else panic("one position has under 2^30 vertices and edges")
 }
 
-fn Spines.last_position(self) -> Size { @chart.item_starts.size - 1 }
-
 fn Spines.is_concluded(self, slot: Size) -> Bool {
-  @tables.slots[slot].next is none or @position == @last_position()
+  @tables.slots[slot].next is none or @position == @chart.layout.last
 }
 
 // Returns the number of the item that's one symbol further on than this one.

@@ -100,12 +100,16 @@ spec fn Filler.extends(self, before: Filler) -> Bool {
     and every item in before.offered() { @offered().has(item) }
 }
 
+spec fn Filler.is_plain(self) -> Bool {
+  @chart.layout.start == 0 and @chart.layout.end == @chart.layout.last
+}
+
 spec fn Filler.is_new(self) -> Bool {
   @position == 0 and @chart.items.size == 0 and every last in @predicted_at { last < 0 }
 }
 
 spec fn Filler.has_kept(self, tables: Tables, item: Progress) -> Bool {
-  closure.has_kept(tables, @offered(), item, @position == @end)
+  closure.has_kept(tables, @offered(), item, @position == @chart.layout.last)
 }
 
 spec fn Filler.has_advanced(self, tables: Tables, before: Chart, ids: [Size]) -> Bool {
@@ -161,21 +165,21 @@ spec fn Filler.has_completed(self, tables: Tables, item: Item) -> Bool {
       @offered(),
       @past[item.origin].waits,
       closure.head_of(tables, item.slot),
-      @position == @end,
+      @position == @chart.layout.last,
     )
 }
 
 // A padded chart doesn't complete its roots or a banned node, and nothing follows the last
 // position.
 spec fn Filler.is_followed_in_full(self) -> Bool {
-  @padding == 0 and @position < @end and @position == @past.size
+  @is_plain() and @position < @chart.layout.last and @position == @past.size
 }
 
-// This is the last position of a chart without padding, where the document ends, and there's no
+// This is the last position of a plain chart, where the document ends, and there's no
 // root so far.
 spec fn Filler.lacks_a_root(self) -> Bool {
-  @padding == 0
-    and @position == @end == @past.size
+  @is_plain()
+    and @position == @chart.layout.last == @past.size
     and @chart.frame.placement.ends_document
     and @chart.roots.size == 0
 }
