@@ -3,7 +3,7 @@
 pub module
 
 import scan
-import ./src/chart { Ban, Stretch }
+import ./src/chart
 import ./src/cutting
 import ./src/derivation
 import ./src/example { Example }
@@ -17,6 +17,7 @@ import ./src/reading
 import ./src/rules
 import ./src/shape
 import ./src/spines { Unavoidable }
+import ./src/stretch { Ban, Stretch }
 import ./src/tables { Tables }
 import ./src/unfolding
 

@@ -1,9 +1,9 @@
 // Says how far each node of a reading can be trusted.
 
-import ./chart { Stretch }
 import ./layout { Layout }
 import ./reading { Child, Node, Reading }
 import ./spines { Unavoidable }
+import ./stretch { Stretch }
 import ./tables { Tables }
 
 // Two nodes match if they have the same name, cover the same tokens and are open on the same sides.

@@ -10,8 +10,9 @@
 // grammar's would take cubic memory in all.
 
 import graph { Graph }
-import ./chart { Chart, Stretch, Waiter }
+import ./chart { Chart, Waiter }
 import ./placement { Placement }
+import ./stretch { Stretch }
 import ./tables { Tables }
 
 // The stretches that are in every reading. Each has its rule, if that's in every reading too. There

@@ -1,7 +1,7 @@
 import random
 import /test/helpers/internals { tables_from, tables_of }
 import /test/helpers/samples { anywhere, at_end, at_start, whole }
-import ./chart { Ban }
+import ./stretch { Ban }
 
 // Writes each stretch that's in every reading, with the number of its rule if that is too.
 fn unavoidable(grammar: Str, fragment: Str) -> Text {
