@@ -18,6 +18,7 @@ import ./src/rules
 import ./src/shape
 import ./src/spines { Unavoidable }
 import ./src/stretch { Ban, Stretch }
+import ./src/subtrees
 import ./src/tables { Tables }
 import ./src/unfolding
 
@@ -196,7 +197,8 @@ pub fn Grammar.parse_graded(
 // Returns the largest complete nodes that are certain and have no guessed or name-certain node
 // inside them, from left to right, as indexes into the reading's nodes.
 pub fn Graded.certain_subtrees(self) -> List<Size> {
-  claim result == grades.certain_among(@reading.nodes, @grades, [:node(0)], -1)
+  claim result
+    == subtrees.largest(@reading.nodes, grades.which_are_certain(@reading.nodes, @grades))
 
   grades.certain_subtrees(@reading, @grades)
 }

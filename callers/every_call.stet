@@ -1,7 +1,7 @@
 // Makes every call that the package offers, and relies on what's claimed of each. So its release
 // has to prove all of those claims again. test/released_callers.sh releases it from outside.
 
-import midparse { Graded, Grammar, Placement, Reading, Rule }
+import midparse { Child, Graded, Grammar, Placement, Reading, Rule }
 
 fn from_text(text: Str) -> Grammar {
   claim if succeeds { result.rules == midparse.read_rules(text) }
@@ -32,6 +32,13 @@ fn complete_subtrees(grammar: Grammar, tokens: [Str]) -> (Reading, List<Size>)? 
 
   :accepted(found) = grammar.parse(tokens) else return none
   (found, found.complete_subtrees())
+}
+
+// This is proved by induction, so it relies on how `complete_among` is defined.
+pub proof fn are_nodes(found: Reading, children: [Child], parent: Int) {
+  claim every id in found.complete_among(children, parent) {
+    id < found.nodes.size and not found.nodes[id].is_open_left
+  }
 }
 
 fn grade(grammar: Grammar, tokens: [Str], placement: Placement) -> Graded? {

@@ -1,9 +1,10 @@
 // Says how far each node of a reading can be trusted.
 
 import ./layout { Layout }
-import ./reading { Child, Node, Reading }
+import ./reading { Node, Reading }
 import ./spines { Unavoidable }
 import ./stretch { Stretch }
+import ./subtrees
 import ./tables { Tables }
 
 // Two nodes match if they have the same name, cover the same tokens and are open on the same sides.
@@ -25,28 +26,14 @@ pub fn grade_of(node: Node, tables: Tables, padded: Layout, unavoidable: Unavoid
 // Returns the largest complete nodes that are certain all the way down, from left to right.
 pub fn certain_subtrees(tree: Reading, grades: [Grade?]) -> List<Size> {
   proved require are_for(grades, tree.nodes) and tree.has_parents_first()
-  claim result == certain_among(tree.nodes, grades, [:node(0)], -1)
+  claim result == subtrees.largest(tree.nodes, which_are_certain(tree.nodes, grades))
 
   is_firm = find_firm(tree, grades)
-  var found = List<Size>()
-  var pending: List<Child> = if tree.nodes.is_empty() { [] } else { [:node(0)] }
-  while pending.pop() is some(child) {
-    invariant found + certain_among(tree.nodes, grades, pending.reversed(), -1)
-      == certain_among(tree.nodes, grades, [:node(0)], -1)
-
-    spec rest = pending.reversed()
-    proof joined(tree.nodes, grades, [child], rest, -1)
-    :node(id) = child else continue
-    if tree.nodes[id].is_complete() and grades[id] == :certain and is_firm[id] {
-      found.push(id)
-    } else {
-      pending.append(tree.nodes[id].children.reversed())
-      prove pending.reversed() == tree.nodes[id].children + rest
-      proof joined(tree.nodes, grades, tree.nodes[id].children, rest, id)
-    }
-  }
-
-  found
+  subtrees.find_largest(
+    tree,
+    proof_only(which_are_certain(tree.nodes, grades)),
+    (id, node) => node.is_complete() and grades[id] == :certain and is_firm[id],
+  )
 }
 
 // A node is firm if neither it nor any node inside it is in doubt. Children come after their
@@ -102,37 +89,12 @@ spec fn has_doubt(nodes: [Node], grades: [Grade?], id: Int) -> Bool {
   }
 }
 
-// The certain subtrees in these children of `parent`, from left to right.
-pub spec fn certain_among(
-  nodes: [Node],
-  grades: [Grade?],
-  children: [Child],
-  parent: Int,
-) -> [Size] {
-  decreases (max(nodes.size - parent, 0), children.size)
-
-  first = children.first() else return []
-  later = certain_among(nodes, grades, children[1..], parent)
-  :node(id) = first else return later
-  if not (parent < id < nodes.size) { return later }
-
-  node = nodes[id]
-  qualifies = not node.is_open_left
-    and not node.is_open_right
-    and grades.get(id) is some(some(:certain))
-    and not has_doubt(nodes, grades, id)
-  if qualifies { [id] + later } else { certain_among(nodes, grades, node.children, id) + later }
-}
-
-proof fn joined(nodes: [Node], grades: [Grade?], children: [Child], rest: [Child], parent: Int) {
-  require every child in children {
-    if child is :node(id) { parent < id }
-  }
-
-  decreases children.size
-  claim certain_among(nodes, grades, children + rest, -1)
-    == certain_among(nodes, grades, children, parent) + certain_among(nodes, grades, rest, -1)
-
-  if children.size == 0 { return }
-  joined(nodes, grades, children[1..], rest, parent)
+// Whether each node is complete, and certain all the way down.
+pub spec fn which_are_certain(nodes: [Node], grades: [Grade?]) -> [Bool] {
+  range_list(0, nodes.size).map(id => {
+    not nodes[id].is_open_left
+      and not nodes[id].is_open_right
+      and grades.get(id) is some(some(:certain))
+      and not has_doubt(nodes, grades, id)
+  })
 }

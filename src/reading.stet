@@ -1,9 +1,8 @@
 // What a fragment was understood to be.
 
-part proofs/reading
-
 import ./placement { Placement }
 import ./rules { Symbol }
+import ./subtrees
 
 // One way to understand a fragment.
 pub data Reading {
@@ -67,27 +66,15 @@ pub fn Reading.complete_subtrees(self) -> List<Size> {
     id < @nodes.size and not @nodes[id].is_open_left and not @nodes[id].is_open_right
   }
 
-  claim if @has_parents_first() { result == @complete_among([:node(0)], -1) }
-
-  var found = List<Size>(), pending = @root_as_list()
-  while pending.pop() is some(child) {
-    invariant if @has_parents_first() {
-      found + @complete_among(pending.reversed(), -1) == @complete_among([:node(0)], -1)
-    }
-
-    spec rest = pending.reversed()
-    proof one_child(self, child, rest)
-    :node(id) = child else continue
-    if @nodes[id].is_complete() {
-      found.push(id)
-    } else {
-      pending.append(@nodes[id].children.reversed())
-      prove pending.reversed() == @nodes[id].children + rest
-      proof if @has_parents_first() { joined(self, @nodes[id].children, rest, id) }
-    }
+  claim if @has_parents_first() {
+    result == subtrees.largest(@nodes, which_are_complete(@nodes))
   }
 
-  found
+  subtrees.find_largest(
+    self,
+    proof_only(which_are_complete(@nodes)),
+    (_, node) => node.is_complete(),
+  )
 }
 
 Reading is Shown {
@@ -97,7 +84,7 @@ Reading is Shown {
 // Writes the tree on one line, with dots on each open side, as in `sum(... "+" product("n"))`.
 // `mark_of` is given each node's index, and says what goes after its name.
 pub fn outline(found: Reading, mark_of: fn(Size) -> Text) -> Text {
-  var out = "", pending = found.root_as_list().map(root => Piece.child(root))
+  var out = "", pending = root_as_list(found).map(root => Piece.child(root))
 
   // What goes before the next word. Looking at the end of `out` would copy it all in JavaScript.
   var gap: Str = ""
@@ -128,8 +115,8 @@ pub fn outline(found: Reading, mark_of: fn(Size) -> Text) -> Text {
 
 type Piece = child(Child) | end_of(Size)
 
-fn Reading.root_as_list(self) -> List<Child> {
-  if @nodes.is_empty() { [] } else { [:node(0)] }
+pub fn root_as_list(found: Reading) -> List<Child> {
+  if found.nodes.is_empty() { [] } else { [:node(0)] }
 }
 
 fn Reading.nodes_where(self, is_wanted: fn(Node) -> Bool) -> List<Size> {
@@ -170,9 +157,16 @@ pub spec fn Reading.has_parents_first(self) -> Bool {
   }
 }
 
-// The largest complete nodes in these children of `parent`, from left to right.
+spec fn which_are_complete(nodes: [Node]) -> [Bool] {
+  nodes.map(node => not node.is_open_left and not node.is_open_right)
+}
+
+// The largest complete nodes in these children of `parent`, from left to right. For the whole tree,
+// give it the root as `[:node(0)]`, and -1 to mean no parent. Only callers' claims use this. Their
+// proofs by induction follow its recursion, so it can't just call `largest_among`.
 pub spec fn Reading.complete_among(self, children: [Child], parent: Int) -> [Size] {
   decreases (max(@nodes.size - parent, 0), children.size)
+  claim result == subtrees.largest_among(@nodes, which_are_complete(@nodes), children, parent)
 
   first = children.first() else return []
   later = @complete_among(children[1..], parent)
