@@ -4,14 +4,12 @@ pub module
 
 import scan
 import ./src/chart
-import ./src/cutting
 import ./src/derivation
-import ./src/example { Example }
 import ./src/grades
 import ./src/layout { Layout }
 import ./src/notation
-import ./src/numbered { Numbered }
-import ./src/parses
+import ./src/numbered
+import ./src/parser { Parser }
 import ./src/placement
 import ./src/reading
 import ./src/rules
@@ -19,8 +17,7 @@ import ./src/shape
 import ./src/spines { Unavoidable }
 import ./src/stretch { Ban, Stretch }
 import ./src/subtrees
-import ./src/tables { Tables }
-import ./src/unfolding
+import ./src/validity
 
 pub type Symbol = rules.Symbol
 pub type Rule = rules.Rule
@@ -40,14 +37,12 @@ pub const default_max_tree_size: u32 = 1_000_000
 pub type Grammar {
   pub readonly rules: List<Rule>,
   pub readonly start: Text,
+
+  // Graded readings share this, and may outlive the grammar. It has its own copy of `rules`, since
+  // callers couldn't use `==` or `+` on a Frozen one.
   parser: Frozen<Parser>,
 }
   claim @parser.rules == @rules and @parser.start == @start
-
-// All that it takes to find a reading and check it. A grammar shares this with its graded readings,
-// which may outlive it. The grammar has `rules` too, since `==` and `+` don't work on a Frozen.
-type Parser { rules: List<Rule>, start: Text, tables: Tables }
-  claim @tables.grammar.stands_for(@rules, @start) and @tables.misses_nothing()
 
 pub type Outcome = accepted(Reading) | rejected(Rejection)
 
@@ -63,8 +58,8 @@ pub type Graded {
   pub readonly grades: List<Grade?>,
   source: Frozen<Source>,
 }
-  claim @source.parser.allows(@reading) and grades.are_for(@grades, @reading.nodes)
-  claim @reading.is_at(@source.placement)
+  claim validity.is_valid(@reading, @source.parser.rules, @source.parser.start)
+  claim @reading.is_at(@source.placement) and grades.are_for(@grades, @reading.nodes)
 
 // What all the graded readings of one fragment share.
 type Source { parser: Frozen<Parser>, placement: Placement, unavoidable: Unavoidable }
@@ -93,13 +88,8 @@ pub fn Grammar.new(
   claim if fails :no_documents(_) { not derivation.is_piece(old rules, start, [], Placement {}) }
   claim if fails :undefined(name) { numbered.is_undefined(old rules, start, name) }
 
-  grammar = Numbered.new(rules, start)
-  proof if grammar.has_no_documents() {
-    numbered.is_no_piece(grammar, rules, start, [], Placement {})
-  }
-
-  tables = Tables.new(grammar, max_tree_size)
-  Grammar { rules, start, parser: Frozen.of(Parser { rules, start, tables }) }
+  shared = Frozen.of(Parser.new(rules, start, max_tree_size))
+  Grammar { rules, start, parser: shared }
 }
 
 // Reads a grammar as `read_rules` does. The first construct that it defines is the start symbol.
@@ -144,29 +134,14 @@ pub fn Grammar.parse(self, tokens: [Str], placement: Placement = Placement {}) -
   // Its indexes are in range, and each node lines up with its rule and with the tokens.
   claim shape.is_well_formed(result.reading(), @rules) and result.reading().has_parents_first()
 
-  tables = @parser.tables
-  match chart.fill(tables, tokens, placement) {
-    :accepted(filled) => :accepted(@parser.read_chart(filled, tokens))
+  match take @parser.parse(tokens, placement) {
+    :accepted(found) => :accepted(found)
     :rejected(at) => {
-      proof if at < tokens.size {
-        spec numbers = tables.grammar.numbers_of(tokens)
-        prove numbers[..at + 1] == tables.grammar.numbers_of(tokens[..at + 1])
-        numbered.is_no_piece(
-          tables.grammar,
-          @rules,
-          @start,
-          tokens[..at + 1],
-          placement.without_end(),
-        )
-        numbered.longer_is_never_at(tables.grammar, numbers, at + 1, placement)
-      }
-
-      proof numbered.is_no_piece(tables.grammar, @rules, @start, tokens, placement)
-      :accepted(filled) = chart.fill(tables, tokens[..at], placement.without_end()) else {
+      :accepted(before) = @parser.parse(tokens[..at], placement.without_end()) else {
         panic("the tokens before the first bad one are acceptable")
       }
 
-      :rejected(Rejection { at, before: @parser.read_chart(filled, tokens[..at]) })
+      :rejected(Rejection { at, before })
     }
   }
 }
@@ -213,7 +188,7 @@ pub fn Graded.rival(self, id: Size) -> Graded? {
   // The rival is a reading of the same tokens, with the same placement and by the same grammar, and
   // it lacks the node.
   claim if result is some(rival) {
-    rival.is_by(@source.parser)
+    identical(rival.source.parser, @source.parser)
       and rival.placement() == @placement()
       and rival.reading.is_at(@placement())
       and rival.reading.tokens == @reading.tokens
@@ -232,7 +207,7 @@ pub fn Graded.rival(self, id: Size) -> Graded? {
   rule: Size? = if grade == :name_certain { node.rule } else { none }
   ban = Ban { stretch: Stretch.of(parser.tables, node, Layout.padded(@reading.tokens.size)), rule }
   padded = chart.fill_padded(parser.tables, @reading.tokens, @source.placement, ban)
-  found = parser.read_chart(padded, @reading.tokens)
+  found = parser.checked_reading(padded, @reading.tokens)
   if not grades.shows_why(found.nodes, node, grade) { panic("a rival lacks the banned node") }
   Graded.of(Reading { ..found, has_others: true }, @source)
 }
@@ -285,13 +260,17 @@ pub spec fn GradedOutcome.graded(self) -> Graded {
 }
 
 // The reading is true of this grammar, and so are its rivals.
-pub spec fn Graded.is_from(self, grammar: Grammar) -> Bool { @is_by(grammar.parser) }
+pub spec fn Graded.is_from(self, grammar: Grammar) -> Bool {
+  identical(@source.parser, grammar.parser) and grammar.allows(@reading)
+}
 
 // Where the fragment is taken to be, for its grades and its rivals.
 pub spec fn Graded.placement(self) -> Placement { @source.placement }
 
 // The reading's example is a valid document, and its tree is true of that document.
-pub spec fn Grammar.allows(self, found: Reading) -> Bool { @parser.allows(found) }
+pub spec fn Grammar.allows(self, found: Reading) -> Bool {
+  validity.is_valid(found, @rules, @start)
+}
 
 // Some valid document has these tokens in a row.
 pub spec fn Grammar.has_piece(self, tokens: [Str]) -> Bool { @has_piece_at(tokens, Placement {}) }
@@ -302,65 +281,13 @@ pub spec fn Grammar.has_piece_at(self, tokens: [Str], placement: Placement) -> B
 
 // The reading is of these tokens, and its prefix and suffix make them a valid document.
 pub spec fn Grammar.surrounds(self, found: Reading, tokens: [Str]) -> Bool {
-  @parser.surrounds(found, tokens)
-}
-
-// The reading's nodes form one tree, which is what its tokens see of some parse of its example.
-pub spec fn Grammar.is_true_of_example(self, found: Reading) -> Bool {
-  @parser.is_true_of_example(found)
-}
-
-spec fn Graded.is_by(self, parser: Parser) -> Bool {
-  identical(@source.parser.value, parser) and parser.allows(@reading)
-}
-
-spec fn Parser.allows(self, found: Reading) -> Bool {
-  derivation.is_document(@rules, @start, found.prefix + found.tokens + found.suffix)
-    and @is_true_of_example(found)
-    and shape.is_well_formed(found, @rules)
-    and found.has_parents_first()
-}
-
-spec fn Parser.surrounds(self, found: Reading, tokens: [Str]) -> Bool {
   found.tokens == tokens
     and derivation.is_document(@rules, @start, found.prefix + found.tokens + found.suffix)
 }
 
-spec fn Parser.is_true_of_example(self, found: Reading) -> Bool {
-  if found.tokens.is_empty() { return found.nodes.is_empty() }
-  reading.is_one_tree(found.nodes) and parses.is_from_a_parse(found, @rules, @start)
-}
-
-fn Parser.read_chart(self, filled: chart.Chart, fragment: [Str]) -> Reading {
-  claim @surrounds(result, fragment) and @is_true_of_example(result)
-  claim shape.is_well_formed(result, @rules) and result.is_at(filled.frame.placement)
-
-  Example { steps, prefix, suffix, has_other_matches } = example.cheapest(@tables, filled)
-  tokens = fragment.map(token => Text(token))
-  if not derivation.is_derivation(@rules, @start, steps, prefix + tokens + suffix) {
-    panic("the parser's derivation is of its example")
-  }
-
-  placement = filled.frame.placement
-  if not placement.allows(not prefix.is_empty(), not suffix.is_empty()) {
-    panic("the example has nothing beyond the document's start or end")
-  }
-
-  spec document = prefix + tokens + suffix
-  proof unfolding.is_a_parse(
-    unfolding.Steps { rules: @rules, steps },
-    @start,
-    document,
-    prefix.size,
-  )
-  nodes = cutting.cut(@rules, steps, prefix.size, tokens.size, proof_only(document))
-  has_others = has_other_matches
-    or nodes.any(
-      node => @tables.empties.has_alternative(@tables.grammar, node, tokens.size, placement)
-    )
-  found = Reading { nodes, has_others, prefix, tokens, suffix }
-  proof if found.tokens.size > 0 { shape.follows_from_a_parse(found, @rules, @start) }
-  found
+// The reading's nodes form one tree, which is what its tokens see of some parse of its example.
+pub spec fn Grammar.is_true_of_example(self, found: Reading) -> Bool {
+  validity.is_true_of_example(found, @rules, @start)
 }
 
 fn Grammar.grade(self, take found: Reading, placement: Placement) -> Graded {
@@ -372,9 +299,9 @@ fn Grammar.grade(self, take found: Reading, placement: Placement) -> Graded {
 }
 
 fn Graded.of(take found: Reading, take source: Frozen<Source>) -> Graded {
-  proved require source.parser.allows(found) and found.is_at(source.placement)
-  claim result.is_by((old source).parser) and result.reading == old found
-  claim result.placement() == (old source).placement
+  proved require validity.is_valid(found, source.parser.rules, source.parser.start)
+    and found.is_at(source.placement)
+  claim identical(result.source, old source) and result.reading == old found
 
   padded = Layout.padded(found.tokens.size)
   all = found.nodes.map(
