@@ -1,12 +1,14 @@
 // Parses a fragment of a document as though any valid text could come before and after it.
+//
+// This file is what a caller reads. It has the types, then the calls with their claims, and then
+// the terms that those claims use. The work is done in src/parser.stet and src/grader.stet.
 
 pub module
 
 import scan
-import ./src/chart
 import ./src/derivation
+import ./src/grader { Grader }
 import ./src/grades
-import ./src/layout { Layout }
 import ./src/notation
 import ./src/numbered
 import ./src/parser { Parser }
@@ -14,8 +16,6 @@ import ./src/placement
 import ./src/reading
 import ./src/rules
 import ./src/shape
-import ./src/spines { Unavoidable }
-import ./src/stretch { Ban, Stretch }
 import ./src/subtrees
 import ./src/validity
 
@@ -56,13 +56,9 @@ pub data Rejection { at: Size, before: Reading }
 pub type Graded {
   pub readonly reading: Reading,
   pub readonly grades: List<Grade?>,
-  source: Frozen<Source>,
+  grader: Frozen<Grader>,
 }
-  claim validity.is_valid(@reading, @source.parser.rules, @source.parser.start)
-  claim @reading.is_at(@source.placement) and grades.are_for(@grades, @reading.nodes)
-
-// What all the graded readings of one fragment share.
-type Source { parser: Frozen<Parser>, placement: Placement, unavoidable: Unavoidable }
+  claim @grader.accepts(@reading) and grades.are_for(@grades, @reading.nodes)
 
 pub type GradedOutcome = accepted(Graded) | rejected(GradedRejection)
 
@@ -188,7 +184,7 @@ pub fn Graded.rival(self, id: Size) -> Graded? {
   // The rival is a reading of the same tokens, with the same placement and by the same grammar, and
   // it lacks the node.
   claim if result is some(rival) {
-    identical(rival.source.parser, @source.parser)
+    identical(rival.grader.parser, @grader.parser)
       and rival.placement() == @placement()
       and rival.reading.is_at(@placement())
       and rival.reading.tokens == @reading.tokens
@@ -201,15 +197,7 @@ pub fn Graded.rival(self, id: Size) -> Graded? {
 
   grade = try @grades[id]
   if grade == :certain { return none }
-
-  parser = @source.parser
-  node = @reading.nodes[id]
-  rule: Size? = if grade == :name_certain { node.rule } else { none }
-  ban = Ban { stretch: Stretch.of(parser.tables, node, Layout.padded(@reading.tokens.size)), rule }
-  padded = chart.fill_padded(parser.tables, @reading.tokens, @source.placement, ban)
-  found = parser.checked_reading(padded, @reading.tokens)
-  if not grades.shows_why(found.nodes, node, grade) { panic("a rival lacks the banned node") }
-  Graded.of(Reading { ..found, has_others: true }, @source)
+  Graded.of(@grader.find_rival(@reading.tokens, @reading.nodes[id], grade), @grader)
 }
 
 // Writes the tree as a Reading does, with `?` after a guessed node's name and `~` after a
@@ -244,6 +232,38 @@ pub proof fn placed_pieces_are_accepted(
   prove document[..from] + document[from..to] + document[to..] == document
 }
 
+// Some valid document has these tokens in a row, where `placement` says.
+pub spec fn Grammar.has_piece_at(self, tokens: [Str], placement: Placement) -> Bool {
+  derivation.is_piece(@rules, @start, tokens, placement)
+}
+
+// Some valid document has these tokens in a row, anywhere.
+pub spec fn Grammar.has_piece(self, tokens: [Str]) -> Bool { @has_piece_at(tokens, Placement {}) }
+
+// The reading is of these tokens, and its prefix and suffix make them a valid document.
+pub spec fn Grammar.surrounds(self, found: Reading, tokens: [Str]) -> Bool {
+  found.tokens == tokens
+    and derivation.is_document(@rules, @start, found.prefix + found.tokens + found.suffix)
+}
+
+// The reading's nodes form one tree, which is what its tokens see of some parse of its example.
+pub spec fn Grammar.is_true_of_example(self, found: Reading) -> Bool {
+  validity.is_true_of_example(found, @rules, @start)
+}
+
+// The reading's example is a valid document, and its tree is true of that document.
+pub spec fn Grammar.allows(self, found: Reading) -> Bool {
+  validity.is_valid(found, @rules, @start)
+}
+
+// The reading is true of this grammar, and so are its rivals.
+pub spec fn Graded.is_from(self, grammar: Grammar) -> Bool {
+  identical(@grader.parser, grammar.parser) and grammar.allows(@reading)
+}
+
+// Where the fragment is taken to be, for its grades and its rivals.
+pub spec fn Graded.placement(self) -> Placement { @grader.placement }
+
 // The reading of the whole fragment, or else of the tokens before the rejected one.
 pub spec fn Outcome.reading(self) -> Reading {
   match self {
@@ -259,53 +279,17 @@ pub spec fn GradedOutcome.graded(self) -> Graded {
   }
 }
 
-// The reading is true of this grammar, and so are its rivals.
-pub spec fn Graded.is_from(self, grammar: Grammar) -> Bool {
-  identical(@source.parser, grammar.parser) and grammar.allows(@reading)
-}
-
-// Where the fragment is taken to be, for its grades and its rivals.
-pub spec fn Graded.placement(self) -> Placement { @source.placement }
-
-// The reading's example is a valid document, and its tree is true of that document.
-pub spec fn Grammar.allows(self, found: Reading) -> Bool {
-  validity.is_valid(found, @rules, @start)
-}
-
-// Some valid document has these tokens in a row.
-pub spec fn Grammar.has_piece(self, tokens: [Str]) -> Bool { @has_piece_at(tokens, Placement {}) }
-
-pub spec fn Grammar.has_piece_at(self, tokens: [Str], placement: Placement) -> Bool {
-  derivation.is_piece(@rules, @start, tokens, placement)
-}
-
-// The reading is of these tokens, and its prefix and suffix make them a valid document.
-pub spec fn Grammar.surrounds(self, found: Reading, tokens: [Str]) -> Bool {
-  found.tokens == tokens
-    and derivation.is_document(@rules, @start, found.prefix + found.tokens + found.suffix)
-}
-
-// The reading's nodes form one tree, which is what its tokens see of some parse of its example.
-pub spec fn Grammar.is_true_of_example(self, found: Reading) -> Bool {
-  validity.is_true_of_example(found, @rules, @start)
-}
-
 fn Grammar.grade(self, take found: Reading, placement: Placement) -> Graded {
   proved require @allows(found) and found.is_at(placement)
   claim result.is_from(self) and result.reading == old found and result.placement() == placement
 
-  unavoidable = spines.find_unavoidable(@parser.tables, found.tokens, placement)
-  Graded.of(found, Frozen.of(Source { parser: @parser, placement, unavoidable }))
+  shared = Frozen.of(Grader.new(@parser, found.tokens, placement))
+  Graded.of(found, shared)
 }
 
-fn Graded.of(take found: Reading, take source: Frozen<Source>) -> Graded {
-  proved require validity.is_valid(found, source.parser.rules, source.parser.start)
-    and found.is_at(source.placement)
-  claim identical(result.source, old source) and result.reading == old found
+fn Graded.of(take found: Reading, take shared: Frozen<Grader>) -> Graded {
+  proved require shared.accepts(found)
+  claim result.reading == old found and identical(result.grader, old shared)
 
-  padded = Layout.padded(found.tokens.size)
-  all = found.nodes.map(
-    node => grades.grade_of(node, source.parser.tables, padded, source.unavoidable)
-  )
-  Graded { reading: found, grades: all, source }
+  Graded { grades: shared.grades_of(found), reading: found, grader: shared }
 }

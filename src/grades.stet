@@ -1,11 +1,7 @@
-// Says how far each node of a reading can be trusted.
+// What a grade means, and what follows from a reading's grades. grader.stet works them out.
 
-import ./layout { Layout }
 import ./reading { Node, Reading }
-import ./spines { Unavoidable }
-import ./stretch { Stretch }
 import ./subtrees
-import ./tables { Tables }
 
 // Two nodes match if they have the same name, cover the same tokens and are open on the same sides.
 // `mark` is printed after a node's name.
@@ -13,14 +9,6 @@ pub table Grade | mark: Str {
   certain       | ""   // Every reading has a matching node with the same rule.
   name_certain  | "~"  // Every reading has a matching node, but some have none with that rule.
   guessed       | "?"  // Some reading has no matching node.
-}
-
-pub fn grade_of(node: Node, tables: Tables, padded: Layout, unavoidable: Unavoidable) -> Grade? {
-  claim (result is none) == (node.start == node.end)
-
-  if node.start == node.end { return none }
-  rule = unavoidable.get(Stretch.of(tables, node, padded)) else return :guessed
-  if rule == node.rule { :certain } else { :name_certain }
 }
 
 // Returns the largest complete nodes that are certain all the way down, from left to right.
