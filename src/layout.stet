@@ -18,4 +18,4 @@ pub fn Layout.padded(size: Size) -> Layout { Layout { start: 1, end: size + 1, l
 pub fn Layout.is_padded(self) -> Bool { @start > 0 }
 
 // Returns whether all of the fragment is between these two positions.
-pub fn Layout.is_spanned(self, origin: Size, end: Size) -> Bool { origin <= @start and end >= @end }
+pub fn Layout.is_spanned(self, origin: Size, end: Size) -> Bool { end >= @end and origin <= @start }

@@ -82,26 +82,20 @@ pub fn Parser.checked_reading(self, filled: Chart, fragment: [Str]) -> Reading {
   found
 }
 
-// These are the checks that run on every call. Only a bug in the parser can fail one.
-fn Parser.check(self, found: Example, tokens: [Text], placement: Placement) {
-  claim derivation.derives(
-    @rules,
-    [:construct(@start)],
-    found.steps,
-    found.prefix + tokens + found.suffix,
-  )
+// Makes the checks that run on every call, which only a bug in the parser can fail. It's inline,
+// since a call makes every parse a little slower.
+inline fn Parser.check(self, found: Example, tokens: [Text], placement: Placement) {
+  spec document = found.prefix + tokens + found.suffix
+
+  claim derivation.derives(@rules, [:construct(@start)], found.steps, document)
   claim placement.leaves_room(found.prefix.size, found.suffix.size)
 
-  if not derivation.is_derivation(
-    @rules,
-    @start,
-    found.steps,
-    found.prefix + tokens + found.suffix,
-  ) {
+  Example { steps, prefix, suffix, .. } = found
+  if not derivation.is_derivation(@rules, @start, steps, prefix + tokens + suffix) {
     panic("the parser's derivation is of its example")
   }
 
-  if not placement.allows(not found.prefix.is_empty(), not found.suffix.is_empty()) {
+  if not placement.allows(not prefix.is_empty(), not suffix.is_empty()) {
     panic("the example has nothing beyond the document's start or end")
   }
 }

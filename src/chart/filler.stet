@@ -135,7 +135,7 @@ fn Filler.conclude(edit self, tables: Tables, id: Size) {
   if @chart.layout.is_padded() and not @admit(stretch, slot.dotted.rule) { return }
 
   match @chart.role_of(tables, stretch) {
-    :inner => @complete(tables, id)
+    :inner => @complete(tables, id, slot.head)
     :root => @chart.roots.push(id)
     :misplaced => {}
   }
@@ -199,11 +199,13 @@ fn Filler.predict(edit self, tables: Tables, construct: Size) {
   }
 }
 
-fn Filler.complete(edit self, tables: Tables, child: Size) {
+// Advances each item that was waiting for the child's construct.
+fn Filler.complete(edit self, tables: Tables, child: Size, construct: Size) {
+  proved require construct == closure.head_of(tables, @chart.progress(child).slot)
   claim @extends(old self) and @has_completed(tables, (old self).chart.items[child])
 
   item = @chart.items[child]
-  (from, to) = @chart.waiters_for(tables.slots[item.slot].head, item.origin)
+  (from, to) = @chart.waiters_for(construct, item.origin)
   for at in from..to {
     invariant @extends(old self)
     invariant every done in from..at {
