@@ -20,30 +20,14 @@ readme_block() {
   ' "$package/README.md"
 }
 
-# Releases src/main.stet, and compares what it prints with README.md's nth output.
-expect_output() {
+# Each example is a whole program, and the text block after it is what it prints.
+count=$(grep -c '^```stet$' "$package/README.md")
+for number in $(seq "$count"); do
+  readme_block stet "$number" >src/main.stet
   stet release
   out/main >"$work/printed"
-  readme_block text "$1" | diff - "$work/printed"
-}
-
-# Makes a program of the nth example, with the first one's grammar and these imported names.
-write_example() {
-  {
-    readme_block stet 1 | sed -e "s/{ Grammar }/{ $2 }/" -e '/^  match /,$d'
-    readme_block stet "$1" | sed 's/^./  &/'
-    echo "}"
-  } >src/main.stet
-}
-
-readme_block stet 1 >src/main.stet
-expect_output 1
-
-write_example 2 "Grammar"
-expect_output 2
-
-write_example 3 "Grammar, Placement"
-expect_output 3
+  readme_block text "$number" | diff - "$work/printed"
+done
 
 # A call that's added to the package has to be added to this program too.
 every_call=$package/callers/every_call.stet
