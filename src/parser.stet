@@ -137,7 +137,10 @@ proof fn rejection_is_right(parser: Parser, tokens: [Str], placement: Placement,
   claim parser.cannot_get_past(tokens, placement, at)
 
   if at < tokens.size {
+    // The tokens up to the bad one are numbered as they are in the whole fragment.
     prove numbers[..at + 1] == grammar.numbers_of(tokens[..at + 1])
+
+    // So no document has those, and none has the fragment that begins with them.
     numbered.is_no_piece(
       grammar,
       parser.rules,
